@@ -1,0 +1,92 @@
+/* rstat: the old command, which creates a statistics file, updates it and prints one ring. */
+#include <errno.h>
+#include <inttypes.h>
+#include <stdio.h>
+#include <stdlib.h>
+#include <string.h>
+#include <sys/file.h>
+
+#include "rstat.h"
+
+/* The extra byte lets a file that's too long be told from the largest valid one. */
+static unsigned char image[RSTAT_MAX_SIZE + 1];
+static size_t image_size;
+
+static _Noreturn void usage(void) {
+  fputs("usage: rstat create FILE MINUTES HOURS DAYS\n"
+        "       rstat update FILE TIME REQUESTS [TIME REQUESTS]...\n"
+        "       rstat read FILE minute|hour|day\n",
+        stderr);
+  exit(2);
+}
+
+static _Noreturn void die(const char *subject, const char *problem) {
+  fprintf(stderr, "rstat: %s: %s\n", subject, problem);
+  exit(1);
+}
+
+static uint32_t parse_number(const char *text, uint32_t low, uint32_t high) {
+  char *end;
+  unsigned long long number = strtoull(text, &end, 10);
+  if (*text < '0' || *text > '9' || *end != '\0') die(text, "not a whole number");
+  if (number < low || number > high) die(text, "out of range");
+  return (uint32_t)number;
+}
+
+/* Reads the image. The file stays locked until it's closed. */
+static FILE *load(const char *path, const char *mode, int lock) {
+  FILE *file = fopen(path, mode);
+  if (!file || flock(fileno(file), lock) != 0) die(path, strerror(errno));
+  image_size = fread(image, 1, sizeof image, file);
+  if (ferror(file)) die(path, strerror(errno));
+  if (!rstat_is_valid(image, image_size)) die(path, "not a statistics file");
+  return file;
+}
+
+/* Writes in place, from the front, so a crash can leave the coarser rings behind the finer ones. */
+static void store(const char *path, FILE *file) {
+  rewind(file);
+  if (fwrite(image, 1, image_size, file) != image_size || fclose(file) != 0) die(path, strerror(errno));
+}
+
+static void create(const char *path, char **sizes) {
+  uint16_t slots[RSTAT_RINGS];
+  for (int ring = 0; ring < RSTAT_RINGS; ring++) slots[ring] = (uint16_t)parse_number(sizes[ring], 1, UINT16_MAX);
+  rstat_create(image, slots);
+  image_size = rstat_size(slots);
+
+  FILE *file = fopen(path, "wbx");
+  if (!file) die(path, strerror(errno));
+  store(path, file);
+}
+
+static void update(const char *path, char **pairs) {
+  FILE *file = load(path, "r+b", LOCK_EX);
+  for (; *pairs; pairs += 2) {
+    uint32_t time = parse_number(pairs[0], 0, UINT32_MAX), requests = parse_number(pairs[1], 0, UINT32_MAX);
+    if (rstat_update(image, time, requests) != 0) die(pairs[0], "not after the last minute recorded");
+  }
+  store(path, file);
+}
+
+static void print_ring(const char *path, const char *name) {
+  static const char *const names[RSTAT_RINGS] = {"minute", "hour", "day"};
+  int ring = 0;
+  while (ring < RSTAT_RINGS && strcmp(name, names[ring]) != 0) ring++;
+  if (ring == RSTAT_RINGS) usage();
+
+  fclose(load(path, "rb", LOCK_SH));
+  for (unsigned i = 0; i < rstat_slots(image, ring); i++) {
+    struct rstat_row row = rstat_read(image, ring, i);
+    printf("%" PRId64 " %" PRIu32 " %" PRIu64 "\n", row.start, row.minutes, row.requests);
+  }
+  if (fflush(stdout) != 0 || ferror(stdout)) die("standard output", strerror(errno));
+}
+
+int main(int argc, char **argv) {
+  if (argc == 6 && strcmp(argv[1], "create") == 0) create(argv[2], argv + 3);
+  else if (argc >= 5 && argc % 2 == 1 && strcmp(argv[1], "update") == 0) update(argv[2], argv + 3);
+  else if (argc == 4 && strcmp(argv[1], "read") == 0) print_ring(argv[2], argv[3]);
+  else usage();
+  return 0;
+}

@@ -1,0 +1,19 @@
+# What the scripts share. It builds the old command as ./rstat, in the script's empty folder.
+legacy=$(dirname "$0")/../legacy
+cc -O2 -Wall -Wextra -Werror -o rstat "$legacy/main.c" "$legacy/rstat.c"
+
+# Runs a command, saves what it prints in the files out and err, and checks its exit code.
+expect_exit() {
+  expected_code=$1
+  shift
+  code=0
+  "$@" > out 2> err || code=$?
+  if [ "$code" != "$expected_code" ]; then
+    echo "$*: expected exit code $expected_code, but got $code: $(cat err)"
+    exit 1
+  fi
+}
+
+expect_text() {
+  grep -qF -- "$2" "$1" || { echo "expected '$2' in $1, but got: $(head "$1")"; exit 1; }
+}
