@@ -1,0 +1,27 @@
+// Minutes, hours and days. Throughout the program, a time is a number of minutes since 1970, in
+// UTC.
+
+// The cases are in the order of the file's rings.
+pub table Resolution | minutes: Int | finer: Resolution? {
+  minute             | 1            | none
+  hour               | 60           | :minute
+  day                | 1440         | :hour
+}
+
+// One minute, hour or day. Number 0 is the first of 1970.
+pub data Period { resolution: Resolution, number: Int }
+
+pub fn Period.containing(resolution: Resolution, time: Int) -> Period {
+  claim result.resolution == resolution and result.start() <= time < result.end()
+
+  Period { resolution, number: time.floor_div(resolution.minutes) }
+}
+
+pub fn Period.start(self) -> Int { @number * @resolution.minutes }
+
+// The first minute after the period.
+pub fn Period.end(self) -> Int { @start() + @resolution.minutes }
+
+expect Period.containing(:hour, 119) == Period { resolution: :hour, number: 1 }
+expect Period.containing(:hour, 120).start() == 120
+expect Period.containing(:day, -1).end() == 0
