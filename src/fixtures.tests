@@ -1,0 +1,46 @@
+// Makes statistics files for tests with the real C updater, and damages them.
+import ./legacy { Legacy }
+import ./periods { Period, Resolution }
+import ./stats_file { StatsFile }
+
+// A time in January 2027.
+pub fn at(day: Int, hour: Int, minute: Int) -> Int { ((20_818 + day) * 24 + hour) * 60 + minute }
+
+pub data Sample { image: List<u8> }
+
+// An empty file, with rings of these sizes.
+pub fn Sample.new(minutes: u16, hours: u16, days: u16) -> Sample {
+  Sample { image: Legacy.create(minutes, hours, days) }
+}
+
+// Records the same count in each minute from `start` up to `end`.
+pub fn Sample.record(edit self, start: Int, end: Int, requests: u32) {
+  Legacy.update(edit @image, u32(start * 60), List.filled(end - start, requests))
+}
+
+pub fn Sample.file(self) -> StatsFile { StatsFile.parse(@image) }
+
+// Replaces the total of the period that contains `time`.
+pub fn Sample.overwrite(edit self, resolution: Resolution, time: Int, minutes: u32, requests: u64) {
+  var record = List<u8>()
+  record.put_le32(u32(Period.containing(resolution, time).start() * 60))
+  record.put_le32(minutes)
+  record.put_le64(requests)
+  @write_slot(resolution, time, record)
+}
+
+// Leaves the slot for `time` as if it had never been written.
+pub fn Sample.erase(edit self, resolution: Resolution, time: Int) {
+  @write_slot(resolution, time, [0; 16])
+}
+
+pub fn Sample.damage(edit self, resolution: Resolution, time: Int) {
+  @write_slot(resolution, time, [0xff; 16])
+}
+
+fn Sample.write_slot(edit self, resolution: Resolution, time: Int, record: [u8]) {
+  sizes = [6, 8, 10].map(offset => Int(@image.le16(offset) else panic("a sample has a header")))
+  ring = Int(resolution)
+  slot = sizes[..ring].sum() + (time / resolution.minutes) % sizes[ring]
+  for index, byte in record { @image[16 + slot * 16 + index] = byte }
+}

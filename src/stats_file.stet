@@ -1,0 +1,77 @@
+// Reads a statistics file, whose layout is in legacy/rstat.h.
+import cursor
+import ./periods { Period, Resolution }
+import ./slots { Record, Slot }
+
+const magic = "RSTAT1"
+
+type Ring = List<Record> where it.size > 0
+
+pub type StatsFile { updated_seconds: u32, rings: [Ring; 3] }
+
+pub table FormatError | message: LogLine {
+  not_statistics      | "not a statistics file"
+  empty_ring          | "its header gives a ring no slots"
+  wrong_size          | "its size doesn't match its header"
+}
+
+pub fn StatsFile.parse(image: [u8]) -> StatsFile {
+  if not image.starts_with(magic) { fail FormatError.not_statistics }
+
+  var input = cursor.new(image[magic.size..])
+  file = read_file(edit input) catch cursor.Error(_) { fail FormatError.wrong_size }
+  if not input.is_at_end() { fail FormatError.wrong_size }
+  file
+}
+
+fn read_file(edit input: cursor.Cursor) -> StatsFile {
+  (minutes, hours, days) = (input.le16(), input.le16(), input.le16())
+  updated_seconds = input.le32()
+  rings = [
+    read_ring(edit input, minutes),
+    read_ring(edit input, hours),
+    read_ring(edit input, days),
+  ]
+  StatsFile { updated_seconds, rings }
+}
+
+fn read_ring(edit input: cursor.Cursor, size: u16) -> Ring {
+  if size == 0 { fail FormatError.empty_ring }
+
+  var ring = List<Record>()
+  for _ in 0..size {
+    ring.push(Record { start_seconds: input.le32(), minutes: input.le32(), requests: input.le64() })
+  }
+
+  ring
+}
+
+// The period of the last update, which may not be over yet.
+pub fn StatsFile.newest(self, resolution: Resolution) -> Period {
+  Period.containing(resolution, Int(@updated_seconds) / 60)
+}
+
+// The earliest period that the ring hasn't overwritten.
+pub fn StatsFile.oldest(self, resolution: Resolution) -> Period {
+  Period { resolution, number: @newest(resolution).number - @rings[Int(resolution)].size + 1 }
+}
+
+// The first minute after the file's history.
+pub fn StatsFile.end(self) -> Int { @newest(:minute).end() }
+
+// Returns none if the period is outside its ring.
+pub fn StatsFile.slot(self, period: Period) -> Slot? {
+  resolution = period.resolution
+  if not (@oldest(resolution).number <= period.number <= @newest(resolution).number) { return none }
+
+  ring = @rings[Int(resolution)]
+  slots.classify(ring[period.number.floor_mod(ring.size)], period, ring.size)
+}
+
+// Lists a ring's slots, oldest first.
+pub fn StatsFile.ring(self, resolution: Resolution) -> List<(Period, Slot)> {
+  List.filled_by(@rings[Int(resolution)].size, index => {
+    period = Period { resolution, number: @oldest(resolution).number + index }
+    (period, @slot(period) else panic("a ring has a slot for each period from its oldest on"))
+  })
+}
