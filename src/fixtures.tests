@@ -44,3 +44,36 @@ fn Sample.write_slot(edit self, resolution: Resolution, time: Int, record: [u8])
   slot = sizes[..ring].sum() + (time / resolution.minutes) % sizes[ring]
   for index, byte in record { @image[16 + slot * 16 + index] = byte }
 }
+
+// A generated life of the service. The lengths are near the edges of hours, days and the rings.
+pub data History { minute_slots: Length, hour_slots: HourSlots, day_slots: DaySlots, runs: Runs }
+pub data Run { outage_before: Length?, length: Length, requests: u32 }
+pub type Runs = List<Run> where it.size <= 8
+pub type HourSlots = u16 where 1 <= it <= 60
+pub type DaySlots = u16 where 1 <= it <= 5
+
+pub table Length | minutes: u16 {
+  one_minute     | 1
+  few_minutes    | 7
+  under_an_hour  | 59
+  hour           | 60
+  hours          | 150
+  under_a_day    | 1439
+  day            | 1440
+  days           | 3000
+}
+
+// Returns the file, and the count of every minute that was ever recorded in it.
+pub fn History.play(self) -> (Sample, Map<Int, Int>) {
+  var sample = Sample(@minute_slots.minutes, @hour_slots, @day_slots)
+  var counts = Map<Int, Int>(), time = at(0, 0, 0)
+  for run in @runs {
+    if run.outage_before is some(outage) { time += outage.minutes }
+    end = time + run.length.minutes
+    sample.record(time, end, run.requests)
+    for minute in time..end { counts[minute] = run.requests }
+    time = end
+  }
+
+  (sample, counts)
+}

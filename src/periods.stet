@@ -2,10 +2,10 @@
 // UTC.
 
 // The cases are in the order of the file's rings.
-pub table Resolution | minutes: Int | finer: Resolution? {
-  minute             | 1            | none
-  hour               | 60           | :minute
-  day                | 1440         | :hour
+pub table Resolution | minutes: Int {
+  minute             | 1
+  hour               | 60
+  day                | 1440
 }
 
 // One minute, hour or day. Number 0 is the first of 1970.
