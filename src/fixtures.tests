@@ -18,6 +18,14 @@ pub fn Sample.record(edit self, start: Int, end: Int, requests: u32) {
   Legacy.update(edit @image, u32(start * 60), List.filled(end - start, requests))
 }
 
+// Two requests a minute. The minute ring starts at 08:30 on the 5th, and the hour ring at 05:00 on
+// the 4th.
+pub fn steady() -> Sample {
+  var sample = Sample(120, 30, 4)
+  sample.record(at(3, 0, 0), at(5, 10, 30), 2)
+  sample
+}
+
 pub fn Sample.file(self) -> StatsFile { StatsFile.parse(@image) }
 
 // Replaces the total of the period that contains `time`.

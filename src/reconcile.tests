@@ -1,12 +1,4 @@
-import ./fixtures { History, Sample, at }
-
-// Two requests a minute. The minute ring starts at 08:30 on the 5th, and the hour ring at 05:00 on
-// the 4th.
-fn steady() -> Sample {
-  var sample = Sample(120, 30, 4)
-  sample.record(at(3, 0, 0), at(5, 10, 30), 2)
-  sample
-}
+import ./fixtures { History, Sample, at, steady }
 
 fn disputed(sample: Sample) -> List<Period> {
   disagreements(sample.file()).map(found => found.period)

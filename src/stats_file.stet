@@ -56,6 +56,11 @@ pub fn StatsFile.oldest(self, resolution: Resolution) -> Period {
   Period { resolution, number: @newest(resolution).number - @rings[Int(resolution)].size + 1 }
 }
 
+// The earliest minute that any ring has a slot for.
+pub fn StatsFile.start(self) -> Int {
+  min(@oldest(:minute).start(), min(@oldest(:hour).start(), @oldest(:day).start()))
+}
+
 // The first minute after the file's history.
 pub fn StatsFile.end(self) -> Int { @newest(:minute).end() }
 

@@ -1,0 +1,61 @@
+// Stitches the three rings into one history.
+import ./periods { Period, Resolution }
+import ./reconcile
+import ./slots { Tally }
+import ./stats_file { StatsFile }
+
+// A total can only be given for a whole period, and a gap has no number at all.
+pub type Row = total(Period, Tally) | gap(start: Int, end: Int)
+
+pub fn Row.start(self) -> Int {
+  match self {
+    :total(period, _) => period.start()
+    :gap(start, _) => start
+  }
+}
+
+pub fn Row.end(self) -> Int {
+  match self {
+    :total(period, _) => period.end()
+    :gap(_, end) => end
+  }
+}
+
+// Returns a period's total if it should be shown in place of anything finer. That's when the finer
+// rings don't contradict it, and have lost some of the minutes that it counted.
+fn needed_total(file: StatsFile, period: Period) -> Tally? {
+  some(:live(total)) = file.slot(period) else return none
+  finer = reconcile.finer_evidence(file, period)
+  if finer.agrees_with(total) and total.minutes > finer.minutes { total } else { none }
+}
+
+fn total_starting_at(file: StatsFile, time: Int, resolution: Resolution) -> Row? {
+  period = Period.containing(resolution, time)
+  if period.start() != time { return none }
+  Row.total(period, try needed_total(file, period))
+}
+
+// Returns the rows from the oldest total that can be trusted to the last update.
+pub fn assemble(file: StatsFile) -> List<Row> {
+  var rows = List<Row>(), time = file.start()
+  while time < file.end() {
+    next = total_starting_at(file, time, :day)
+      else total_starting_at(file, time, :hour)
+      else total_starting_at(file, time, :minute)
+
+    if next is some(row) {
+      add_gap_until(edit rows, time)
+      rows.push(row)
+      time = row.end()
+    } else {
+      time += 1
+    }
+  }
+
+  add_gap_until(edit rows, time)
+  rows
+}
+
+fn add_gap_until(edit rows: List<Row>, time: Int) {
+  if rows.last() is some(last) and last.end() < time { rows.push(:gap(last.end(), time)) }
+}
