@@ -5,14 +5,17 @@ import ./slots { Record, Slot }
 
 const magic = "RSTAT1"
 
+// A header and three rings of the most slots that it can give, at 16 bytes each.
+pub const max_size = 16 + 3 * 0xffff * 16
+
 type Ring = List<Record> where it.size > 0
 
 pub type StatsFile { updated_seconds: u32, rings: [Ring; 3] }
 
 pub table FormatError | message: LogLine {
   not_statistics      | "not a statistics file"
-  empty_ring          | "its header gives a ring no slots"
-  wrong_size          | "its size doesn't match its header"
+  empty_ring          | "the file's header gives a ring no slots"
+  wrong_size          | "the file's size doesn't match its header"
 }
 
 pub fn StatsFile.parse(image: [u8]) -> StatsFile {

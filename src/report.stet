@@ -1,0 +1,85 @@
+// The text that the command prints.
+import ./audit { Audit, Mismatch }
+import ./periods { Period, Resolution }
+import ./reconcile { Disagreement }
+import ./slots { Tally }
+import ./timeline { Row }
+
+const no_value = "-"
+
+fn format_time(time: Int) -> Text {
+  with_seconds = "{Moment.from_seconds(time * 60)}"
+  "{with_seconds.cut_last(':').0}Z"
+}
+
+fn format_period(period: Period) -> Text {
+  "{period.resolution.name} {format_time(period.start())}"
+}
+
+fn format_amount(requests: i128, minutes: Int) -> Text {
+  "{requests} in {minutes.with_noun("minute", "minutes")}"
+}
+
+fn is_partial(period: Period, total: Tally) -> Bool { total.minutes < period.resolution.minutes }
+
+// Nobody counted the requests of the missing minutes, so a partial total is only a lower bound.
+fn format_requests(period: Period, total: Tally) -> Text {
+  if is_partial(period, total) { ">={total.requests}" } else { "{total.requests}" }
+}
+
+fn format_coverage(period: Period, total: Tally) -> Text {
+  if not is_partial(period, total) { return "complete" }
+  "partial, {total.minutes} of {period.resolution.minutes} minutes"
+}
+
+fn timeline_line(from: Str, until: Str, ring: Str, requests: Str, status: Str) -> Text {
+  "{from.pad_end(17)}  {until.pad_end(17)}  {ring.pad_end(6)}  {requests.pad_start(10)}  {status}\n"
+}
+
+pub fn timeline_table(rows: [Row], disagreements: [Disagreement]) -> Text {
+  disputed = Set.of(disagreements.map(found => found.period))
+  var text = timeline_line("FROM", "UNTIL", "RING", "REQUESTS", "STATUS")
+  for row in rows {
+    (from, until) = (format_time(row.start()), format_time(row.end()))
+    text.add(match row {
+      :gap(_, _) => timeline_line(from, until, no_value, no_value, "no data")
+      :total(period, total) => {
+        var status = format_coverage(period, total)
+        if Resolution.all.any(ring => disputed.has(Period.containing(ring, period.start()))) {
+          status.add(", disputed")
+        }
+
+        timeline_line(from, until, period.resolution.name, format_requests(period, total), status)
+      }
+    })
+  }
+
+  text
+}
+
+// Returns a line for each problem.
+pub fn problems(audit: Audit) -> List<Text> {
+  audit.damaged.map(period => "{format_period(period)} is damaged")
+    + audit.disagreements.map(describe_disagreement)
+    + audit.mismatches.map(describe_mismatch)
+}
+
+fn describe_disagreement(found: Disagreement) -> Text {
+  stated = format_amount(found.total.requests, found.total.minutes)
+  var finer = format_amount(found.finer.requests, found.finer.minutes)
+  if found.finer.unknown_minutes > 0 {
+    finer.add(", with {found.finer.unknown_minutes} more unknown")
+  }
+
+  "{format_period(found.period)} counts {stated}, but finer rings count {finer}"
+}
+
+fn describe_mismatch(found: Mismatch) -> Text {
+  stated = format_amount(found.total.requests, found.total.minutes)
+  old_reading = match found.old_row {
+    some(row) => "{format_amount(row.requests, row.minutes)} at time {row.start_seconds}"
+    none => "no such row"
+  }
+
+  "{format_period(found.period)} counts {stated}, but the old reader has {old_reading}"
+}
