@@ -5,15 +5,24 @@ import glue
 import io
 import system
 import ./audit { Audit }
+import ./periods { Resolution }
 import ./report
 import ./stats_file { FormatError, StatsFile }
 import ./timeline
 
 // Reads a file of minute, hour and day request totals.
 type Command =
-  | timeline(file: cli.File)  // print one history from all three rings
+  | timeline(file: cli.File)                // print one history from all three rings
+  | ring(file: cli.File, ring: Resolution)  // print one ring, and say which slots are stale
+  | check(file: cli.File)                   // count the stale slots and the problems
 
 Command is cli.Cli
+
+fn Command.path(self) -> Path {
+  match self {
+    :timeline(file) | :ring(file, _) | :check(file) => file.path()
+  }
+}
 
 // The updater writes in place while it holds the file's lock. Without waiting for that, half of an
 // update would look like rings that disagree.
@@ -25,11 +34,14 @@ fn read_image(path: Path) -> List<u8> {
 
 // Prints the command's output, and returns the file's problems.
 fn run(command: Command) -> List<Text> {
-  :timeline(input) = command
-  image = read_image(input.path())
+  image = read_image(command.path())
   file = StatsFile.parse(image)
   findings = Audit.of(file, image)
-  output = report.timeline_table(timeline.assemble(file), findings.disagreements)
+  output = match command {
+    :timeline(_) => report.timeline_table(timeline.assemble(file), findings.disagreements)
+    :ring(_, resolution) => report.ring_table(file.ring(resolution))
+    :check(_) => report.summary(file, findings)
+  }
 
   io.with_stdout(add => add(output))
   report.problems(findings)

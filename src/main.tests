@@ -50,6 +50,55 @@ test "a disagreement is reported, and only its rows are disputed" with scenarios
   })
 }
 
+test "a ring's stale slots are named, and their counts are withheld" with scenarios {
+  stdout = """
+    FROM                 REQUESTS  STATUS
+    2027-01-04T22:00Z           -  stale, left from 2027-01-03T10:00Z
+    2027-01-04T23:00Z           -  stale, left from 2027-01-03T11:00Z
+    2027-01-05T00:00Z         >=0  partial, 45 of 60 minutes
+    2027-01-05T01:00Z           -  stale, left from 2027-01-03T07:00Z
+    2027-01-05T02:00Z         300  complete
+    2027-01-05T03:00Z         >=5  partial, 2 of 60 minutes
+
+    """
+  with_file(eventful(), () => {
+    expect run_command("ring stats hour") == CommandResult { stdout }
+    expect run_command("ring stats day").stdout.lines()[1]
+      == "2027-01-01T00:00Z           -  unused"
+    expect run_command("ring stats week").exit_code == 2
+  })
+}
+
+test "check counts each ring's slots, and outages don't fail it" with scenarios {
+  stdout = """
+    last update: 2027-01-05T03:02Z
+    minute slots: 4 live, 1 stale, 0 unused, 0 damaged
+    hour slots: 3 live, 3 stale, 0 unused, 0 damaged
+    day slots: 3 live, 0 stale, 2 unused, 0 damaged
+    totals that disagree between rings: 0
+    live slots that differ from the old reader: 0
+
+    """
+  with_file(eventful(), () => {
+    expect run_command("check stats") == CommandResult { stdout }
+  })
+}
+
+test "every command reports damage, and still prints what it can" with scenarios {
+  var sample = eventful()
+  sample.damage(:day, at(3, 0, 0))
+  (command, line) = each(
+    ("timeline stats", "2027-01-03T00:00Z  2027-01-05T00:00Z  -                -  no data"),
+    ("ring stats day", "2027-01-03T00:00Z           -  damaged"),
+    ("check stats", "day slots: 2 live, 0 stale, 2 unused, 1 damaged"),
+  )
+  with_file(sample, () => {
+    outcome = run_command(command)
+    expect outcome.exit_code == 1 and outcome.stdout.lines().has(line)
+    expect outcome.stderr == "rollstat: day 2027-01-03T00:00Z is damaged\n"
+  })
+}
+
 test "a file that can't be read gives no output" with scenarios {
   sample = eventful()
   with_file(sample, () => {

@@ -2,7 +2,8 @@
 import ./audit { Audit, Mismatch }
 import ./periods { Period, Resolution }
 import ./reconcile { Disagreement }
-import ./slots { Tally }
+import ./slots { Slot, Tally }
+import ./stats_file { StatsFile }
 import ./timeline { Row }
 
 const no_value = "-"
@@ -55,6 +56,52 @@ pub fn timeline_table(rows: [Row], disagreements: [Disagreement]) -> Text {
   }
 
   text
+}
+
+fn ring_line(from: Str, requests: Str, status: Str) -> Text {
+  "{from.pad_end(17)}  {requests.pad_start(10)}  {status}\n"
+}
+
+pub fn ring_table(ring: [(Period, Slot)]) -> Text {
+  var text = ring_line("FROM", "REQUESTS", "STATUS")
+  for (period, slot) in ring {
+    from = format_time(period.start())
+    text.add(match slot {
+      :live(total) =>
+        ring_line(from, format_requests(period, total), format_coverage(period, total))
+      :stale(earlier) =>
+        ring_line(from, no_value, "stale, left from {format_time(earlier.start())}")
+      :unused => ring_line(from, no_value, "unused")
+      :damaged => ring_line(from, no_value, "damaged")
+    })
+  }
+
+  text
+}
+
+pub fn summary(file: StatsFile, audit: Audit) -> Text {
+  var text = "last update: {format_time(file.newest(:minute).start())}\n"
+  for resolution in Resolution.all {
+    text.add("{resolution.name} slots: {count_slots(file.ring(resolution))}\n")
+  }
+
+  text.add("totals that disagree between rings: {audit.disagreements.size}\n")
+  text.add("live slots that differ from the old reader: {audit.mismatches.size}\n")
+  text
+}
+
+fn count_slots(ring: [(Period, Slot)]) -> Text {
+  var live = 0, stale = 0, unused = 0, damaged = 0
+  for (_, slot) in ring {
+    match slot {
+      :live(_) => live += 1
+      :stale(_) => stale += 1
+      :unused => unused += 1
+      :damaged => damaged += 1
+    }
+  }
+
+  "{live} live, {stale} stale, {unused} unused, {damaged} damaged"
 }
 
 // Returns a line for each problem.
