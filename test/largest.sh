@@ -1,0 +1,34 @@
+#!/bin/sh
+# Reads the largest file that the format allows, with as many slots live as its times can reach.
+set -eu
+. "$(dirname "$0")/helpers.sh"
+
+# One update a day from 1970, then one an hour, and then one a minute until the times end in 2106.
+awk 'BEGIN {
+  end = 71582789
+  for (minute = 1; minute < end; minute += step) {
+    printf "%.0f %d\n", minute * 60, minute % 1000
+    step = end - minute > 4000000 ? 1440 : end - minute > 70000 ? 60 : 1
+  }
+}' > updates
+./rstat create stats 65535 65535 65535
+split -l 5000 updates batch.
+for batch in batch.*; do ./rstat update stats $(cat "$batch"); done
+
+expect_exit 0 "$PROGRAM" check stats
+expect_text out 'minute slots: 65535 live'
+expect_text out 'hour slots: 65535 live'
+expect_text out 'day slots: 49711 live'
+
+# The two commands print the same counts.
+for ring in minute hour day; do
+  ./rstat read stats $ring | awk '$2 > 0 { print $3 }' > expected
+  expect_exit 0 "$PROGRAM" ring stats $ring
+  awk 'NR > 1 && $2 != "-" { sub(">=", "", $2); print $2 }' out | cmp expected -
+done
+
+# Each row starts where the last one ended, and every request is counted exactly once.
+expect_exit 0 "$PROGRAM" timeline stats
+awk 'NR > 2 && $1 != end { print "out of place: " $0; exit 1 } { end = $2 }' out
+awk '{ sum += $2 } END { printf "%.0f\n", sum }' updates > expected
+awk 'NR > 1 && $4 != "-" { sub(">=", "", $4); sum += $4 } END { printf "%.0f\n", sum }' out | diff expected -
