@@ -84,6 +84,12 @@ test "check counts each ring's slots, and outages don't fail it" with scenarios 
   })
 }
 
+test "a new file has no last update" with scenarios {
+  with_file(Sample(1, 1, 1), () => {
+    expect run_command("check stats").stdout.starts_with("last update: never\n")
+  })
+}
+
 test "every command reports damage, and still prints what it can" with scenarios {
   var sample = eventful()
   sample.damage(:day, at(3, 0, 0))

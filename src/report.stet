@@ -80,7 +80,8 @@ pub fn ring_table(ring: [(Period, Slot)]) -> Text {
 }
 
 pub fn summary(file: StatsFile, audit: Audit) -> Text {
-  var text = "last update: {format_time(file.newest(:minute).start())}\n"
+  updated = if file.was_updated() { format_time(file.newest(:minute).start()) } else { "never" }
+  var text = "last update: {updated}\n"
   for resolution in Resolution.all {
     text.add("{resolution.name} slots: {count_slots(file.ring(resolution))}\n")
   }

@@ -49,6 +49,8 @@ fn read_ring(edit input: cursor.Cursor, size: u16) -> Ring {
   ring
 }
 
+pub fn StatsFile.was_updated(self) -> Bool { @updated_seconds != 0 }
+
 // The period of the last update, which may not be over yet.
 pub fn StatsFile.newest(self, resolution: Resolution) -> Period {
   Period.containing(resolution, Int(@updated_seconds) / 60)
