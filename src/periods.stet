@@ -9,7 +9,10 @@ pub table Resolution | minutes: Int {
 }
 
 // One minute, hour or day. Number 0 is the first of 1970.
-pub data Period { resolution: Resolution, number: Int }
+pub data Period { resolution: Resolution, number: Number }
+
+// A file's times are 32-bit seconds, so they're well within this. A long ring reaches before 1970.
+pub type Number = Int where -(1 << 32) <= it <= 1 << 32
 
 pub fn Period.containing(resolution: Resolution, time: Int) -> Period {
   claim result.resolution == resolution and result.start() <= time < result.end()

@@ -1,7 +1,7 @@
 // Stitches the three rings into one history.
 import ./periods { Period, Resolution }
 import ./reconcile
-import ./slots { Tally }
+import ./slots { Slot, Tally }
 import ./stats_file { StatsFile }
 
 // A total can only be given for a whole period, and a gap has no number at all.
@@ -35,10 +35,32 @@ fn total_starting_at(file: StatsFile, time: Int, resolution: Resolution) -> Row?
   Row.total(period, try needed_total(file, period))
 }
 
+spec fn has_no_overlap(rows: [Row]) -> Bool {
+  every later in 0..rows.size {
+    rows[later].start() < rows[later].end()
+      and every earlier in 0..later { rows[earlier].end() <= rows[later].start() }
+  }
+}
+
+spec fn is_unbroken(rows: [Row]) -> Bool {
+  every index in 1..rows.size { rows[index - 1].end() == rows[index].start() }
+}
+
 // Returns the rows from the oldest total that can be trusted to the last update.
 pub fn assemble(file: StatsFile) -> List<Row> {
+  // No moment is covered twice, and none is skipped.
+  claim has_no_overlap(result) and is_unbroken(result)
+
+  // Nothing is invented: each total is the one in its own period's live slot.
+  claim every row in result {
+    if row is :total(period, total) { file.slot(period) == Slot.live(total) }
+  }
+
   var rows = List<Row>(), time = file.start()
   while time < file.end() {
+    invariant has_no_overlap(rows) and is_unbroken(rows)
+    invariant every row in rows { row.end() <= time }
+
     next = total_starting_at(file, time, :day)
       else total_starting_at(file, time, :hour)
       else total_starting_at(file, time, :minute)
