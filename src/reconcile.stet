@@ -1,6 +1,6 @@
 // Compares each total with what the finer rings say about its period. They may have overwritten
 // part of that period, so the test is whether the rest could make up the difference.
-import ./periods { Period, Resolution }
+import ./periods { Number, Period, Resolution }
 import ./slots { Tally }
 import ./stats_file { StatsFile }
 
@@ -12,6 +12,9 @@ pub data Evidence {
 }
 
 pub data Disagreement { period: Period, total: Tally, finer: Evidence }
+
+// The most minutes that can have been recorded.
+pub spec fn Evidence.max_minutes(self) -> Int { @minutes + @unknown_minutes }
 
 fn Evidence.add(edit self, part: Evidence) {
   @minutes += part.minutes
@@ -42,8 +45,42 @@ fn stated_total(file: StatsFile, period: Period) -> Tally? {
   }
 }
 
+spec fn has_no_missed_minute(file: StatsFile, start: Int, end: Int) -> Bool {
+  every number: Number {
+    if start <= number < end { not file.is_missed(Period { resolution: :minute, number }) }
+  }
+}
+
+spec fn has_no_live_minute(file: StatsFile, start: Int, end: Int) -> Bool {
+  every number: Number {
+    if start <= number < end { not file.is_live(Period { resolution: :minute, number }) }
+  }
+}
+
+// An hour that has a live minute wasn't missed, whatever its own slot says.
+spec fn has_no_missed_hour(file: StatsFile, first: Int, end: Int) -> Bool {
+  every number: Number {
+    if first <= number < end and file.is_missed(Period { resolution: :hour, number }) {
+      not has_no_live_minute(file, number * 60, (number + 1) * 60)
+    }
+  }
+}
+
+// No finer ring shows an outage inside the period.
+pub spec fn has_no_outage(file: StatsFile, period: Period) -> Bool {
+  number = period.number
+  match period.resolution {
+    :minute => true
+    :hour => has_no_missed_minute(file, number * 60, (number + 1) * 60)
+    :day => has_no_missed_minute(file, number * 1440, (number + 1) * 1440)
+      and has_no_missed_hour(file, number * 24, (number + 1) * 24)
+  }
+}
+
 // What the rings that are finer than a period's own say about it.
 pub fn finer_evidence(file: StatsFile, period: Period) -> Evidence {
+  claim result.max_minutes() < period.resolution.minutes or has_no_outage(file, period)
+
   match period.resolution {
     :minute => Evidence { unknown_minutes: 1 }
     :hour => add_up_minutes(file, period.number)
@@ -52,20 +89,41 @@ pub fn finer_evidence(file: StatsFile, period: Period) -> Evidence {
 }
 
 fn add_up_minutes(file: StatsFile, hour: Int) -> Evidence {
+  claim result.max_minutes() <= 60 and result.unknown_minutes >= 0
+  claim result.max_minutes() < 60 or has_no_missed_minute(file, hour * 60, (hour + 1) * 60)
+  claim if has_no_live_minute(file, hour * 60, (hour + 1) * 60) {
+    result.minutes == 0 and result.requests == 0
+  }
+
   // Most hours are older than the whole minute ring.
   if (hour + 1) * 60 <= file.oldest(:minute).number { return Evidence { unknown_minutes: 60 } }
 
   var sum = Evidence {}
   for number in hour * 60..(hour + 1) * 60 {
+    invariant sum.max_minutes() <= number - hour * 60 and sum.unknown_minutes >= 0
+    invariant sum.max_minutes() < number - hour * 60
+      or has_no_missed_minute(file, hour * 60, number)
+    invariant if has_no_live_minute(file, hour * 60, number) {
+      sum.minutes == 0 and sum.requests == 0
+    }
+
     sum.add(settle(file, Period { resolution: :minute, number }, Evidence { unknown_minutes: 1 }))
   }
 
   sum
 }
 
-fn add_up_hours(file: StatsFile, day: Int) -> Evidence {
+fn add_up_hours(file: StatsFile, day: Number) -> Evidence {
+  claim result.max_minutes() < 1440 or has_no_outage(file, Period { resolution: :day, number: day })
+
   var sum = Evidence {}
   for number in day * 24..(day + 1) * 24 {
+    invariant sum.max_minutes() <= (number - day * 24) * 60
+    invariant if sum.max_minutes() == (number - day * 24) * 60 {
+      has_no_missed_minute(file, day * 1440, number * 60)
+        and has_no_missed_hour(file, day * 24, number)
+    }
+
     sum.add(settle(file, Period { resolution: :hour, number }, add_up_minutes(file, number)))
   }
 

@@ -78,6 +78,13 @@ pub fn StatsFile.slot(self, period: Period) -> Slot? {
   slots.classify(ring[period.number.floor_mod(ring.size)], period, ring.size)
 }
 
+pub spec fn StatsFile.is_live(self, period: Period) -> Bool { @slot(period) is some(:live(_)) }
+
+// The period's own ring shows an outage there.
+pub spec fn StatsFile.is_missed(self, period: Period) -> Bool {
+  @slot(period) is some(:stale(_)) | some(:unused)
+}
+
 // Lists a ring's slots, oldest first.
 pub fn StatsFile.ring(self, resolution: Resolution) -> List<(Period, Slot)> {
   List.filled_by(@rings[Int(resolution)].size, index => {

@@ -56,6 +56,13 @@ pub fn assemble(file: StatsFile) -> List<Row> {
     if row is :total(period, total) { file.slot(period) == Slot.live(total) }
   }
 
+  // An outage is never passed off as traffic: a total that spans one admits to missing minutes.
+  claim every row in result {
+    if row is :total(period, total) {
+      total.minutes < period.resolution.minutes or reconcile.has_no_outage(file, period)
+    }
+  }
+
   var rows = List<Row>(), time = file.start()
   while time < file.end() {
     invariant has_no_overlap(rows) and is_unbroken(rows)
