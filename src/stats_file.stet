@@ -4,11 +4,12 @@ import ./periods { Period, Resolution }
 import ./slots { Record, Slot }
 
 const magic = "RSTAT1"
+const max_slots = 0xffff  // The header gives a ring's size as a u16.
 
-// A header and three rings of the most slots that it can give, at 16 bytes each.
-pub const max_size = 16 + 3 * 0xffff * 16
+// The header and each slot take 16 bytes.
+pub const max_size = 16 + 3 * max_slots * 16
 
-type Ring = List<Record> where it.size > 0
+type Ring = List<Record> where 1 <= it.size <= max_slots
 
 pub type StatsFile { updated_seconds: u32, rings: [Ring; 3] }
 
@@ -71,6 +72,17 @@ pub fn StatsFile.end(self) -> Int { @newest(:minute).end() }
 
 // Returns none if the period is outside its ring.
 pub fn StatsFile.slot(self, period: Period) -> Slot? {
+  claim never panics
+
+  // A live total is stored in that period's ring, with that period's time.
+  claim if result is some(:live(total)) {
+    any record in @rings[Int(period.resolution)] {
+      record.start_seconds == period.start() * 60
+        and record.minutes == total.minutes
+        and record.requests == total.requests
+    }
+  }
+
   resolution = period.resolution
   if not (@oldest(resolution).number <= period.number <= @newest(resolution).number) { return none }
 

@@ -1,5 +1,5 @@
 // Stitches the three rings into one history.
-import ./periods { Period, Resolution }
+import ./periods { Number, Period, Resolution }
 import ./reconcile
 import ./slots { Slot, Tally }
 import ./stats_file { StatsFile }
@@ -46,6 +46,18 @@ spec fn is_unbroken(rows: [Row]) -> Bool {
   every index in 1..rows.size { rows[index - 1].end() == rows[index].start() }
 }
 
+spec fn keeps_live_minutes(file: StatsFile, rows: [Row], until: Int) -> Bool {
+  every number: Number {
+    if number < until and file.is_live(Period { resolution: :minute, number }) {
+      rows.size > 0
+        and rows[0].start() <= number < rows[rows.size - 1].end()
+        and every row in rows {
+          if row is :gap(start, end) { not (start <= number < end) }
+        }
+    }
+  }
+}
+
 // Returns the rows from the oldest total that can be trusted to the last update.
 pub fn assemble(file: StatsFile) -> List<Row> {
   // No moment is covered twice, and none is skipped.
@@ -63,10 +75,14 @@ pub fn assemble(file: StatsFile) -> List<Row> {
     }
   }
 
+  // Every live minute is inside the timeline, and not in a gap.
+  claim keeps_live_minutes(file, result, file.end())
+
   var rows = List<Row>(), time = file.start()
   while time < file.end() {
     invariant has_no_overlap(rows) and is_unbroken(rows)
     invariant every row in rows { row.end() <= time }
+    invariant keeps_live_minutes(file, rows, time)
 
     next = total_starting_at(file, time, :day)
       else total_starting_at(file, time, :hour)
