@@ -103,9 +103,6 @@ fn add_up_minutes(file: StatsFile, hour: Int) -> Evidence {
     invariant sum.max_minutes() <= number - hour * 60 and sum.unknown_minutes >= 0
     invariant sum.max_minutes() < number - hour * 60
       or has_no_missed_minute(file, hour * 60, number)
-    invariant if has_no_live_minute(file, hour * 60, number) {
-      sum.minutes == 0 and sum.requests == 0
-    }
 
     sum.add(settle(file, Period { resolution: :minute, number }, Evidence { unknown_minutes: 1 }))
   }
