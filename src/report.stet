@@ -33,6 +33,12 @@ fn format_coverage(period: Period, total: Tally) -> Text {
   "partial, {total.minutes} of {period.resolution.minutes} minutes"
 }
 
+fn is_inside_any(period: Period, outer: Set<Period>) -> Bool {
+  Resolution.all.any(ring => {
+    ring.minutes > period.resolution.minutes and outer.has(Period.containing(ring, period.start()))
+  })
+}
+
 fn timeline_line(from: Str, until: Str, ring: Str, requests: Str, status: Str) -> Text {
   "{from.pad_end(17)}  {until.pad_end(17)}  {ring.pad_end(6)}  {requests.pad_start(10)}  {status}\n"
 }
@@ -46,10 +52,7 @@ pub fn timeline_table(rows: [Row], disagreements: [Disagreement]) -> Text {
       :gap(_, _) => timeline_line(from, until, no_value, no_value, "no data")
       :total(period, total) => {
         var status = format_coverage(period, total)
-        if Resolution.all.any(ring => disputed.has(Period.containing(ring, period.start()))) {
-          status.add(", disputed")
-        }
-
+        if is_inside_any(period, disputed) { status.add(", disputed") }
         timeline_line(from, until, period.resolution.name, format_requests(period, total), status)
       }
     })
