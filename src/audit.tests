@@ -31,3 +31,10 @@ test "any difference from the old reader is reported" {
   expect compare(sample.file().ring(:minute), rows).map(found => found.period.start())
     == [at(5, 10, 29)]
 }
+
+test "the audit asks the old reader for every ring, and keeps what differs" {
+  for _ in Resolution.all { Legacy.read_ring.answer_next([]) }
+  mismatches = audit_of(steady()).mismatches
+  expect Resolution.all.map(ring => mismatches.count(found => found.period.resolution == ring))
+    == [120, 30, 3]
+}
