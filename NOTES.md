@@ -20,3 +20,19 @@
 
 ## Other rules
 - Hours and days are in UTC.
+- An hour or a day is shown whole only if it counted minutes that the finer rings have lost, by
+  overwriting or damage. Its surviving finer slots are then left out, and never subtracted from it.
+- A total disagrees if the finer rings count other requests or minutes in its period, and their
+  overwritten or damaged slots can't make up the difference. A stale or unused slot counts as
+  nothing recorded.
+- A total that disagrees is left out of the timeline, and every total shown inside its period is
+  marked as disputed. `ring` still prints it as it's stored.
+- "no data" means an outage, unless damage or a disagreement is reported for that time.
+- A slot is damaged if the updater can't have written it: its time is later than its place in the
+  ring or belongs in another slot, or its total is impossible. Damage is a problem, and exits with 1.
+- An outage in a ring's first lap leaves unused slots and not stale ones. The timeline treats both alike.
+- The timeline starts at its oldest total, so an outage before that isn't in it.
+- The hour and day of the last update are partial until they're over. If one stands in for a
+  damaged slot, its row runs to the end of its period, past the last update.
+- The command waits for the updater's lock for as long as it's held, and never changes the file.
+- The updater takes one count for each minute, and refuses a minute that isn't after the last one.
