@@ -1,6 +1,7 @@
 // These tests run the real main, and the real C reader, on a simulated machine.
 import server/scenarios { CommandResult, run_command, start_command, write_file }
 import ./fixtures { Sample, at }
+import ./legacy { Legacy }
 
 fn with_file(sample: Sample, scene: fn()) {
   scenarios.run(main, autostart: false, files: [("stats", sample.image)], scene)
@@ -35,6 +36,27 @@ test "the timeline tells outages from quiet periods" with scenarios {
   })
 }
 
+test "an outage of one minute makes its hour and its day partial" with scenarios {
+  var sample = Sample(1, 2, 3)
+  sample.record(at(3, 0, 0), at(4, 23, 59), 1)
+  sample.record(at(5, 0, 1), at(5, 1, 1), 1)
+  stdout = """
+    FROM               UNTIL              RING      REQUESTS  STATUS
+    2027-01-03T00:00Z  2027-01-04T00:00Z  day           1440  complete
+    2027-01-04T00:00Z  2027-01-05T00:00Z  day         >=1439  partial, 1439 of 1440 minutes
+    2027-01-05T00:00Z  2027-01-05T01:00Z  hour          >=59  partial, 59 of 60 minutes
+    2027-01-05T01:00Z  2027-01-05T01:01Z  minute           1  complete
+
+    """
+  with_file(sample, () => {
+    expect run_command("timeline stats") == CommandResult { stdout }
+    expect run_command("ring stats day").stdout.lines()[2]
+      == "2027-01-04T00:00Z      >=1439  partial, 1439 of 1440 minutes"
+    expect run_command("ring stats hour").stdout.lines()[1]
+      == "2027-01-05T00:00Z        >=59  partial, 59 of 60 minutes"
+  })
+}
+
 test "a disagreement is reported, and only its rows are disputed" with scenarios {
   var sample = eventful()
   sample.overwrite(:hour, at(5, 3, 0), 2, 6)
@@ -47,6 +69,51 @@ test "a disagreement is reported, and only its rows are disputed" with scenarios
       "2027-01-05T03:00Z  2027-01-05T03:01Z  minute           5  complete, disputed",
       "2027-01-05T03:02Z  2027-01-05T03:03Z  minute           0  complete, disputed",
     ]
+  })
+}
+
+test "every hour and minute of a day that disagrees is disputed" with scenarios {
+  var sample = eventful()
+  sample.overwrite(:day, at(5, 0, 0), 107, 306)
+  stdout = """
+    FROM               UNTIL              RING      REQUESTS  STATUS
+    2027-01-02T00:00Z  2027-01-03T00:00Z  day           2880  complete
+    2027-01-03T00:00Z  2027-01-04T00:00Z  day         >=1440  partial, 720 of 1440 minutes
+    2027-01-04T00:00Z  2027-01-05T00:00Z  -                -  no data
+    2027-01-05T00:00Z  2027-01-05T01:00Z  hour           >=0  partial, 45 of 60 minutes, disputed
+    2027-01-05T01:00Z  2027-01-05T02:00Z  -                -  no data
+    2027-01-05T02:00Z  2027-01-05T03:00Z  hour           300  complete, disputed
+    2027-01-05T03:00Z  2027-01-05T03:01Z  minute           5  complete, disputed
+    2027-01-05T03:01Z  2027-01-05T03:02Z  -                -  no data
+    2027-01-05T03:02Z  2027-01-05T03:03Z  minute           0  complete, disputed
+
+    """
+  stderr = "rollstat: day 2027-01-05T00:00Z counts 306 in 107 minutes, "
+    + "but finer rings count 305 in 107 minutes\n"
+  with_file(sample, () => {
+    expect run_command("timeline stats") == CommandResult { exit_code: 1, stdout, stderr }
+    expect run_command("check stats").stdout.contains("totals that disagree between rings: 1\n")
+  })
+}
+
+test "every command reports a difference from the old reader, in any ring" with scenarios {
+  sample = eventful()
+  command = each("timeline stats", "ring stats day", "check stats")
+  (wrong_ring, slot) = each(
+    (Resolution.minute, "minute 2027-01-05T03:02Z counts 0 in 1 minute"),
+    (Resolution.hour, "hour 2027-01-05T03:00Z counts 5 in 2 minutes"),
+    (Resolution.day, "day 2027-01-05T00:00Z counts 305 in 107 minutes"),
+  )
+
+  var answers = Resolution.all.map(ring => Legacy.read_ring(sample.image, ring))
+  _ = answers[Int(wrong_ring)].pop()
+  for rows in answers { Legacy.read_ring.answer_next(rows) }
+
+  with_file(sample, () => {
+    outcome = run_command(command)
+    expect outcome.exit_code == 1
+    expect outcome.stderr == "rollstat: {slot}, but the old reader has no such row\n"
+    expect outcome.stdout.ends_with("differ from the old reader: 1\n") == (command == "check stats")
   })
 }
 
