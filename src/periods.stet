@@ -25,6 +25,15 @@ pub fn Period.start(self) -> Int { @number * @resolution.minutes }
 // The first minute after the period.
 pub fn Period.end(self) -> Int { @start() + @resolution.minutes }
 
+// Most claims are worded in these terms, so a slip in one would change those claims too.
+pub proof fn periods_have_their_usual_lengths(period: Period) {
+  claim match period.resolution {
+    :minute => period.start() == period.number and period.end() == period.number + 1
+    :hour => period.start() == period.number * 60 and period.end() == (period.number + 1) * 60
+    :day => period.start() == period.number * 1440 and period.end() == (period.number + 1) * 1440
+  }
+}
+
 expect Period.containing(:hour, 119) == Period { resolution: :hour, number: 1 }
 expect Period.containing(:hour, 120).start() == 120
 expect Period.containing(:day, -1).end() == 0

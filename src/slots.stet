@@ -24,23 +24,35 @@ pub fn is_possible(minutes: Int, requests: Int) -> Bool {
   0 <= requests <= minutes * max_requests_per_minute
 }
 
+// The updater could have left this in a slot after its last update for that period.
+pub spec fn Record.is_total_of(self, period: Period) -> Bool {
+  @start_seconds == period.start() * 60
+    and 1 <= @minutes <= period.resolution.minutes
+    and @requests <= @minutes * 0xffff_ffff
+}
+
 pub fn classify(record: Record, period: Period, ring_size: Int) -> Slot {
   require ring_size > 0
 
-  // A live slot was written for this very period, and its numbers are the stored ones.
+  // A slot is live exactly when it has this very period's total, and its numbers are the stored
+  // ones.
+  claim (result is :live(_)) == record.is_total_of(period)
   claim if result is :live(tally) {
-    record.start_seconds == period.start() * 60
-      and tally.minutes == record.minutes
-      and tally.requests == record.requests
-      and 1 <= tally.minutes <= period.resolution.minutes
+    tally.minutes == record.minutes and tally.requests == record.requests
   }
 
-  // Every total that the updater could have written for this period is live.
-  claim if record.start_seconds == period.start() * 60
-      and 1 <= record.minutes <= period.resolution.minutes
-      and record.requests <= record.minutes * 0xffff_ffff {
-    result is :live(_)
+  // It's stale exactly when it has the total of a period that's a whole number of laps earlier.
+  claim every earlier: Period {
+    (result == Slot.stale(earlier))
+      == (earlier.resolution == period.resolution
+        and earlier.number < period.number
+        and (period.number - earlier.number) % ring_size == 0
+        and record.is_total_of(earlier))
   }
+
+  // It's unused exactly when it's all zeros. That leaves everything else as damage.
+  claim (result is :unused)
+    == (record.start_seconds == 0 and record.minutes == 0 and record.requests == 0)
 
   if record == Record { start_seconds: 0, minutes: 0, requests: 0 } { return :unused }
 

@@ -52,8 +52,15 @@ fn read_ring(edit input: cursor.Cursor, size: u16) -> Ring {
 
 pub fn StatsFile.was_updated(self) -> Bool { @updated_seconds != 0 }
 
+pub spec fn StatsFile.ring_size(self, resolution: Resolution) -> Int {
+  @rings[Int(resolution)].size
+}
+
 // The period of the last update, which may not be over yet.
 pub fn StatsFile.newest(self, resolution: Resolution) -> Period {
+  claim result.resolution == resolution
+  claim result.start() * 60 <= @updated_seconds < result.end() * 60
+
   Period.containing(resolution, Int(@updated_seconds) / 60)
 }
 
@@ -73,6 +80,17 @@ pub fn StatsFile.end(self) -> Int { @newest(:minute).end() }
 // Returns none if the period is outside its ring.
 pub fn StatsFile.slot(self, period: Period) -> Slot? {
   claim never panics
+
+  // A ring has a slot for the period of the last update, and for as many before it as fit.
+  claim (result is not none)
+    == (0 <= @newest(period.resolution).number - period.number < @ring_size(period.resolution))
+
+  // That's the slot that the updater writes for the period.
+  claim if result is some(slot) {
+    size = @ring_size(period.resolution)
+    slot
+      == slots.classify(@rings[Int(period.resolution)][period.number.floor_mod(size)], period, size)
+  }
 
   // A live total is stored in that period's ring, with that period's time.
   claim if result is some(:live(total)) {
@@ -99,6 +117,14 @@ pub spec fn StatsFile.is_missed(self, period: Period) -> Bool {
 
 // Lists a ring's slots, oldest first.
 pub fn StatsFile.ring(self, resolution: Resolution) -> List<(Period, Slot)> {
+  // It has every slot once, up to the last update's.
+  claim result.size == @ring_size(resolution)
+  claim every index, (period, slot) in result {
+    period.resolution == resolution
+      and period.number == @newest(resolution).number - result.size + 1 + index
+      and @slot(period) == slot
+  }
+
   List.filled_by(@rings[Int(resolution)].size, index => {
     period = Period { resolution, number: @oldest(resolution).number + index }
     (period, @slot(period) else panic("a ring has a slot for each period from its oldest on"))
