@@ -19,7 +19,42 @@ pub table FormatError | message: LogLine {
   wrong_size          | "the file's size doesn't match its header"
 }
 
+// The next four functions give the layout by its offsets, as legacy/rstat.h does.
+spec fn size_in_header(image: [u8], ring: Int) -> Int { image.le16(6 + 2 * ring) else 0 }
+
+spec fn is_well_formed(image: [u8]) -> Bool {
+  (minutes, hours, days) =
+    (size_in_header(image, 0), size_in_header(image, 1), size_in_header(image, 2))
+  image.starts_with("RSTAT1")
+    and minutes > 0
+    and hours > 0
+    and days > 0
+    and image.size == 16 + 16 * (minutes + hours + days)
+}
+
+spec fn is_stored_at(ring: [Record], bytes: [u8], offset: Int) -> Bool {
+  0 <= offset and offset + 16 * ring.size <= bytes.size and every index, record in ring {
+    at = offset + 16 * index
+    bytes.le32(at) == record.start_seconds
+      and bytes.le32(at + 4) == record.minutes
+      and bytes.le64(at + 8) == record.requests
+  }
+}
+
+spec fn StatsFile.is_stored_in(self, image: [u8]) -> Bool {
+  (minutes, hours, days) = (@rings[0], @rings[1], @rings[2])
+  (every ring in 0..3 { @rings[ring].size == size_in_header(image, ring) })
+    and image.le32(12) == @updated_seconds
+    and is_stored_at(minutes, image, 16)
+    and is_stored_at(hours, image, 16 + 16 * minutes.size)
+    and is_stored_at(days, image, 16 + 16 * (minutes.size + hours.size))
+}
+
 pub fn StatsFile.parse(image: [u8]) -> StatsFile {
+  // Every file of the right kind and size is read, and each number comes from its own bytes.
+  claim succeeds == is_well_formed(image)
+  claim if succeeds { result.is_stored_in(image) }
+
   if not image.starts_with(magic) { fail FormatError.not_statistics }
 
   var input = cursor.new(image[magic.size..])
@@ -40,10 +75,20 @@ fn read_file(edit input: cursor.Cursor) -> StatsFile {
 }
 
 fn read_ring(edit input: cursor.Cursor, size: u16) -> Ring {
+  claim succeeds == (size > 0 and 16 * size <= (old input).rest.size)
+  claim if succeeds {
+    result.size == size
+      and is_stored_at(result, (old input).rest, 0)
+      and input.rest == (old input).rest[16 * size..]
+  }
+
   if size == 0 { fail FormatError.empty_ring }
 
   var ring = List<Record>()
-  for _ in 0..size {
+  for index in 0..size {
+    invariant ring.size == index and is_stored_at(ring, (old input).rest, 0)
+    invariant input.rest == (old input).rest[16 * index..]
+
     ring.push(Record { start_seconds: input.le32(), minutes: input.le32(), requests: input.le64() })
   }
 
