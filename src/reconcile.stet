@@ -1,5 +1,6 @@
 // Compares each total with what the finer rings say about its period. They may have overwritten
 // part of that period, so the test is whether the rest could make up the difference.
+import ./agreement { Known, disagrees, known_below }
 import ./periods { Number, Period, Resolution }
 import ./slots { Tally }
 import ./stats_file { StatsFile }
@@ -16,6 +17,10 @@ pub data Disagreement { period: Period, total: Tally, finer: Evidence }
 // The most minutes that can have been recorded.
 pub spec fn Evidence.max_minutes(self) -> Int { @minutes + @unknown_minutes }
 
+pub spec fn Evidence.known(self) -> Known {
+  Known { minutes: @minutes, requests: @requests, unknown_minutes: @unknown_minutes }
+}
+
 fn Evidence.add(edit self, part: Evidence) {
   @minutes += part.minutes
   @requests += part.requests
@@ -23,6 +28,8 @@ fn Evidence.add(edit self, part: Evidence) {
 }
 
 pub fn Evidence.agrees_with(self, total: Tally) -> Bool {
+  claim result == @known().allows(total.minutes, total.requests)
+
   // Where the finer rings hold the whole period, only exactly the same total agrees.
   claim if @unknown_minutes == 0 {
     result == (total.minutes == @minutes and total.requests == @requests)
@@ -79,6 +86,7 @@ pub spec fn has_no_outage(file: StatsFile, period: Period) -> Bool {
 
 // What the rings that are finer than a period's own say about it.
 pub fn finer_evidence(file: StatsFile, period: Period) -> Evidence {
+  claim result.known() == known_below(file, period)
   claim result.max_minutes() < period.resolution.minutes or has_no_outage(file, period)
 
   match period.resolution {
@@ -89,6 +97,7 @@ pub fn finer_evidence(file: StatsFile, period: Period) -> Evidence {
 }
 
 fn add_up_minutes(file: StatsFile, hour: Int) -> Evidence {
+  claim result.known() == agreement.known_of_minutes(file, hour * 60, (hour + 1) * 60)
   claim result.max_minutes() <= 60 and result.unknown_minutes >= 0
   claim result.max_minutes() < 60 or has_no_missed_minute(file, hour * 60, (hour + 1) * 60)
   claim if has_no_live_minute(file, hour * 60, (hour + 1) * 60) {
@@ -100,6 +109,7 @@ fn add_up_minutes(file: StatsFile, hour: Int) -> Evidence {
 
   var sum = Evidence {}
   for number in hour * 60..(hour + 1) * 60 {
+    invariant sum.known() == agreement.known_of_minutes(file, hour * 60, number)
     invariant sum.max_minutes() <= number - hour * 60 and sum.unknown_minutes >= 0
     invariant sum.max_minutes() < number - hour * 60
       or has_no_missed_minute(file, hour * 60, number)
@@ -111,10 +121,12 @@ fn add_up_minutes(file: StatsFile, hour: Int) -> Evidence {
 }
 
 fn add_up_hours(file: StatsFile, day: Number) -> Evidence {
+  claim result.known() == agreement.known_of_hours(file, day * 24, (day + 1) * 24)
   claim result.max_minutes() < 1440 or has_no_outage(file, Period { resolution: :day, number: day })
 
   var sum = Evidence {}
   for number in day * 24..(day + 1) * 24 {
+    invariant sum.known() == agreement.known_of_hours(file, day * 24, number)
     invariant sum.max_minutes() <= (number - day * 24) * 60
     invariant if sum.max_minutes() == (number - day * 24) * 60 {
       has_no_missed_minute(file, day * 1440, number * 60)
@@ -139,7 +151,18 @@ fn settle(file: StatsFile, period: Period, finer: Evidence) -> Evidence {
   finer
 }
 
+// The report gives the slot's own numbers, and what the finer rings count.
+spec fn Disagreement.is_true_of(self, file: StatsFile) -> Bool {
+  @finer.known() == known_below(file, @period) and match file.slot(@period) {
+    some(:live(stored)) => @total == stored
+    else => @total.minutes == 0 and @total.requests == 0
+  }
+}
+
 fn disagreement(file: StatsFile, period: Period) -> Disagreement? {
+  claim (result is not none) == disagrees(file, period)
+  claim if result is some(found) { found.period == period and found.is_true_of(file) }
+
   total = try stated_total(file, period)
   finer = finer_evidence(file, period)
   if finer.agrees_with(total) { none } else { Disagreement { period, total, finer } }
@@ -147,7 +170,33 @@ fn disagreement(file: StatsFile, period: Period) -> Disagreement? {
 
 // Lists the hours and then the days whose totals the finer rings contradict.
 pub fn disagreements(file: StatsFile) -> List<Disagreement> {
-  [Resolution.hour, Resolution.day].flat_map(resolution => {
-    file.ring(resolution).filter_map(((period, _)) => disagreement(file, period))
-  })
+  // Every total that disagrees is found, and no other.
+  claim every period: Period {
+    if disagrees(file, period) {
+      any found in result { found.period == period }
+    }
+  }
+
+  claim every found in result { disagrees(file, found.period) and found.is_true_of(file) }
+
+  disagreements_in(file, :hour) + disagreements_in(file, :day)
+}
+
+fn disagreements_in(file: StatsFile, resolution: Resolution) -> List<Disagreement> {
+  claim every period: Period {
+    if period.resolution == resolution and disagrees(file, period) {
+      any found in result { found.period == period }
+    }
+  }
+
+  claim every found in result { disagrees(file, found.period) and found.is_true_of(file) }
+
+  ring = file.ring(resolution)
+  prove every period: Period {
+    if period.resolution == resolution and disagrees(file, period) {
+      ring[period.number - file.oldest(resolution).number].0 == period
+    }
+  }
+
+  ring.filter_map(((period, _)) => disagreement(file, period))
 }
