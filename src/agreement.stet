@@ -14,7 +14,7 @@ pub spec fn Known.allows(self, minutes: Int, requests: Int) -> Bool {
     and @requests <= requests <= @requests + (minutes - @minutes) * 0xffff_ffff
 }
 
-spec fn slot_at(file: StatsFile, resolution: Resolution, number: Int) -> Slot? {
+pub spec fn slot_at(file: StatsFile, resolution: Resolution, number: Int) -> Slot? {
   file.slot(Period { resolution, number: try Number.of(number) })
 }
 
