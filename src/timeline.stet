@@ -1,4 +1,5 @@
 // Stitches the three rings into one history.
+import ./agreement { disagrees, known_below }
 import ./periods { Number, Period, Resolution }
 import ./reconcile
 import ./slots { Slot, Tally }
@@ -21,9 +22,36 @@ pub fn Row.end(self) -> Int {
   }
 }
 
+spec fn is_trusted(file: StatsFile, period: Period) -> Bool {
+  file.is_live(period) and not disagrees(file, period)
+}
+
+// It counted minutes that the finer rings have lost.
+spec fn is_needed(file: StatsFile, period: Period) -> Bool {
+  is_trusted(file, period)
+    and file.slot(period) is some(:live(total))
+    and total.minutes > known_below(file, period).minutes
+}
+
+pub proof fn a_live_minute_is_needed(file: StatsFile, period: Period) {
+  require period.resolution == :minute and file.is_live(period)
+  claim is_needed(file, period)
+}
+
+// No request is lost by showing the finer data in place of a total that isn't needed.
+pub proof fn finer_data_adds_up_to_what_it_replaces(file: StatsFile, period: Period) {
+  require is_trusted(file, period) and not is_needed(file, period)
+  claim file.slot(period) is some(:live(total))
+    and total.minutes == known_below(file, period).minutes
+    and total.requests == known_below(file, period).requests
+}
+
 // Returns a period's total if it should be shown in place of anything finer. That's when the finer
 // rings don't contradict it, and have lost some of the minutes that it counted.
 fn needed_total(file: StatsFile, period: Period) -> Tally? {
+  claim (result is not none) == is_needed(file, period)
+  claim if result is some(total) { file.slot(period) == Slot.live(total) }
+
   some(:live(total)) = file.slot(period) else return none
   finer = reconcile.finer_evidence(file, period)
   if finer.agrees_with(total) and total.minutes > finer.minutes { total } else { none }
@@ -58,6 +86,18 @@ spec fn keeps_live_minutes(file: StatsFile, rows: [Row], until: Int) -> Bool {
   }
 }
 
+spec fn is_inside_a_total(period: Period, rows: [Row]) -> Bool {
+  any row in rows {
+    row is :total(outer, _) and outer.start() <= period.start() and period.end() <= outer.end()
+  }
+}
+
+spec fn keeps_needed_totals(file: StatsFile, rows: [Row], until: Int) -> Bool {
+  every period: Period {
+    if period.start() < until and is_needed(file, period) { is_inside_a_total(period, rows) }
+  }
+}
+
 // Returns the rows from the oldest total that can be trusted to the last update.
 pub fn assemble(file: StatsFile) -> List<Row> {
   // No moment is covered twice, and none is skipped.
@@ -78,11 +118,47 @@ pub fn assemble(file: StatsFile) -> List<Row> {
   // Every live minute is inside the timeline, and not in a gap.
   claim keeps_live_minutes(file, result, file.end())
 
+  // A total that disagrees is left out, and so is one that would hide finer data for no gain.
+  claim every row in result {
+    if row is :total(period, _) { is_needed(file, period) }
+  }
+
+  // Every total that's needed is shown, by itself or as part of a coarser one that's needed too.
+  claim every period: Period {
+    if is_needed(file, period) { is_inside_a_total(period, result) }
+  }
+
+  // It starts with a total, and reaches the last update.
+  claim if result.size > 0 {
+    result[0] is :total(_, _) and result[result.size - 1].end() >= file.end()
+  }
+
+  // No outage is shown after that, and each one before it is a single row.
+  claim every row in result {
+    if row is :gap(_, end) { end <= file.end() }
+  }
+
+  claim every index in 1..result.size {
+    result[index - 1] is :total(_, _) or result[index] is :total(_, _)
+  }
+
+  claim terminates
+
   var rows = List<Row>(), time = file.start()
   while time < file.end() {
     invariant has_no_overlap(rows) and is_unbroken(rows)
     invariant every row in rows { row.end() <= time }
     invariant keeps_live_minutes(file, rows, time)
+    invariant keeps_needed_totals(file, rows, time)
+    invariant every row in rows {
+      if row is :total(period, total) {
+        file.slot(period) == Slot.live(total) and is_needed(file, period)
+      }
+    }
+
+    invariant if rows.size > 0 {
+      rows[0] is :total(_, _) and rows[rows.size - 1] is :total(_, _)
+    }
 
     next = total_starting_at(file, time, :day)
       else total_starting_at(file, time, :hour)
