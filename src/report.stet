@@ -21,14 +21,47 @@ fn format_amount(requests: i128, minutes: Int) -> Text {
   "{requests} in {minutes.with_noun("minute", "minutes")}"
 }
 
+// The spec functions say what has to be printed, so they mustn't share any code with the printing.
+spec fn is_whole(period: Period, total: Tally) -> Bool {
+  total.minutes >= period.end() - period.start()
+}
+
+spec fn requests_column(period: Period, total: Tally) -> [u8] {
+  if is_whole(period, total) { "{total.requests}" } else { ">={total.requests}" }
+}
+
+spec fn status_column(period: Period, total: Tally) -> [u8] {
+  if is_whole(period, total) {
+    "complete"
+  } else {
+    "partial, {total.minutes} of {period.end() - period.start()} minutes"
+  }
+}
+
+spec fn is_disputed(period: Period, disagreements: [Disagreement]) -> Bool {
+  any found in disagreements {
+    outer = found.period
+    outer != period and outer.start() <= period.start() and period.end() <= outer.end()
+  }
+}
+
+// Whether a line ends with these two columns.
+spec fn ends_with_columns(line: [u8], requests: [u8], status: [u8]) -> Bool {
+  line.ends_with(" ".bytes + requests + "  ".bytes + status + "\n".bytes)
+}
+
 fn is_partial(period: Period, total: Tally) -> Bool { total.minutes < period.resolution.minutes }
 
 // Nobody counted the requests of the missing minutes, so a partial total is only a lower bound.
 fn format_requests(period: Period, total: Tally) -> Text {
+  claim result == requests_column(period, total)
+
   if is_partial(period, total) { ">={total.requests}" } else { "{total.requests}" }
 }
 
 fn format_coverage(period: Period, total: Tally) -> Text {
+  claim result == status_column(period, total)
+
   if not is_partial(period, total) { return "complete" }
   "partial, {total.minutes} of {period.resolution.minutes} minutes"
 }
@@ -43,19 +76,43 @@ fn timeline_line(from: Str, until: Str, ring: Str, requests: Str, status: Str) -
   "{from.pad_end(17)}  {until.pad_end(17)}  {ring.pad_end(6)}  {requests.pad_start(10)}  {status}\n"
 }
 
+fn format_row(row: Row, is_in_dispute: Bool) -> Text {
+  // A gap has no number, and a total that misses even one minute is only a lower bound.
+  claim match row {
+    :gap(_, _) => ends_with_columns(result, "-", "no data")
+    :total(period, total) => ends_with_columns(
+      result,
+      requests_column(period, total),
+      status_column(period, total) + if is_in_dispute { ", disputed".bytes } else { [] },
+    )
+  }
+
+  (from, until) = (format_time(row.start()), format_time(row.end()))
+  match row {
+    :gap(_, _) => timeline_line(from, until, no_value, no_value, "no data")
+    :total(period, total) => {
+      var status = format_coverage(period, total)
+      if is_in_dispute { status.add(", disputed") }
+      timeline_line(from, until, period.resolution.name, format_requests(period, total), status)
+    }
+  }
+}
+
 pub fn timeline_table(rows: [Row], disagreements: [Disagreement]) -> Text {
+  // Each row has one line, which is marked exactly when it's inside a total that disagrees.
+  claim result
+    == timeline_line("FROM", "UNTIL", "RING", "REQUESTS", "STATUS").bytes + rows.flat_map(
+      row => format_row(row, row is :total(period, _) and is_disputed(period, disagreements)).bytes
+    )
+
   disputed = Set.of(disagreements.map(found => found.period))
+  prove every period: Period {
+    is_inside_any(period, disputed) == is_disputed(period, disagreements)
+  }
+
   var text = timeline_line("FROM", "UNTIL", "RING", "REQUESTS", "STATUS")
   for row in rows {
-    (from, until) = (format_time(row.start()), format_time(row.end()))
-    text.add(match row {
-      :gap(_, _) => timeline_line(from, until, no_value, no_value, "no data")
-      :total(period, total) => {
-        var status = format_coverage(period, total)
-        if is_inside_any(period, disputed) { status.add(", disputed") }
-        timeline_line(from, until, period.resolution.name, format_requests(period, total), status)
-      }
-    })
+    text.add(format_row(row, row is :total(period, _) and is_inside_any(period, disputed)))
   }
 
   text
@@ -65,20 +122,33 @@ fn ring_line(from: Str, requests: Str, status: Str) -> Text {
   "{from.pad_end(17)}  {requests.pad_start(10)}  {status}\n"
 }
 
-pub fn ring_table(ring: [(Period, Slot)]) -> Text {
-  var text = ring_line("FROM", "REQUESTS", "STATUS")
-  for (period, slot) in ring {
-    from = format_time(period.start())
-    text.add(match slot {
-      :live(total) =>
-        ring_line(from, format_requests(period, total), format_coverage(period, total))
-      :stale(earlier) =>
-        ring_line(from, no_value, "stale, left from {format_time(earlier.start())}")
-      :unused => ring_line(from, no_value, "unused")
-      :damaged => ring_line(from, no_value, "damaged")
-    })
+fn format_slot(period: Period, slot: Slot) -> Text {
+  // Only a live slot has a number.
+  claim match slot {
+    :live(total) =>
+      ends_with_columns(result, requests_column(period, total), status_column(period, total))
+    :stale(earlier) =>
+      ends_with_columns(result, "-", "stale, left from ".bytes + format_time(earlier.start()).bytes)
+    :unused => ends_with_columns(result, "-", "unused")
+    :damaged => ends_with_columns(result, "-", "damaged")
   }
 
+  from = format_time(period.start())
+  match slot {
+    :live(total) => ring_line(from, format_requests(period, total), format_coverage(period, total))
+    :stale(earlier) => ring_line(from, no_value, "stale, left from {format_time(earlier.start())}")
+    :unused => ring_line(from, no_value, "unused")
+    :damaged => ring_line(from, no_value, "damaged")
+  }
+}
+
+pub fn ring_table(ring: [(Period, Slot)]) -> Text {
+  claim result
+    == ring_line("FROM", "REQUESTS", "STATUS").bytes
+      + ring.flat_map(((period, slot)) => format_slot(period, slot).bytes)
+
+  var text = ring_line("FROM", "REQUESTS", "STATUS")
+  for (period, slot) in ring { text.add(format_slot(period, slot)) }
   text
 }
 
