@@ -14,24 +14,8 @@ pub data Audit {
   mismatches: List<Mismatch>,
 }
 
-// `image` is the bytes that `file` was parsed from, so both readers see the same update.
-pub fn Audit.of(file: StatsFile, image: [u8]) -> Audit {
-  var damaged = List<Period>(), mismatches = List<Mismatch>()
-  for resolution in Resolution.all {
-    ring = file.ring(resolution)
-    for (period, slot) in ring {
-      if slot is :damaged { damaged.push(period) }
-    }
-
-    mismatches.append(compare(ring, Legacy.read_ring(image, resolution)))
-  }
-
-  Audit { damaged, disagreements: reconcile.disagreements(file), mismatches }
-}
-
-fn compare(ring: [(Period, Slot)], old_rows: [OldRow]) -> List<Mismatch> {
-  // Nothing is reported exactly when every live slot has the old reader's time and numbers.
-  claim result.is_empty() == every index in 0..ring.size {
+spec fn matches(ring: [(Period, Slot)], old_rows: [OldRow]) -> Bool {
+  every index in 0..ring.size {
     if ring[index] is (period, :live(total)) {
       index < old_rows.size
         and old_rows[index].start_seconds == period.start() * 60
@@ -39,6 +23,60 @@ fn compare(ring: [(Period, Slot)], old_rows: [OldRow]) -> List<Mismatch> {
         and old_rows[index].requests == total.requests
     }
   }
+}
+
+// `image` is the bytes that `file` was parsed from, so both readers see the same update.
+pub fn Audit.of(file: StatsFile, image: [u8]) -> Audit {
+  // It has all the damage and all the disagreements, and no others.
+  claim if succeeds {
+    result.disagreements == reconcile.disagreements(file) and every period: Period {
+      result.damaged.has(period) == (file.slot(period) == Slot.damaged)
+    }
+  }
+
+  // The old reader reads each ring of the same bytes, and no difference is dropped or made up.
+  claim before Legacy.read_ring(bytes, _) { bytes == image }
+  claim if succeeds {
+    every ring in Resolution.all {
+      any Legacy.read_ring(_, asked) returned _ { asked == ring }
+    }
+  }
+
+  claim if succeeds {
+    result.mismatches.is_empty()
+      == every Legacy.read_ring(_, ring) returned rows { matches(file.ring(ring), rows) }
+  }
+
+  var damaged = List<Period>(), mismatches = List<Mismatch>()
+  for position, resolution in Resolution.all {
+    invariant every period: Period {
+      damaged.has(period)
+        == (Int(period.resolution) < position and file.slot(period) == Slot.damaged)
+    }
+
+    ring = file.ring(resolution)
+    prove every period: Period {
+      if period.resolution == resolution and file.slot(period) == Slot.damaged {
+        ring[period.number - file.oldest(resolution).number] == (period, Slot.damaged)
+      }
+    }
+
+    damaged.append(damaged_periods(ring))
+    mismatches.append(compare(ring, Legacy.read_ring(image, resolution)))
+  }
+
+  Audit { damaged, disagreements: reconcile.disagreements(file), mismatches }
+}
+
+fn damaged_periods(ring: [(Period, Slot)]) -> List<Period> {
+  claim every period: Period { result.has(period) == ring.has((period, Slot.damaged)) }
+
+  ring.filter_map(((period, slot)) => if slot is :damaged { period } else { none })
+}
+
+fn compare(ring: [(Period, Slot)], old_rows: [OldRow]) -> List<Mismatch> {
+  // Nothing is reported exactly when every live slot has the old reader's time and numbers.
+  claim result.is_empty() == matches(ring, old_rows)
 
   var mismatches = List<Mismatch>()
   for index, (period, slot) in ring {

@@ -27,6 +27,8 @@ fn Command.path(self) -> Path {
 // The updater writes in place while it holds the file's lock. Without waiting for that, half of an
 // update would look like rings that disagree.
 fn read_image(path: Path) -> List<u8> {
+  claim before io.File.read_all(_, _) { io.File.lock returned _ }
+
   file = io.open(path)
   file.lock(shared: true)
   file.read_all(max_bytes: stats_file.max_size)
@@ -34,6 +36,24 @@ fn read_image(path: Path) -> List<u8> {
 
 // Prints the command's output, and returns the file's problems.
 fn run(command: Command) -> List<Text> {
+  // Both readers get the bytes that were read from the file that the command names.
+  claim before Audit.of(file, image) {
+    (any read_image(path) returned bytes { path == command.path() and bytes == image })
+      and StatsFile.parse(image) == file
+  }
+
+  // Nothing is changed or dropped on its way out.
+  claim if succeeds {
+    any Audit.of(file, _) returned findings {
+      result == report.problems(findings) and match command {
+        :timeline(_) => io.printed()
+          == report.timeline_table(timeline.assemble(file), findings.disagreements).bytes
+        :ring(_, resolution) => io.printed() == report.ring_table(file.ring(resolution)).bytes
+        :check(_) => io.printed() == report.summary(file, findings).bytes
+      }
+    }
+  }
+
   image = read_image(command.path())
   file = StatsFile.parse(image)
   findings = Audit.of(file, image)
@@ -47,7 +67,24 @@ fn run(command: Command) -> List<Text> {
   report.problems(findings)
 }
 
+// Returns the exit code.
+fn report_problems(problems: [Text]) -> u8 {
+  claim Log.line.calls.size == problems.size
+  claim result == if problems.size == 0 { 0 } else { 1 }
+
+  for problem in problems { Log.line("rollstat: {system.unquoted_line(problem)}") }
+  if problems.is_empty() { 0 } else { 1 }
+}
+
 fn main() -> u8 {
+  // The command that was asked for is run, and all of its problems are reported.
+  claim after cli.read<Command>(_, _, _, _, _) returned asked { run(asked) called }
+  claim after run returned problems {
+    any report_problems(reported) returned code { reported == problems and result == code }
+  }
+
+  claim if run failed _ { result == 2 }
+
   command = cli.read<Command>("rollstat") catch e { return cli.report(e) }
   problems = run(command) catch e {
     return match e {
@@ -57,6 +94,5 @@ fn main() -> u8 {
     }
   }
 
-  for problem in problems { Log.line("rollstat: {system.unquoted_line(problem)}") }
-  if problems.is_empty() { 0 } else { 1 }
+  report_problems(problems)
 }

@@ -180,6 +180,8 @@ fn count_slots(ring: [(Period, Slot)]) -> Text {
 
 // Returns a line for each problem.
 pub fn problems(audit: Audit) -> List<Text> {
+  claim result.size == audit.damaged.size + audit.disagreements.size + audit.mismatches.size
+
   audit.damaged.map(period => "{format_period(period)} is damaged")
     + audit.disagreements.map(describe_disagreement)
     + audit.mismatches.map(describe_mismatch)
