@@ -1,7 +1,8 @@
 // These tests run the real main, and the real C reader, on a simulated machine.
 import server/scenarios { CommandResult, run_command, start_command, write_file }
-import ./fixtures { Sample, at }
+import ./fixtures { History, Run, Sample, at }
 import ./legacy { Legacy }
+import ./model { Fault, Faults, Kind, Model }
 
 fn with_file(sample: Sample, scene: fn()) {
   scenarios.run(main, autostart: false, files: [("stats", sample.image)], scene)
@@ -193,6 +194,46 @@ test "a reader that goes away ends the tool with 141" with scenarios {
     process.close_output()
     expect process.wait_for_exit(1m) == 141
   })
+}
+
+fn expect_output_of(expected: Model) {
+  (rows, problems) = expected.output()
+  with_file(expected.sample, () => {
+    outcome = run_command("timeline stats")
+    expect outcome.stdout.lines()[1..].map(line => line.words().list().join(" ")) == rows
+    expect outcome.stderr == problems.map(line => "{line}\n").join("")
+    expect outcome.exit_code == if problems.is_empty() { 0 } else { 1 }
+  })
+}
+
+test "whatever the faults, the timeline and the problems match the model" (
+  history: History,
+  faults: Faults,
+) with scenarios {
+  expect_output_of(Model.of(history, faults) else return)
+}
+
+// Generated faults seldom fall in one period, so this tries each pair of them in the same day.
+test "two faults that meet match the model" with scenarios {
+  // It runs from 00:00 to 05:06. The minute ring starts at 02:37, and the hour ring may have lost
+  // the first two hours.
+  history = History {
+    minute_slots: :hours,
+    hour_slots: each(4, 6),
+    day_slots: 2,
+    runs: [
+      Run { outage_before: none, length: :hours, requests: 2 },
+      Run { outage_before: :few_minutes, length: :hours, requests: 3 },
+    ],
+  }
+
+  (first, second) = (each(Kind.all), each(Kind.all))
+  faults = each(
+    [Fault { ring: :minute, age: 10, kind: first }, Fault { ring: :hour, age: 1, kind: second }],
+    [Fault { ring: :minute, age: 10, kind: first }, Fault { ring: :day, age: 0, kind: second }],
+    [Fault { ring: :hour, age: 3, kind: first }, Fault { ring: :day, age: 0, kind: second }],
+  )
+  expect_output_of(Model.of(history, faults) else panic("the history has updates"))
 }
 
 // The first 12 bytes say what kind and size of file it is, and stats_file.tests covers those.

@@ -1,0 +1,178 @@
+// What the timeline command should print for a file with faults in it. It works from what really
+// happened and what was done to the file, and never sees the file's bytes.
+import time
+import ./fixtures { History, Sample }
+import ./periods { Period, Resolution }
+
+// `age` counts back from the ring's newest slot. It's small, so that faults meet each other.
+pub data Fault { ring: Resolution, age: Age, kind: Kind }
+pub type Age = u8 where it <= 70
+pub type Faults = List<Fault> where it.size <= 6
+pub type Kind = erased | stale | damaged | extra_request | lost_request | extra_minute | lost_minute
+
+// An outage is an amount with no minutes.
+data Amount { minutes: Int = 0, requests: Int = 0 }
+
+pub type Model {
+  pub readonly sample: Sample,
+  counts: Map<Int, Int>,
+  sizes: [Int; 3],
+  last: Int,
+  altered: Map<Period, Amount?>,  // A damaged slot has none.
+}
+
+// Returns none if nothing was ever recorded.
+pub fn Model.of(history: History, faults: [Fault]) -> Model? {
+  (sample, counts) = history.play()
+  sizes: [Int; 3] = [history.minute_slots.minutes, history.hour_slots, history.day_slots]
+  last = try counts.keys().last()
+  var model = Model { sample, counts, sizes, last, altered: Map() }
+  for fault in faults { model.apply(fault) }
+  model
+}
+
+fn Model.apply(edit self, fault: Fault) {
+  (ring, size) = (fault.ring, @sizes[Int(fault.ring)])
+  period = Period { resolution: ring, number: @last / ring.minutes - Int(fault.age) % size }
+  start = period.number * ring.minutes
+  var amount = @recorded(period)
+  match fault.kind {
+    :erased | :stale => {
+      @sample.erase(ring, start)
+      if fault.kind == :stale { @sample.overwrite(ring, start - size * ring.minutes, 1, 77) }
+      @altered[period] = Amount {}
+      return
+    }
+    :damaged => {
+      @sample.damage(ring, start)
+      @altered[period] = none
+      return
+    }
+    :extra_request => amount.requests += 1
+    :lost_request => amount.requests -= 1
+    :extra_minute => amount.minutes += 1
+    :lost_minute => amount.minutes -= 1
+  }
+
+  @sample.overwrite(ring, start, u32.wrap(amount.minutes), u64.wrap(amount.requests))
+  is_possible = 1 <= amount.minutes <= ring.minutes and can_count(amount.minutes, amount.requests)
+  @altered[period] = if is_possible { amount } else { none }
+}
+
+fn can_count(minutes: Int, requests: Int) -> Bool { 0 <= requests <= minutes * 0xffff_ffff }
+
+fn Model.recorded(self, period: Period) -> Amount {
+  length = period.resolution.minutes
+  var amount = Amount {}
+  for minute in period.number * length..(period.number + 1) * length {
+    count = @counts.get(minute) else continue
+    amount = Amount { minutes: amount.minutes + 1, requests: amount.requests + count }
+  }
+
+  amount
+}
+
+// Returns none if the period's slot is overwritten or damaged.
+fn Model.stored(self, period: Period) -> Amount? {
+  age = @last / period.resolution.minutes - period.number
+  if age >= @sizes[Int(period.resolution)] { return none }
+  if @altered.get(period) is some(amount) { amount } else { @recorded(period) }
+}
+
+data Line { period: Period, amount: Amount, is_disputed: Bool = false }
+
+// The best account of a period: its lines, and how many of its minutes they can't vouch for.
+data Account { lines: List<Line> = [], unknown: Int = 0 }
+
+// A total is compared with the very lines that would be shown in its place, so this also checks
+// that those add up to it.
+fn Model.account(self, period: Period, edit disagreements: List<(Period, Text)>) -> Account {
+  if period.number * period.resolution.minutes > @last { return Account {} }
+
+  var finer = Account { unknown: if period.resolution == :minute { 1 } else { 0 } }
+  for part in parts(period) {
+    account = @account(part, edit disagreements)
+    finer.lines.extend(account.lines)
+    finer.unknown += account.unknown
+  }
+
+  own = @stored(period) else return finer
+  shown = Amount {
+    minutes: finer.lines.sum(line => line.amount.minutes),
+    requests: finer.lines.sum(line => line.amount.requests),
+  }
+
+  if own == shown { return Account { lines: finer.lines } }
+
+  lost = own.minutes - shown.minutes
+  if 0 < lost <= finer.unknown and can_count(lost, own.requests - shown.requests) {
+    return Account { lines: [Line { period, amount: own }] }
+  }
+
+  unknown = if finer.unknown > 0 { ", with {finer.unknown} more unknown" } else { "" }
+  disagreements.push(
+    (period, "counts {own.words()}, but finer rings count {shown.words()}{unknown}")
+  )
+  for edit line in finer.lines { line.is_disputed = true }
+  finer
+}
+
+fn parts(period: Period) -> List<Period> {
+  (resolution, count) = match period.resolution {
+    :minute => return []
+    :hour => (Resolution.minute, 60)
+    :day => (Resolution.hour, 24)
+  }
+
+  List.filled_by(count, index => Period { resolution, number: period.number * count + index })
+}
+
+fn Amount.words(self) -> Text { "{@requests} in {@minutes.with_noun("minute", "minutes")}" }
+
+fn date(minute: Int) -> Text { "{time.format(Moment.from_seconds(minute * 60))[..16]}Z" }
+
+// Returns the lines after the heading, with single spaces, and the lines on standard error.
+pub fn Model.output(self) -> (List<Text>, List<Text>) {
+  reach = Resolution.all.map(ring => @sizes[Int(ring)] * ring.minutes).max() else 0
+  var lines = List<Line>(), disagreements = List<(Period, Text)>()
+  for number in (@last - reach) / 1440..=@last / 1440 {
+    lines.extend(@account(Period { resolution: :day, number }, edit disagreements).lines)
+  }
+
+  var damage = List<(Period, Text)>()
+  for period, amount in @altered {
+    if amount is none { damage.push((period, "is damaged")) }
+  }
+
+  (@rows(lines), describe(damage) + describe(disagreements))
+}
+
+fn Model.rows(self, lines: [Line]) -> List<Text> {
+  var rows = List<Text>(), until = 0
+  for line in lines {
+    (ring, amount) = (line.period.resolution, line.amount)
+    start = line.period.number * ring.minutes
+    if 0 < until < start { rows.push("{date(until)} {date(start)} - - no data") }
+
+    until = start + ring.minutes
+    total = if amount.minutes == ring.minutes {
+      "{amount.requests} complete"
+    } else {
+      ">={amount.requests} partial, {amount.minutes} of {ring.minutes} minutes"
+    }
+
+    mark = if line.is_disputed { ", disputed" } else { "" }
+    rows.push("{date(start)} {date(until)} {ring.name} {total}{mark}")
+  }
+
+  if 0 < until <= @last { rows.push("{date(until)} {date(@last + 1)} - - no data") }
+  rows
+}
+
+fn describe(problems: [(Period, Text)]) -> List<Text> {
+  in_order = problems.sorted_by(((period, _)) => (Int(period.resolution), period.number))
+  in_order.map(((period, problem)) => {
+    ring = period.resolution
+    "rollstat: {ring.name} {date(period.number * ring.minutes)} {problem}"
+  })
+}
