@@ -118,6 +118,27 @@ test "every command reports a difference from the old reader, in any ring" with 
   })
 }
 
+test "nothing is printed if the old reader can't be asked" with scenarios {
+  sample = eventful()
+  Legacy.read_ring.answer_next(glue.LibraryError { message: "out of order" })
+  with_file(sample, () => {
+    expect run_command("timeline stats") == CommandResult {
+      exit_code: 2,
+      stderr: "rollstat: the old reader failed: \"out of order\"\n",
+    }
+  })
+}
+
+test "ring prints a total that disagrees as it's stored, and reports it" with scenarios {
+  var sample = eventful()
+  sample.overwrite(:hour, at(5, 3, 0), 2, 6)
+  with_file(sample, () => {
+    outcome = run_command("ring stats hour")
+    expect outcome.stdout.ends_with("2027-01-05T03:00Z         >=6  partial, 2 of 60 minutes\n")
+    expect outcome.exit_code == 1 and outcome.stderr.lines().size == 1
+  })
+}
+
 test "a ring's stale slots are named, and their counts are withheld" with scenarios {
   stdout = """
     FROM                 REQUESTS  STATUS

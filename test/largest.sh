@@ -32,3 +32,11 @@ expect_exit 0 "$PROGRAM" timeline stats
 awk 'NR > 2 && $1 != end { print "out of place: " $0; exit 1 } { end = $2 }' out
 awk '{ sum += $2 } END { printf "%.0f\n", sum }' updates > expected
 awk 'NR > 1 && $4 != "-" { sub(">=", "", $4); sum += $4 } END { printf "%.0f\n", sum }' out | diff expected -
+
+# No problem is dropped, even with every slot damaged, at the earliest and the latest times.
+for time in '\000\000\000\000' '\377\377\377\377'; do
+  { head -c 12 stats; printf "$time"; head -c $((3 * 65535 * 16)) /dev/zero | tr '\000' '\377'; } > damaged
+  expect_exit 1 "$PROGRAM" timeline damaged
+  [ "$(wc -l < out)" -eq 1 ]
+  [ "$(sort -u err | grep -c 'is damaged$')" -eq $((3 * 65535)) ]
+done
