@@ -153,6 +153,11 @@ pub fn ring_table(ring: [(Period, Slot)]) -> Text {
 }
 
 pub fn summary(file: StatsFile, audit: Audit) -> Text {
+  claim result.ends_with(
+    "totals that disagree between rings: {audit.disagreements.size}\n".bytes
+      + "live slots that differ from the old reader: {audit.mismatches.size}\n".bytes
+  )
+
   updated = if file.was_updated() { format_time(file.newest(:minute).start()) } else { "never" }
   var text = "last update: {updated}\n"
   for resolution in Resolution.all {
@@ -165,6 +170,12 @@ pub fn summary(file: StatsFile, audit: Audit) -> Text {
 }
 
 fn count_slots(ring: [(Period, Slot)]) -> Text {
+  claim result
+    == "{ring.count(((_, slot)) => slot is :live(_))} live, ".bytes
+      + "{ring.count(((_, slot)) => slot is :stale(_))} stale, ".bytes
+      + "{ring.count(((_, slot)) => slot is :unused)} unused, ".bytes
+      + "{ring.count(((_, slot)) => slot is :damaged)} damaged".bytes
+
   var live = 0, stale = 0, unused = 0, damaged = 0
   for (_, slot) in ring {
     match slot {
