@@ -87,7 +87,6 @@ fn read_ring(edit input: cursor.Cursor, size: u16) -> Ring {
   var ring = List<Record>()
   for index in 0..size {
     invariant ring.size == index and is_stored_at(ring, (old input).rest, 0)
-    invariant input.rest == (old input).rest[16 * index..]
 
     ring.push(Record { start_seconds: input.le32(), minutes: input.le32(), requests: input.le64() })
   }

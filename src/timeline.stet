@@ -150,6 +150,8 @@ pub fn assemble(file: StatsFile) -> List<Row> {
     invariant every row in rows { row.end() <= time }
     invariant keeps_live_minutes(file, rows, time)
     invariant keeps_needed_totals(file, rows, time)
+
+    // The prover can do without this one, but then takes several times as long.
     invariant every row in rows {
       if row is :total(period, total) {
         file.slot(period) == Slot.live(total) and is_needed(file, period)

@@ -29,8 +29,6 @@ proof fn counts_add_up(counts: Counts, start: Int, middle: Int, end: Int) {
 proof fn minute_allows_the_truth(file: StatsFile, counts: Counts, number: Int) {
   require is_truthful(file, :minute, counts)
   claim allows_the_truth(known_of_minute(file, number), counts, number, number + 1)
-
-  counts_are_possible(counts, number, number + 1)
 }
 
 proof fn minutes_allow_the_truth(file: StatsFile, counts: Counts, first: Int, end: Int) {
