@@ -24,7 +24,7 @@
   overwriting or damage. Its surviving finer slots are then left out, and never subtracted from it.
 - A total disagrees if the finer rings count other requests or minutes in its period, and their
   overwritten or damaged slots can't make up the difference. A stale or unused slot counts as
-  nothing recorded.
+  nothing recorded. Where an hour disagrees, its day is compared with that hour's minutes instead.
 - A total that disagrees is left out of the timeline, and every total shown inside its period is
   marked as disputed. `ring` still prints it as it's stored.
 - "no data" means an outage, unless damage or a disagreement is reported for that time.

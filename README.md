@@ -37,19 +37,51 @@ Each update is a Unix time and that minute's requests. The last command prints:
 total that misses some minutes.
 
 ## What's proved
-For any file, even a damaged one, these hold of the timeline's rows:
-- No moment is covered twice, and each row starts where the one before it ends.
+These hold for any file, even a damaged one, whenever the command runs to its end.
+
+**Reading**
+- A file is parsed exactly when its header and size are right, and each number comes from its place
+  in the layout.
+- A slot is live exactly when it has a possible total for its own period, stale when it has one
+  from an earlier lap of the ring, and unused when it's all zeros. Any other is damaged.
+
+**The timeline**
+- No moment is covered twice, and each row starts where the one before it ends. It starts with a
+  total and reaches the last update.
 - Every total is stored in the file with that very period's time. So none comes from a stale or
   unused slot, and none is a share of a coarser one.
+- It has the finest data that can be trusted. A total that disagrees is never shown. An hour or a
+  day is shown whole only if it counted minutes that the finer rings have lost. Every such hour or
+  day, and every live minute, is shown by itself or inside a coarser total. For any other total
+  that agrees, the finer rings count exactly the same minutes and requests.
 - If a finer ring shows an outage inside a total's period, that total is partial. (An hour that has a
   live minute isn't an outage, whatever its own slot says.)
-- Every live minute is inside the timeline, and none is in a gap.
+
+**Disagreements**
+- Every total that disagrees is found, and no other. src/agreement.stet says what that means.
+- As long as the header and the finer rings' readable slots are right, a right total raises no
+  alarm, whatever has been overwritten or damaged. A wrong hour or day does raise one, even if it's
+  off by one request, if the finer rings still hold its whole period. If they don't, a wrong total
+  can go unnoticed.
+
+**What's printed**
+- `timeline` prints a line for each row, and `ring` for each slot. A gap, or a slot that isn't
+  live, has no count. A total that misses even one minute has `>=` and "partial". A timeline total is
+  marked as disputed exactly when it's inside a total that disagrees.
+- `check` ends with the numbers of disagreements and of differences from the old reader.
+- Standard error gets a line for each damaged slot and each disagreement, and at least one if the
+  old reader differs. The exit code is 0 if there's no such line, and otherwise 1. It's 2 if the
+  file, the old reader or the output fails.
 
 ## What's checked on every run
-Every live slot has the same time, minutes and requests as in the old reader. The comparison of a
-ring is proved to miss no difference. Passing it each ring and reporting what it finds is only tested.
+Every live slot has the same time, minutes and requests as in the old reader. It's proved that the
+old reader is asked for all three rings of the same bytes, and that a difference in any of them is
+reported. That there never is one is only tested.
 
 ## What's only tested
-Decoding the file's bytes, choosing the finest data (against a model of what really happened),
-finding all the disagreements and no false ones, telling stale slots from damaged ones, waiting for
-the updater's lock, all printing, and all of the C.
+- The dates and ring names in the output, the columns' widths, the wording of problems, the rest of
+  `check`'s lines, and that each of several differences from the old reader gets its own line.
+  The whole output of `timeline` is compared with a model, on files with and without faults.
+- That no file makes the command crash. Its arithmetic is guarded at run time.
+- Waiting for the updater's lock. It's only proved that the lock is taken before the file is read.
+- All of the C, including that the updater writes the right totals.
