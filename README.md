@@ -81,7 +81,7 @@ reported. That there never is one is only tested.
 ## What's only tested
 - The dates and ring names in the output, the columns' widths, the wording of problems, the rest of
   `check`'s lines, and that each of several differences from the old reader gets its own line.
-  The whole output of `timeline` is compared with a model, on files with and without faults.
+  The rows and problems that `timeline` prints are compared with a model, on files with faults too.
 - That no file makes the command crash. Its arithmetic is guarded at run time.
 - Waiting for the updater's lock. It's only proved that the lock is taken before the file is read.
 - All of the C, including that the updater writes the right totals.
