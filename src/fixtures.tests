@@ -46,6 +46,11 @@ pub fn Sample.damage(edit self, resolution: Resolution, time: Int) {
   @write_slot(resolution, time, [0xff; 16])
 }
 
+// Changes the header alone.
+pub fn Sample.set_last_update(edit self, time: Int) {
+  for index, byte in u32(time * 60).le_bytes() { @image[12 + index] = byte }
+}
+
 fn Sample.write_slot(edit self, resolution: Resolution, time: Int, record: [u8]) {
   sizes = [6, 8, 10].map(offset => Int(@image.le16(offset) else panic("a sample has a header")))
   ring = Int(resolution)

@@ -194,6 +194,39 @@ test "every command reports damage, and still prints what it can" with scenarios
   })
 }
 
+test "every command reports a last update that only the header has" with scenarios {
+  // The first is an update that stopped partway, and the second makes every slot look stale.
+  (time, shown) = each((at(5, 3, 3), "2027-01-05T03:03Z"), (at(31, 0, 0), "2027-01-31T00:00Z"))
+  var sample = eventful()
+  sample.set_last_update(time)
+  command = each("timeline stats", "ring stats day", "check stats")
+  with_file(sample, () => {
+    outcome = run_command(command)
+    expect outcome.exit_code == 1
+    expect outcome.stderr
+      == "rollstat: the header's last update, {shown}, is missing from the minute ring\n"
+  })
+}
+
+test "a file whose rings were wiped doesn't pass the check" with scenarios {
+  var sample = Sample(5, 6, 5)
+  sample.set_last_update(at(5, 3, 2))
+  stdout = """
+    last update: 2027-01-05T03:02Z, missing from the minute ring
+    minute slots: 0 live, 0 stale, 5 unused, 0 damaged
+    hour slots: 0 live, 0 stale, 6 unused, 0 damaged
+    day slots: 0 live, 0 stale, 5 unused, 0 damaged
+    totals that disagree between rings: 0
+    live slots that differ from the old reader: 0
+
+    """
+  stderr =
+    "rollstat: the header's last update, 2027-01-05T03:02Z, is missing from the minute ring\n"
+  with_file(sample, () => {
+    expect run_command("check stats") == CommandResult { exit_code: 1, stdout, stderr }
+  })
+}
+
 test "a file that can't be read gives no output" with scenarios {
   sample = eventful()
   with_file(sample, () => {
