@@ -54,6 +54,11 @@ fn run(command: Command) -> List<Text> {
     }
   }
 
+  // Every slot is judged by the header's time, so a file never passes if that's too early or late.
+  claim if succeeds and result.is_empty() {
+    every Audit.of(file, _) returned _ { file.has_true_last_update() }
+  }
+
   image = read_image(command.path())
   file = StatsFile.parse(image)
   findings = Audit.of(file, image)

@@ -96,6 +96,14 @@ fn read_ring(edit input: cursor.Cursor, size: u16) -> Ring {
 
 pub fn StatsFile.was_updated(self) -> Bool { @updated_seconds != 0 }
 
+// The header's last update is in the latest minute that the minute ring has stored.
+pub spec fn StatsFile.has_true_last_update(self) -> Bool {
+  minute_start = @updated_seconds - @updated_seconds % 60
+  (every record in @rings[0] { record.start_seconds <= minute_start })
+    and (@updated_seconds == 0
+      or any record in @rings[0] { record.start_seconds == minute_start and record.minutes > 0 })
+}
+
 pub spec fn StatsFile.ring_size(self, resolution: Resolution) -> Int {
   @rings[Int(resolution)].size
 }
