@@ -27,9 +27,12 @@
   nothing recorded. Where an hour disagrees, its day is compared with that hour's minutes instead.
 - A total that disagrees is left out of the timeline, and every total shown inside its period is
   marked as disputed. `ring` still prints it as it's stored.
-- "no data" means an outage, unless damage or a disagreement is reported for that time.
+- "no data" means an outage, unless damage or a disagreement is reported for that time, or the last
+  update is reported as missing.
 - A slot is damaged if the updater can't have written it: its time is later than its place in the
   ring or belongs in another slot, or its total is impossible. Damage is a problem, and exits with 1.
+- The minute of the header's last update can't be an outage. If its slot is stale or unused, that's
+  a problem, and exits with 1. Slots are still judged by the header's time, so the timeline may be empty.
 - An outage in a ring's first lap leaves unused slots and not stale ones. The timeline treats both alike.
 - The timeline starts at its oldest total, so an outage before that isn't in it.
 - The hour and day of the last update are partial until they're over. If one stands in for a

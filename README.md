@@ -10,9 +10,10 @@ program in legacy/, which still writes the file. legacy/rstat.h describes the fo
 | `rollstat ring FILE minute\|hour\|day` | one ring, with its stale slots named |
 | `rollstat check FILE` | how many slots are stale, and how many problems there are |
 
-Every command also compares the rings with each other, and every live slot with the old C reader,
-which it calls in a sandbox. Problems go to standard error. The exit code is 0 if there are none, 1
-if there are some, and 2 if the command couldn't run. An outage doesn't count as a problem.
+Every command also compares the rings with each other and with the header's last update, and every
+live slot with the old C reader, which it calls in a sandbox. Problems go to standard error. The exit
+code is 0 if there are none, 1 if there are some, and 2 if the command couldn't run. An outage
+doesn't count as a problem.
 
 ## Try it
 
@@ -44,6 +45,7 @@ These hold for any file, even a damaged one, whenever the command runs to its en
   in the layout.
 - A slot is live exactly when it has a possible total for its own period, stale when it has one
   from an earlier lap of the ring, and unused when it's all zeros. Any other is damaged.
+- A file has a problem unless its header's last update is in the minute ring's latest minute.
 
 **The timeline**
 - No moment is covered twice, and each row starts where the one before it ends. It starts with a
@@ -69,9 +71,9 @@ These hold for any file, even a damaged one, whenever the command runs to its en
   live, has no count. A total that misses even one minute has `>=` and "partial". A timeline total is
   marked as disputed exactly when it's inside a total that disagrees.
 - `check` ends with the numbers of disagreements and of differences from the old reader.
-- Standard error gets a line for each damaged slot and each disagreement, and at least one if the
-  old reader differs. The exit code is 0 if there's no such line, and otherwise 1. It's 2 if the
-  file, the old reader or the output fails.
+- Standard error gets a line for each damaged slot, each disagreement and a missing last update,
+  and at least one if the old reader differs. The exit code is 0 if there's no such line, and
+  otherwise 1. It's 2 if the file, the old reader or the output fails.
 
 ## What's checked on every run
 Every live slot has the same time, minutes and requests as in the old reader. It's proved that the

@@ -9,6 +9,7 @@ import ./stats_file { StatsFile }
 pub data Mismatch { period: Period, total: Tally, old_row: OldRow? }
 
 pub data Audit {
+  missing_update: Period?,
   damaged: List<Period>,
   disagreements: List<Disagreement>,
   mismatches: List<Mismatch>,
@@ -32,6 +33,12 @@ pub fn Audit.of(file: StatsFile, image: [u8]) -> Audit {
     result.disagreements == reconcile.disagreements(file) and every period: Period {
       result.damaged.has(period) == (file.slot(period) == Slot.damaged)
     }
+  }
+
+  // The last update is reported exactly when the minute ring shows an outage in its place.
+  claim if succeeds {
+    (result.missing_update is not none)
+      == (file.was_updated() and file.is_missed(file.newest(:minute)))
   }
 
   // The old reader reads each ring of the same bytes, and no difference is dropped or made up.
@@ -65,7 +72,12 @@ pub fn Audit.of(file: StatsFile, image: [u8]) -> Audit {
     mismatches.append(compare(ring, Legacy.read_ring(image, resolution)))
   }
 
-  Audit { damaged, disagreements: reconcile.disagreements(file), mismatches }
+  Audit {
+    missing_update: file.missing_update(),
+    damaged,
+    disagreements: reconcile.disagreements(file),
+    mismatches,
+  }
 }
 
 fn damaged_periods(ring: [(Period, Slot)]) -> List<Period> {

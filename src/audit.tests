@@ -1,6 +1,6 @@
 import ./fixtures { History, Sample, at, steady }
 
-const clean = Audit { damaged: [], disagreements: [], mismatches: [] }
+const clean = Audit { missing_update: none, damaged: [], disagreements: [], mismatches: [] }
 
 fn audit_of(sample: Sample) -> Audit { Audit.of(sample.file(), sample.image) }
 

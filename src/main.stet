@@ -62,6 +62,8 @@ fn run(command: Command) -> List<Text> {
   image = read_image(command.path())
   file = StatsFile.parse(image)
   findings = Audit.of(file, image)
+  proof stats_file.a_wrong_last_update_shows(file)
+
   output = match command {
     :timeline(_) => report.timeline_table(timeline.assemble(file), findings.disagreements)
     :ring(_, resolution) => report.ring_table(file.ring(resolution))

@@ -208,6 +208,21 @@ test "every command reports a last update that only the header has" with scenari
   })
 }
 
+test "a header with any other time than the last update's is a problem" (
+  history: History,
+  seconds: u32,
+  nearby: i8?,
+) with scenarios {
+  (sample, counts) = history.play()
+  last = counts.keys().last() else return
+  time = if nearby is some(offset) { last + offset } else { Int(seconds) / 60 }
+  var changed = sample
+  changed.set_last_update(time)
+  with_file(changed, () => {
+    expect run_command("check stats").exit_code == if time == last { 0 } else { 1 }
+  })
+}
+
 test "a file whose rings were wiped doesn't pass the check" with scenarios {
   var sample = Sample(5, 6, 5)
   sample.set_last_update(at(5, 3, 2))

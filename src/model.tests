@@ -144,7 +144,14 @@ pub fn Model.output(self) -> (List<Text>, List<Text>) {
     if amount is none { damage.push((period, "is damaged")) }
   }
 
-  (@rows(lines), describe(damage) + describe(disagreements))
+  var header = List<Text>()
+  if @stored(Period { resolution: :minute, number: @last }) == Amount {} {
+    header.push(
+      "rollstat: the header's last update, {date(@last)}, is missing from the minute ring"
+    )
+  }
+
+  (@rows(lines), header + describe(damage) + describe(disagreements))
 }
 
 fn Model.rows(self, lines: [Line]) -> List<Text> {

@@ -158,7 +158,9 @@ pub fn summary(file: StatsFile, audit: Audit) -> Text {
       + "live slots that differ from the old reader: {audit.mismatches.size}\n".bytes
   )
 
-  updated = if file.was_updated() { format_time(file.newest(:minute).start()) } else { "never" }
+  var updated = if file.was_updated() { format_time(file.newest(:minute).start()) } else { "never" }
+  if audit.missing_update is not none { updated.add(", missing from the minute ring") }
+
   var text = "last update: {updated}\n"
   for resolution in Resolution.all {
     text.add("{resolution.name} slots: {count_slots(file.ring(resolution))}\n")
@@ -191,11 +193,22 @@ fn count_slots(ring: [(Period, Slot)]) -> Text {
 
 // Returns a line for each problem.
 pub fn problems(audit: Audit) -> List<Text> {
-  claim result.size == audit.damaged.size + audit.disagreements.size + audit.mismatches.size
+  claim result.size
+    == audit.damaged.size
+      + audit.disagreements.size
+      + audit.mismatches.size
+      + if audit.missing_update is none { 0 } else { 1 }
 
-  audit.damaged.map(period => "{format_period(period)} is damaged")
+  var lines = List<Text>()
+  if audit.missing_update is some(minute) { lines.push(describe_missing_update(minute)) }
+  lines
+    + audit.damaged.map(period => "{format_period(period)} is damaged")
     + audit.disagreements.map(describe_disagreement)
     + audit.mismatches.map(describe_mismatch)
+}
+
+fn describe_missing_update(minute: Period) -> Text {
+  "the header's last update, {format_time(minute.start())}, is missing from the minute ring"
 }
 
 fn describe_disagreement(found: Disagreement) -> Text {

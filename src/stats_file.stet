@@ -167,6 +167,28 @@ pub spec fn StatsFile.is_missed(self, period: Period) -> Bool {
   @slot(period) is some(:stale(_)) | some(:unused)
 }
 
+// The updater records a minute whenever it sets the header's time, so that minute can't be an
+// outage. Returns it if it looks like one.
+pub fn StatsFile.missing_update(self) -> Period? {
+  minute = @newest(:minute)
+  if @was_updated() and @slot(minute) is some(:stale(_)) | some(:unused) { minute } else { none }
+}
+
+// If the header's time is too late, its update is missing. If it's too early, the later minutes are
+// damage.
+pub proof fn a_wrong_last_update_shows(file: StatsFile) {
+  claim file.has_true_last_update()
+    or file.missing_update() is not none
+    or any period: Period { file.slot(period) == Slot.damaged }
+
+  (ring, newest) = (file.rings[0], file.newest(:minute).number)
+  prove every index, record in ring {
+    period = Period { resolution: :minute, number: newest - (newest - index).floor_mod(ring.size) }
+    period.number.floor_mod(ring.size) == index
+      and (record.start_seconds <= newest * 60 or file.slot(period) == Slot.damaged)
+  }
+}
+
 // Lists a ring's slots, oldest first.
 pub fn StatsFile.ring(self, resolution: Resolution) -> List<(Period, Slot)> {
   // It has every slot once, up to the last update's.
