@@ -30,6 +30,10 @@ expect_exit 2 ./rstat update stats 97260
 expect_exit 1 ./rstat create stats 1 1 1
 cmp before stats
 
+# Nor does it with standard error closed, when the file could take that stream's place.
+./rstat update stats 97200 1 2>&- || true
+cmp before stats
+
 expect_exit 1 ./rstat create other 1 0 1
 head -c 127 stats > short
 expect_exit 1 ./rstat read short day
