@@ -30,11 +30,28 @@ expect_exit 2 ./rstat update stats 97260
 expect_exit 1 ./rstat create stats 1 1 1
 cmp before stats
 
-# Nor does it with standard error closed, when the file could take that stream's place.
-./rstat update stats 97200 1 2>&- || true
-cmp before stats
-
 expect_exit 1 ./rstat create other 1 0 1
 head -c 127 stats > short
 expect_exit 1 ./rstat read short day
 expect_text err 'not a statistics file'
+
+# A file could take the place of a standard stream that's closed. Whichever are, each command leaves
+# the same files as it does with all of them open. Only output that's lost changes the exit code.
+run_on_copies() {
+  rm -rf "$1"
+  mkdir "$1"
+  cp stats short "$1"
+  code=0
+  (cd "$1" && eval "../rstat $2") > /dev/null 2>&1 || code=$?
+}
+
+for closed in '<&-' '>&-' '2>&-' '<&- >&-' '<&- 2>&-' '>&- 2>&-' '<&- >&- 2>&-'; do
+  for command in 'create new 1 1 1' 'create stats 1 1 1' 'read stats day' 'read short day' \
+    'update stats 97260 1' 'update stats 97200 1' 'update stats 97260 x' 'update short 97260 1'; do
+    run_on_copies open "$command"
+    expected_code=$code
+    case "$command $closed" in read*' >&-'*) expected_code=1 ;; esac
+    run_on_copies closed "$command $closed"
+    diff -r open closed && [ "$code" = "$expected_code" ] || { echo "rstat $command $closed: exit $code"; exit 1; }
+  done
+done
