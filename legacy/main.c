@@ -1,5 +1,6 @@
 /* rstat: the old command, which creates a statistics file, updates it and prints one ring. */
 #include <errno.h>
+#include <fcntl.h>
 #include <inttypes.h>
 #include <stdio.h>
 #include <stdlib.h>
@@ -23,6 +24,14 @@ static _Noreturn void usage(void) {
 static _Noreturn void die(const char *subject, const char *problem) {
   fprintf(stderr, "rstat: %s: %s\n", subject, problem);
   exit(1);
+}
+
+/* A file that's opened takes the lowest free descriptor, so it would get the messages that are meant
+ * for a closed stream. The stand-ins are read-only, so writing to such a stream still fails. */
+static void reserve_standard_streams(void) {
+  for (int fd = 0; fd <= 2; fd++) {
+    if (fcntl(fd, F_GETFD) == -1 && open("/dev/null", O_RDONLY) != fd) die("/dev/null", strerror(errno));
+  }
 }
 
 static uint32_t parse_number(const char *text, uint32_t low, uint32_t high) {
@@ -84,6 +93,7 @@ static void print_ring(const char *path, const char *name) {
 }
 
 int main(int argc, char **argv) {
+  reserve_standard_streams();
   if (argc == 6 && strcmp(argv[1], "create") == 0) create(argv[2], argv + 3);
   else if (argc >= 5 && argc % 2 == 1 && strcmp(argv[1], "update") == 0) update(argv[2], argv + 3);
   else if (argc == 4 && strcmp(argv[1], "read") == 0) print_ring(argv[2], argv[3]);
