@@ -127,7 +127,11 @@ pub fn StatsFile.start(self) -> Int {
 }
 
 // The first minute after the file's history.
-pub fn StatsFile.end(self) -> Int { @newest(:minute).end() }
+pub fn StatsFile.end(self) -> Int {
+  claim (result - 1) * 60 <= @updated_seconds < result * 60
+
+  @newest(:minute).end()
+}
 
 // Returns none if the period is outside its ring.
 pub fn StatsFile.slot(self, period: Period) -> Slot? {

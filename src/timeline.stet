@@ -22,6 +22,14 @@ pub fn Row.end(self) -> Int {
   }
 }
 
+// The claims about overlaps are worded in these terms, so a slip in one would change them too.
+pub proof fn a_row_spans_all_that_it_stands_for(row: Row) {
+  claim match row {
+    :total(period, _) => row.start() == period.start() and row.end() == period.end()
+    :gap(start, end) => row.start() == start and row.end() == end
+  }
+}
+
 spec fn is_trusted(file: StatsFile, period: Period) -> Bool {
   file.is_live(period) and not disagrees(file, period)
 }
