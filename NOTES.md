@@ -7,7 +7,19 @@
 - **Which ring is right when two disagree?** The file can't say. The finer one is shown, since the
   updater writes it first, and its rows are marked as disputed.
 - **Should an outage that's still going on be shown?** The command doesn't read the clock, so that
-  a copy of a file always reads the same. The history ends at the file's last update.
+  a copy of a file always reads the same. The history ends at the file's last update. So a
+  file whose updater died last week passes `check`.
+- **Should slots have checksums?** They have none, so a total can only be checked while the finer
+  rings hold its period. With 24 hour slots, that's just today. One wrong bit turned an older day's
+  7200 into 72736, which was shown as complete, with exit code 0.
+- **Should the timeline mark a gap that isn't an outage?** A total that's damaged or disagrees is
+  left out, so one wiped hour slot can turn all of yesterday into "no data". Only standard error and
+  the exit code say so. Such a gap could be marked as disputed, as totals are.
+- **Should the updater refuse a time that's far ahead?** It can't tell one from a long outage. After
+  one update that's years ahead, every slot is stale, the timeline has just that minute, no problem
+  is reported, and every right time is refused as too early.
+- **Should the updater sync the file?** It doesn't, so a power cut can lose updates that had
+  succeeded, and they then read as an outage.
 
 ## Rules that always hold
 1. No moment is covered twice in the timeline, and none is skipped between its first row and its last.
@@ -35,7 +47,7 @@
   a problem, and exits with 1. Slots are still judged by the header's time, so the timeline may be empty.
 - An outage in a ring's first lap leaves unused slots and not stale ones. The timeline treats both alike.
 - The timeline starts at its oldest total, so an outage before that isn't in it.
-- The hour and day of the last update are partial until they're over. If one stands in for a
-  damaged slot, its row runs to the end of its period, past the last update.
+- The hour and day of the last update are partial until they're over. If one is shown whole,
+  its row runs to the end of its period, past the last update.
 - The command waits for the updater's lock for as long as it's held, and never changes the file.
 - The updater takes one count for each minute, and refuses a minute that isn't after the last one.

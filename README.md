@@ -13,7 +13,8 @@ program in legacy/, which still writes the file. legacy/rstat.h describes the fo
 Every command also compares the rings with each other and with the header's last update, and every
 live slot with the old C reader, which it calls in a sandbox. Problems go to standard error. The exit
 code is 0 if there are none, 1 if there are some, and 2 if the command couldn't run. An outage
-doesn't count as a problem.
+doesn't count as a problem. If the output's pipe is closed early, the command ends with 141 and
+reports nothing, and if the old reader's process is killed, with 101.
 
 ## Try it
 
@@ -48,8 +49,8 @@ These hold for any file, even a damaged one, whenever the command runs to its en
 - A file has a problem unless its header's last update is in the minute ring's latest minute.
 
 **The timeline**
-- No moment is covered twice, and each row starts where the one before it ends. It starts with a
-  total and reaches the last update.
+- No moment is covered twice, and each row starts where the one before it ends. Unless it's empty,
+  it starts with a total and reaches the last update.
 - Every total is stored in the file with that very period's time. So none comes from a stale or
   unused slot, and none is a share of a coarser one.
 - It has the finest data that can be trusted. A total that disagrees is never shown. An hour or a
@@ -85,5 +86,6 @@ reported. That there never is one is only tested.
   `check`'s lines, and that each of several differences from the old reader gets its own line.
   The rows and problems that `timeline` prints are compared with a model, on files with faults too.
 - That no file makes the command crash. Its arithmetic is guarded at run time.
-- Waiting for the updater's lock. It's only proved that the lock is taken before the file is read.
+- Reading the command line and the file's bytes, and waiting for the updater's lock. It's only proved
+  that the lock is taken before the file is read.
 - All of the C, including that the updater writes the right totals.
