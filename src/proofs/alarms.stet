@@ -39,7 +39,6 @@ proof fn minutes_allow_the_truth(file: StatsFile, counts: Counts, first: Int, en
   if first < end {
     minutes_allow_the_truth(file, counts, first, end - 1)
     minute_allows_the_truth(file, counts, end - 1)
-    counts_add_up(counts, first, end - 1, end)
   }
 }
 
@@ -84,13 +83,6 @@ proof fn finer_rings_allow_the_truth(file: StatsFile, period: Period, counts: Co
 proof fn no_minute_is_unknown(file: StatsFile, hour: Int) {
   require minutes_survive(file, hour)
   claim known_of_minutes(file, hour * 60, (hour + 1) * 60).unknown_minutes == 0
-
-  sum_bounds(
-    range_list(hour * 60, (hour + 1) * 60),
-    number => known_of_minute(file, number).unknown_minutes,
-    0,
-    0,
-  )
 }
 
 proof fn hour_is_known(file: StatsFile, counts: Counts, hour: Int) {
