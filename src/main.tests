@@ -1,4 +1,5 @@
 // These tests run the real main, and the real C reader, on a simulated machine.
+import codec
 import server/scenarios { CommandResult, run_command, start_command, write_file }
 import ./fixtures { History, Run, Sample, at }
 import ./legacy { Legacy }
@@ -33,6 +34,32 @@ test "the timeline tells outages from quiet periods" with scenarios {
 
     """
   with_file(eventful(), () => {
+    expect run_command("timeline stats") == CommandResult { stdout }
+  })
+}
+
+// The other tests make their files with today's updater, which could change along with the reader.
+test "a file that rstat wrote earlier is still read" with scenarios {
+  hex = [
+    "5253544154310300020002000d413c6b",  // The header
+    "90403c6b010000000c00000000000000",  // Three minutes
+    "00000000000000000000000000000000",
+    "08413c6b010000000000000000000000",
+    "80323c6b010000001900000000000000",  // Two hours
+    "90403c6b020000000c00000000000000",
+    "00e13a6b010000002800000000000000",  // Two days
+    "80323c6b030000002500000000000000",
+  ]
+  stdout = """
+    FROM               UNTIL              RING      REQUESTS  STATUS
+    2027-01-04T00:00Z  2027-01-05T00:00Z  day           >=40  partial, 1 of 1440 minutes
+    2027-01-05T00:00Z  2027-01-05T01:00Z  hour          >=25  partial, 1 of 60 minutes
+    2027-01-05T01:00Z  2027-01-05T01:01Z  minute          12  complete
+    2027-01-05T01:01Z  2027-01-05T01:02Z  -                -  no data
+    2027-01-05T01:02Z  2027-01-05T01:03Z  minute           0  complete
+
+    """
+  with_file(Sample { image: codec.from_hex(hex.join("")) else panic("it's hex") }, () => {
     expect run_command("timeline stats") == CommandResult { stdout }
   })
 }
