@@ -1,26 +1,5 @@
 # Notes
 
-## Open questions
-- **Is this the real file's layout?** SPEC.md gives none, so legacy/rstat.h defines one. Each slot
-  has its period's start and the number of minutes that were recorded in it. Without the first, no
-  reader could find a stale slot, and without the second, an outage inside an old hour or day.
-- **Which ring is right when two disagree?** The file can't say. The finer one is shown, since the
-  updater writes it first, and its rows are marked as disputed.
-- **Should an outage that's still going on be shown?** The command doesn't read the clock, so that
-  a copy of a file always reads the same. The history ends at the file's last update. So a
-  file whose updater died last week passes `check`.
-- **Should slots have checksums?** They have none, so a total can only be checked while the finer
-  rings hold its period. With 24 hour slots, that's just today. One wrong bit turned an older day's
-  7200 into 72736, which was shown as complete, with exit code 0.
-- **Should the timeline mark a gap that isn't an outage?** A total that's damaged or disagrees is
-  left out, so one wiped hour slot can turn all of yesterday into "no data". Only standard error and
-  the exit code say so. Such a gap could be marked as disputed, as totals are.
-- **Should the updater refuse a time that's far ahead?** It can't tell one from a long outage. After
-  one update that's years ahead, every slot is stale, the timeline has just that minute, no problem
-  is reported, and every right time is refused as too early.
-- **Should the updater sync the file?** It doesn't, so a power cut can lose updates that had
-  succeeded, and they then read as an outage.
-
 ## Rules that always hold
 1. No moment is covered twice in the timeline, and none is skipped between its first row and its last.
 2. An outage is never shown as zero traffic, or as the traffic that a stale slot still holds.

@@ -38,6 +38,17 @@ Each update is a Unix time and that minute's requests. The last command prints:
 `0` is a period that was recorded and had no requests, `no data` is an outage, and `>=` marks a
 total that misses some minutes.
 
+## Limits
+- Slots have no checksums, so a total can only be checked while the finer rings hold its period.
+  With 24 hour slots, that's just today. A wrong total for an older day can be shown as complete,
+  and a wiped one as an outage, with exit code 0.
+- When two rings disagree, the finer one wins, even if it's the one that's wrong. The coarser total
+  is left out of the timeline, so one wiped hour slot can cost a whole day. `ring` still prints it.
+- Neither program reads the clock. The history ends at the file's last update, so an outage that's
+  still going on isn't shown, and a file whose updater has died passes `check`.
+- The updater writes in place and doesn't sync. A power cut can lose updates that had succeeded,
+  which then read as an outage. A power cut or a failed write can also leave part of an update.
+
 ## What's proved
 These hold for any file, even a damaged one, whenever the command runs to its end.
 
