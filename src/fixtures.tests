@@ -3,7 +3,7 @@ import ./legacy { Legacy }
 import ./periods { Period, Resolution }
 import ./stats_file { StatsFile }
 
-// A time in January 2027.
+// A time in January 2027. Day 0 is the last of December.
 pub fn at(day: Int, hour: Int, minute: Int) -> Int { ((20_818 + day) * 24 + hour) * 60 + minute }
 
 pub data Sample { image: List<u8> }
@@ -16,6 +16,10 @@ pub fn Sample.new(minutes: u16, hours: u16, days: u16) -> Sample {
 // Records the same count in each minute from `start` up to `end`.
 pub fn Sample.record(edit self, start: Int, end: Int, requests: u32) {
   Legacy.update(edit @image, u32(start * 60), List.filled(end - start, requests))
+}
+
+pub fn Sample.record_minute(edit self, time: Int, requests: u32) {
+  @record(time, time + 1, requests)
 }
 
 // Two requests a minute. The minute ring starts at 08:30 on the 5th, and the hour ring at 05:00 on
