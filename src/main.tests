@@ -462,6 +462,28 @@ test "two faults that meet match the model" with scenarios {
   expect_output_of(Model.of(history, faults) else panic("the history has updates"))
 }
 
+// The last gap is the only one that all three kinds of problem can mark.
+test "faults in an outage that comes just before the last update match the model" with scenarios {
+  // Only 00:00 and 02:31 were recorded.
+  history = History {
+    minute_slots: each(:few_minutes, :day),
+    hour_slots: 4,
+    day_slots: 1,
+    runs: [
+      Run { outage_before: none, length: :one_minute, requests: 2 },
+      Run { outage_before: :hours, length: :one_minute, requests: 3 },
+    ],
+  }
+
+  faults = [
+    Fault { ring: :minute, age: 0, kind: each(:erased, :damaged) },
+    Fault { ring: :minute, age: each(3, 40), kind: :damaged },
+    Fault { ring: :hour, age: each(0, 1), kind: each(:erased, :damaged, :extra_minute) },
+    Fault { ring: :day, age: 0, kind: each(:erased, :damaged, :lost_minute) },
+  ]
+  expect_output_of(Model.of(history, faults) else panic("the history has updates"))
+}
+
 // The first 12 bytes say what kind and size of file it is, and stats_file.tests covers those.
 test "with any bytes changed, both readers still agree and a timeline is made" (
   changes: List<(u16, u8)>,

@@ -151,15 +151,47 @@ pub fn Model.output(self) -> (List<Text>, List<Text>) {
     )
   }
 
-  (@rows(lines), header + describe(damage) + describe(disagreements))
+  reported = Reported {
+    damaged: damage.map(((period, _)) => period),
+    disagreeing: disagreements.map(((period, _)) => period),
+    is_update_missing: not header.is_empty(),
+  }
+
+  (@rows(lines, reported), header + describe(damage) + describe(disagreements))
 }
 
-fn Model.rows(self, lines: [Line]) -> List<Text> {
+data Reported { damaged: List<Period>, disagreeing: List<Period>, is_update_missing: Bool }
+
+fn is_in_any(periods: [Period], minute: Int) -> Bool {
+  periods.any(period => minute / period.resolution.minutes == period.number)
+}
+
+// Gives each minute its status, and makes a row of each run of minutes that have the same one.
+fn Reported.gap_rows(self, start: Int, end: Int, is_last: Bool) -> List<Text> {
+  var runs = List<(Int, Int, Text)>()
+  for minute in start..end {
+    var status = "no data"
+    if is_in_any(@damaged, minute) { status.add(", damaged") }
+    if is_in_any(@disagreeing, minute) or (is_last and @is_update_missing) {
+      status.add(", disputed")
+    }
+
+    if runs.size > 0 and runs[runs.size - 1].2 == status {
+      runs[runs.size - 1].1 += 1
+    } else {
+      runs.push((minute, minute + 1, status))
+    }
+  }
+
+  runs.map(((from, until, status)) => "{date(from)} {date(until)} - - {status}")
+}
+
+fn Model.rows(self, lines: [Line], reported: Reported) -> List<Text> {
   var rows = List<Text>(), until = 0
   for line in lines {
     (ring, amount) = (line.period.resolution, line.amount)
     start = line.period.number * ring.minutes
-    if 0 < until < start { rows.push("{date(until)} {date(start)} - - no data") }
+    if 0 < until < start { rows.append(reported.gap_rows(until, start, is_last: false)) }
 
     until = start + ring.minutes
     total = if amount.minutes == ring.minutes {
@@ -172,7 +204,10 @@ fn Model.rows(self, lines: [Line]) -> List<Text> {
     rows.push("{date(start)} {date(until)} {ring.name} {total}{mark}")
   }
 
-  if 0 < until <= @last { rows.push("{date(until)} {date(@last + 1)} - - no data") }
+  if 0 < until <= @last {
+    rows.append(reported.gap_rows(until, @last + 1, is_last: true))
+  }
+
   rows
 }
 
