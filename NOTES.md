@@ -8,6 +8,8 @@
 4. The timeline has the finest data that can be trusted, and no live minute is shown as a gap.
 5. Totals that disagree between rings are reported, and a healthy file raises no alarm.
 6. Every live slot matches the old reader exactly.
+7. A plain "no data" row never overlaps a period that's reported as damaged or as disagreeing, and a
+   file with no problems has no marked gap.
 
 ## Other rules
 - Hours and days are in UTC.
@@ -18,14 +20,12 @@
   nothing recorded. Where an hour disagrees, its day is compared with that hour's minutes instead.
 - A total that disagrees is left out of the timeline, and every total shown inside its period is
   marked as disputed. `ring` still prints it as it's stored.
-- "no data" means an outage, unless damage or a disagreement is reported for that time, or the last
-  update is reported as missing.
 - A slot is damaged if the updater can't have written it: its time is later than its place in the
   ring or belongs in another slot, or its total is impossible. Damage is a problem, and exits with 1.
 - The minute of the header's last update can't be an outage. If its slot is stale or unused, that's
   a problem, and exits with 1. Slots are still judged by the header's time, so the timeline may be empty.
 - An outage in a ring's first lap leaves unused slots and not stale ones. The timeline treats both alike.
-- The timeline starts at its oldest total, so an outage before that isn't in it.
+- The timeline starts at its oldest total, so an outage or lost data before that isn't in it.
 - The hour and day of the last update are partial until they're over. If one is shown whole,
   its row runs to the end of its period, past the last update.
 - The command waits for the updater's lock for as long as it's held, and never changes the file.

@@ -38,6 +38,14 @@ Each update is a Unix time and that minute's requests. The last command prints:
 `0` is a period that was recorded and had no requests, `no data` is an outage, and `>=` marks a
 total that misses some minutes.
 
+A gap that may be lost data, and not an outage, has one or both of these marks, in this order. It's
+split into rows wherever they change.
+
+| `no data` is followed by | Where |
+|-|-|
+| `, damaged` | inside the period of a damaged slot, in any ring, whatever the other rings say |
+| `, disputed` | inside the period of a total that disagrees, and, if the last update is missing from the minute ring, in the whole gap after the last total |
+
 ## Limits
 - Slots have no checksums, so a total can only be checked while the finer rings hold its period.
   With 24 hour slots, that's just today. A wrong total for an older day can be shown as complete,

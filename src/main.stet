@@ -47,7 +47,7 @@ fn run(command: Command) -> List<Text> {
     any Audit.of(file, _) returned findings {
       result == report.problems(findings) and match command {
         :timeline(_) => io.printed()
-          == report.timeline_table(timeline.assemble(file), findings.disagreements).bytes
+          == report.timeline_table(timeline.assemble(file, findings), findings.disagreements).bytes
         :ring(_, resolution) => io.printed() == report.ring_table(file.ring(resolution)).bytes
         :check(_) => io.printed() == report.summary(file, findings).bytes
       }
@@ -65,7 +65,7 @@ fn run(command: Command) -> List<Text> {
   proof stats_file.a_wrong_last_update_shows(file)
 
   output = match command {
-    :timeline(_) => report.timeline_table(timeline.assemble(file), findings.disagreements)
+    :timeline(_) => report.timeline_table(timeline.assemble(file, findings), findings.disagreements)
     :ring(_, resolution) => report.ring_table(file.ring(resolution))
     :check(_) => report.summary(file, findings)
   }

@@ -494,6 +494,6 @@ test "with any bytes changed, both readers still agree and a timeline is made" (
   file = StatsFile.parse(image)
   findings = Audit.of(file, image)
   expect findings.mismatches.is_empty()
-  rows = timeline.assemble(file)
+  rows = timeline.assemble(file, findings)
   expect report.timeline_table(rows, findings.disagreements).lines().size == rows.size + 1
 }

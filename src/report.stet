@@ -1,5 +1,6 @@
 // The text that the command prints.
 import ./audit { Audit, Mismatch }
+import ./marks { Marks }
 import ./periods { Period, Resolution }
 import ./reconcile { Disagreement }
 import ./slots { Slot, Tally }
@@ -35,6 +36,15 @@ spec fn status_column(period: Period, total: Tally) -> [u8] {
     "complete"
   } else {
     "partial, {total.minutes} of {period.end() - period.start()} minutes"
+  }
+}
+
+spec fn gap_status_column(marks: Marks) -> [u8] {
+  match (marks.is_damaged, marks.is_disputed) {
+    (false, false) => "no data"
+    (true, false) => "no data, damaged"
+    (false, true) => "no data, disputed"
+    (true, true) => "no data, damaged, disputed"
   }
 }
 
@@ -79,7 +89,7 @@ fn timeline_line(from: Str, until: Str, ring: Str, requests: Str, status: Str) -
 fn format_row(row: Row, is_in_dispute: Bool) -> Text {
   // A gap has no number, and a total that misses even one minute is only a lower bound.
   claim match row {
-    :gap(_, _) => ends_with_columns(result, "-", "no data")
+    :gap(_, _, marks) => ends_with_columns(result, "-", gap_status_column(marks))
     :total(period, total) => ends_with_columns(
       result,
       requests_column(period, total),
@@ -89,7 +99,12 @@ fn format_row(row: Row, is_in_dispute: Bool) -> Text {
 
   (from, until) = (format_time(row.start()), format_time(row.end()))
   match row {
-    :gap(_, _) => timeline_line(from, until, no_value, no_value, "no data")
+    :gap(_, _, marks) => {
+      var status = "no data"
+      if marks.is_damaged { status.add(", damaged") }
+      if marks.is_disputed { status.add(", disputed") }
+      timeline_line(from, until, no_value, no_value, status)
+    }
     :total(period, total) => {
       var status = format_coverage(period, total)
       if is_in_dispute { status.add(", disputed") }

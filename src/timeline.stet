@@ -1,24 +1,26 @@
 // Stitches the three rings into one history.
 import ./agreement { disagrees, known_below }
+import ./audit { Audit }
+import ./marks { Marker, Marks }
 import ./periods { Number, Period, Resolution }
 import ./reconcile
 import ./slots { Slot, Tally }
 import ./stats_file { StatsFile }
 
 // A total can only be given for a whole period, and a gap has no number at all.
-pub type Row = total(Period, Tally) | gap(start: Int, end: Int)
+pub type Row = total(Period, Tally) | gap(start: Int, end: Int, marks: Marks)
 
 pub fn Row.start(self) -> Int {
   match self {
     :total(period, _) => period.start()
-    :gap(start, _) => start
+    :gap(start, _, _) => start
   }
 }
 
 pub fn Row.end(self) -> Int {
   match self {
     :total(period, _) => period.end()
-    :gap(_, end) => end
+    :gap(_, end, _) => end
   }
 }
 
@@ -26,7 +28,7 @@ pub fn Row.end(self) -> Int {
 pub proof fn a_row_spans_all_that_it_stands_for(row: Row) {
   claim match row {
     :total(period, _) => row.start() == period.start() and row.end() == period.end()
-    :gap(start, end) => row.start() == start and row.end() == end
+    :gap(start, end, _) => row.start() == start and row.end() == end
   }
 }
 
@@ -88,7 +90,7 @@ spec fn keeps_live_minutes(file: StatsFile, rows: [Row], until: Int) -> Bool {
       rows.size > 0
         and rows[0].start() <= number < rows[rows.size - 1].end()
         and every row in rows {
-          if row is :gap(start, end) { not (start <= number < end) }
+          if row is :gap(start, end, _) { not (start <= number < end) }
         }
     }
   }
@@ -107,7 +109,7 @@ spec fn keeps_needed_totals(file: StatsFile, rows: [Row], until: Int) -> Bool {
 }
 
 // Returns the rows from the oldest total that can be trusted to the last update.
-pub fn assemble(file: StatsFile) -> List<Row> {
+pub fn assemble(file: StatsFile, findings: Audit) -> List<Row> {
   // No moment is covered twice, and none is skipped.
   claim has_no_overlap(result) and is_unbroken(result)
 
@@ -141,17 +143,20 @@ pub fn assemble(file: StatsFile) -> List<Row> {
     result[0] is :total(_, _) and result[result.size - 1].end() >= file.end()
   }
 
-  // No outage is shown after that, and each one before it is a single row.
+  // No outage is shown after that, and a gap is only split where its marks change.
   claim every row in result {
-    if row is :gap(_, end) { end <= file.end() }
+    if row is :gap(_, end, _) { end <= file.end() }
   }
 
   claim every index in 1..result.size {
-    result[index - 1] is :total(_, _) or result[index] is :total(_, _)
+    if result[index - 1] is :gap(_, _, earlier) and result[index] is :gap(_, _, later) {
+      earlier != later
+    }
   }
 
   claim terminates
 
+  marker = Marker.of(findings)
   var rows = List<Row>(), time = file.start()
   while time < file.end() {
     invariant has_no_overlap(rows) and is_unbroken(rows)
@@ -175,7 +180,7 @@ pub fn assemble(file: StatsFile) -> List<Row> {
       else total_starting_at(file, time, :minute)
 
     if next is some(row) {
-      add_gap_until(edit rows, time)
+      add_gap_until(edit rows, time, marker, is_last: false)
       rows.push(row)
       time = row.end()
     } else {
@@ -183,10 +188,16 @@ pub fn assemble(file: StatsFile) -> List<Row> {
     }
   }
 
-  add_gap_until(edit rows, time)
+  add_gap_until(edit rows, time, marker, is_last: true)
   rows
 }
 
-fn add_gap_until(edit rows: List<Row>, time: Int) {
-  if rows.last() is some(last) and last.end() < time { rows.push(:gap(last.end(), time)) }
+// Adds a row for each stretch of the gap that has the same marks.
+fn add_gap_until(edit rows: List<Row>, end: Int, marker: Marker, is_last: Bool) {
+  var start = rows.last()?.end() else return
+  while start < end {
+    (marks, until) = marker.first_stretch(start, end, is_last)
+    rows.push(:gap(start, until, marks))
+    start = until
+  }
 }

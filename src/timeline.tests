@@ -1,28 +1,36 @@
 import ./fixtures { History, Sample, at, steady }
 
+const unmarked = Marks {}
+const disputed = Marks { is_disputed: true }
+
 fn total(resolution: Resolution, start: Int, minutes: Int, requests: Int) -> Row {
   :total(Period { resolution, number: start / resolution.minutes }, Tally { minutes, requests })
 }
 
+fn rows_of(sample: Sample) -> List<Row> {
+  file = sample.file()
+  assemble(file, Audit.of(file, sample.image))
+}
+
 fn rows_between(sample: Sample, start: Int, end: Int) -> List<Row> {
-  assemble(sample.file()).filter(row => row.start() < end and start < row.end())
+  rows_of(sample).filter(row => row.start() < end and start < row.end())
 }
 
 test "a period that a finer ring holds only part of is shown whole" {
   var expected = [3, 4].map(day => total(:day, at(day, 0, 0), 1440, 2880))
   for hour in 0..9 { expected.push(total(:hour, at(5, hour, 0), 60, 120)) }
   for time in at(5, 9, 0)..at(5, 10, 30) { expected.push(total(:minute, time, 1, 2)) }
-  expect assemble(steady().file()) == expected
+  expect rows_of(steady()) == expected
 }
 
 test "an outage is a gap, and a quiet minute is a zero" {
   var sample = steady()
   sample.record(at(5, 10, 40), at(5, 10, 41), 0)
   expect rows_between(sample, at(5, 10, 30), at(6, 0, 0))
-    == [Row.gap(at(5, 10, 30), at(5, 10, 40)), total(:minute, at(5, 10, 40), 1, 0)]
+    == [Row.gap(at(5, 10, 30), at(5, 10, 40), unmarked), total(:minute, at(5, 10, 40), 1, 0)]
 }
 
-test "a file with no updates has no rows" { expect assemble(Sample(3, 3, 3).file()).is_empty() }
+test "a file with no updates has no rows" { expect rows_of(Sample(3, 3, 3)).is_empty() }
 
 test "an hour stands in for a damaged minute" {
   var sample = steady()
@@ -34,9 +42,9 @@ test "a total that's contradicted doesn't cover up an outage" {
   var sample = steady()
   sample.erase(:minute, at(5, 8, 31))
   expect rows_between(sample, at(5, 8, 0), at(5, 8, 32)) == [
-    Row.gap(at(5, 8, 0), at(5, 8, 30)),
+    Row.gap(at(5, 8, 0), at(5, 8, 30), disputed),
     total(:minute, at(5, 8, 30), 1, 2),
-    Row.gap(at(5, 8, 31), at(5, 8, 32)),
+    Row.gap(at(5, 8, 31), at(5, 8, 32), disputed),
   ]
 }
 
@@ -46,15 +54,15 @@ test "an update that only reached the header ends the timeline with a gap" {
   before = sample.image
   sample.record(at(0, 0, 1), at(0, 0, 2), 9)
   torn = Sample { image: concat([sample.image[..16], before[16..]]) }
-  expect assemble(torn.file())
-    == [total(:minute, at(0, 0, 0), 1, 9), Row.gap(at(0, 0, 1), at(0, 0, 2))]
+  expect rows_of(torn)
+    == [total(:minute, at(0, 0, 0), 1, 9), Row.gap(at(0, 0, 1), at(0, 0, 2), disputed)]
 }
 
 test "the first and last minutes that a file can hold are read" {
   time = each(1, 0xffff_ffff / 60)
   var sample = Sample(90, 30, 2)
   sample.record(time, time + 1, 0xffff_ffff)
-  expect assemble(sample.file()) == [total(:minute, time, 1, 0xffff_ffff)]
+  expect rows_of(sample) == [total(:minute, time, 1, 0xffff_ffff)]
 }
 
 // Works from what really happened, and never sees the file. A day or an hour is shown whole if its
@@ -79,7 +87,7 @@ fn model(history: History, counts: Map<Int, Int>) -> List<Row> {
 
     start = time - time % length
     recorded = List.filled_by(length, offset => start + offset).filter(minute => counts.has(minute))
-    if 0 < covered_until < start { rows.push(:gap(covered_until, start)) }
+    if 0 < covered_until < start { rows.push(:gap(covered_until, start, unmarked)) }
     rows.push(total(resolution, start, recorded.size, recorded.sum(minute => counts[minute])))
     covered_until = start + length
   }
@@ -89,5 +97,5 @@ fn model(history: History, counts: Map<Int, Int>) -> List<Row> {
 
 test "the timeline matches what really happened" (history: History) {
   (sample, counts) = history.play()
-  expect assemble(sample.file()) == model(history, counts)
+  expect rows_of(sample) == model(history, counts)
 }

@@ -40,3 +40,19 @@ for time in '\000\000\000\000' '\377\377\377\377'; do
   [ "$(wc -l < out)" -eq 1 ]
   [ "$(sort -u err | grep -c 'is damaged$')" -eq $((3 * 65535)) ]
 done
+
+# The longest gap, from 2 January 1970 to a last update that's missing in 2106. With every other slot
+# of a ring damaged, each of those that's inside the gap has a row of its own.
+./rstat create early 65535 65535 65535
+./rstat update early 60 5
+printf '\377\377\377\377' | dd of=early bs=4 seek=3 conv=notrunc 2> /dev/null
+awk 'BEGIN { for (slot = 1; slot < 65535; slot += 2) printf "xxxxxxxxxxxxxxxx................" }' | tr . '\000' > stripes
+ring=0
+for rows in 32767 32767 24855; do
+  cp early striped
+  dd if=stripes of=striped bs=16 seek=$((2 + ring * 65535)) conv=notrunc 2> /dev/null
+  expect_exit 1 "$PROGRAM" timeline striped
+  awk 'NR > 2 && ($1 != end || $NF != "disputed") { print "wrong row: " $0; exit 1 } { end = $2 }' out
+  [ "$(grep -c 'no data, damaged, disputed$' out)" -eq $rows ]
+  ring=$((ring + 1))
+done
