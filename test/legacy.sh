@@ -55,3 +55,10 @@ for closed in '<&-' '>&-' '2>&-' '<&- >&-' '<&- 2>&-' '>&- 2>&-' '<&- >&- 2>&-';
     diff -r open closed && [ "$code" = "$expected_code" ] || { echo "rstat $command $closed: exit $code"; exit 1; }
   done
 done
+
+# A mistyped time is refused, and doesn't block the right one.
+./rstat create mistyped 60 24 365
+./rstat update mistyped 1799189940 5
+expect_exit 1 ./rstat update mistyped 1899190000 5
+expect_text err 'too far ahead'
+expect_exit 0 ./rstat update mistyped 1799190000 5
