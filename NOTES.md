@@ -10,6 +10,7 @@
 6. Every live slot matches the old reader exactly.
 7. A plain "no data" row never overlaps a period that's reported as damaged or as disagreeing, and a
    file with no problems has no marked gap.
+8. A refused update or a failed create never changes or removes a file that was there before.
 
 ## Other rules
 - Hours and days are in UTC.
@@ -30,3 +31,4 @@
   its row runs to the end of its period, past the last update.
 - The command waits for the updater's lock for as long as it's held, and never changes the file.
 - The updater takes one count for each minute, and refuses a minute that isn't after the last one.
+- An update is a file's first, and so may be any time ahead, if the header's time is 0.

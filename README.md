@@ -47,6 +47,11 @@ split into rows wherever they change.
 | `, disputed` | inside the period of a total that disagrees, and, if the last update is missing from the minute ring, in the whole gap after the last total |
 
 ## Limits
+- `rstat update` refuses a minute that's more than 366 days (527,040 minutes) after the last one
+  recorded, counting the command's earlier pairs. It says "too far ahead", exits with 1 and records
+  none of that command's pairs. A file's first update has no limit. A smaller slip isn't caught: it
+  reads as an outage, can push history out of the rings, and blocks every earlier time. A longer
+  outage calls for a new file.
 - Slots have no checksums, so a total can only be checked while the finer rings hold its period.
   With 24 hour slots, that's just today. A wrong total for an older day can be shown as complete,
   and a wiped one as an outage, with exit code 0.

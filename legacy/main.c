@@ -73,7 +73,8 @@ static void update(const char *path, char **pairs) {
   FILE *file = load(path, "r+b", LOCK_EX);
   for (; *pairs; pairs += 2) {
     uint32_t time = parse_number(pairs[0], 0, UINT32_MAX), requests = parse_number(pairs[1], 0, UINT32_MAX);
-    if (rstat_update(image, time, requests) != 0) die(pairs[0], "not after the last minute recorded");
+    const char *refusal = rstat_update(image, time, requests);
+    if (refusal) die(pairs[0], refusal);
   }
   store(path, file);
 }

@@ -4,6 +4,9 @@
 
 #define MAGIC "RSTAT1"
 
+/* A time that's further ahead is taken to be mistyped. Recording it would block every right one. */
+#define MAX_JUMP_MINUTES (366 * 24 * 60)
+
 enum { MAGIC_SIZE = 6, HEADER_SLOTS = 6, HEADER_UPDATED = 12 };
 enum { SLOT_START = 0, SLOT_MINUTES = 4, SLOT_REQUESTS = 8 };
 
@@ -56,8 +59,10 @@ int rstat_is_valid(const unsigned char *image, size_t size) {
   return size == rstat_size(slots);
 }
 
-int rstat_update(unsigned char *image, uint32_t time, uint32_t requests) {
-  if (time / 60 <= last_update(image) / 60) return -1;
+const char *rstat_update(unsigned char *image, uint32_t time, uint32_t requests) {
+  uint32_t last = last_update(image);
+  if (time / 60 <= last / 60) return "not after the last minute recorded";
+  if (last != 0 && time / 60 - last / 60 > MAX_JUMP_MINUTES) return "too far ahead";
 
   put(image + HEADER_UPDATED, 4, time);
   for (int ring = 0; ring < RSTAT_RINGS; ring++) {
@@ -70,7 +75,7 @@ int rstat_update(unsigned char *image, uint32_t time, uint32_t requests) {
     put(slot + SLOT_MINUTES, 4, get(slot + SLOT_MINUTES, 4) + 1);
     put(slot + SLOT_REQUESTS, 8, get(slot + SLOT_REQUESTS, 8) + requests);
   }
-  return 0;
+  return NULL;
 }
 
 struct rstat_row rstat_read(const unsigned char *image, int ring, unsigned row) {

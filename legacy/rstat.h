@@ -42,10 +42,11 @@ void rstat_create(unsigned char *image, const uint16_t slots[RSTAT_RINGS]);
 /* Returns 1 if the header and the size are right. The functions below need such an image. */
 int rstat_is_valid(const unsigned char *image, size_t size);
 
-/* Records the requests of the minute that contains `time` in all three rings, and returns 0.
- * Returns -1 and changes nothing unless that minute is later than the last update's.
+/* Records the requests of the minute that contains `time` in all three rings, and returns NULL.
+ * That minute has to be later than the last update's, and by no more than 366 days unless this is the
+ * file's first update. Otherwise, it changes nothing and returns the reason.
  * The slots of any periods that were skipped keep what they held. */
-int rstat_update(unsigned char *image, uint32_t time, uint32_t requests);
+const char *rstat_update(unsigned char *image, uint32_t time, uint32_t requests);
 
 /* Returns the number of slots in a ring. */
 unsigned rstat_slots(const unsigned char *image, int ring);

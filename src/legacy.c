@@ -40,7 +40,8 @@ static StetOutcome legacy_update(MutableBytes image, uint32_t start_seconds, U32
   for (size_t i = 0; i < counts.size; i++) {
     uint64_t time = start_seconds + (uint64_t)i * 60;
     if (time > UINT32_MAX) return stet_fail("the time is out of range");
-    if (rstat_update(image.data, (uint32_t)time, counts.data[i]) != 0) return stet_fail("not after the last minute recorded");
+    const char *refusal = rstat_update(image.data, (uint32_t)time, counts.data[i]);
+    if (refusal) return stet_fail(refusal);
   }
   return ok();
 }

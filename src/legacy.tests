@@ -21,6 +21,22 @@ test "the updater never counts a minute twice" {
   expect image == before
 }
 
+test "the updater goes at most 366 days ahead" {
+  var image = Legacy.create(3, 1, 1)
+  Legacy.update(edit image, 1_799_020_800, [1])
+  before = image
+  expect Legacy.update(edit image, 1_830_643_260, [1]) fails glue.LibraryError {
+    message: "too far ahead",
+    ..,
+  }
+
+  expect image == before
+
+  Legacy.update(edit image, 1_830_643_259, [2])
+  expect Legacy.read_ring(image, :minute).last()
+    == OldRow { start_seconds: 1_830_643_200, minutes: 1, requests: 2 }
+}
+
 test "the C code is never given a file that's cut short" {
   var image = Legacy.create(1, 1, 1)
   image.truncate(each(0, 15, 63))

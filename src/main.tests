@@ -64,6 +64,18 @@ test "a file that rstat wrote earlier is still read" with scenarios {
   })
 }
 
+test "a file with a longer jump than the updater now takes is still read" with scenarios {
+  hex = [
+    "525354415431010001000200f0563371",  // The header
+    "c8563371010000000500000000000000",  // A minute
+    "004c3371010000000500000000000000",  // An hour
+    "00e13a6b010000002800000000000000",  // A day in 2027, and one in 2030
+    "80db3271010000000500000000000000",
+  ]
+  sample = Sample { image: codec.from_hex(hex.join("")) else panic("it's hex") }
+  expect_timeline(sample, "2030-03-08T08:46Z  2030-03-08T08:47Z  minute           5  complete", [])
+}
+
 test "an outage of one minute makes its hour and its day partial" with scenarios {
   var sample = Sample(1, 2, 3)
   sample.record(at(3, 0, 0), at(4, 23, 59), 1)
