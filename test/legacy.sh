@@ -103,3 +103,16 @@ for first in 60 1799020800 1799020859 2147483640 $((4294967295 - limit)); do
     try_update $first $((first + 60)) $((second + 60)) $((second + 120))
   done
 done
+
+# Runs a command that can't write more than the given number of 512-byte blocks to a file.
+with_room() (
+  trap '' XFSZ
+  ulimit -f "$1"
+  shift
+  "$@"
+)
+
+# A create that fails doesn't block the next try.
+expect_exit 1 with_room 1 ./rstat create retried 1440 720 365
+expect_text err 'File too large'
+expect_exit 0 ./rstat create retried 1440 720 365
