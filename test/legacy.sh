@@ -116,3 +116,24 @@ with_room() (
 expect_exit 1 with_room 1 ./rstat create retried 1440 720 365
 expect_text err 'File too large'
 expect_exit 0 ./rstat create retried 1440 720 365
+
+# Wherever a create fails, and whatever already has its name, the folder is left as it was. A small
+# file's write only fails when it's closed. The message may be lost too.
+mkdir folder folder/subfolder
+cp stats short folder
+: > folder/empty
+ln -s stats folder/link
+ln -s nowhere folder/dangling
+describe_folder() { (cd folder && ls -liA && cksum stats short empty); }
+describe_folder > untouched
+
+for name in new stats short empty link dangling subfolder missing/new; do
+  for room_and_minutes in '0 1' '1 100' '1 1440' '16 1440' '1000 65535'; do
+    for messages in '' '2>&-' '2> /dev/full'; do
+      set -- $room_and_minutes
+      command="with_room $1 ./rstat create folder/$name $2 1 1 $messages"
+      expect_exit 1 eval "$command"
+      describe_folder | diff untouched - || { echo "$command changed the folder"; exit 1; }
+    done
+  done
+done
