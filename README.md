@@ -52,6 +52,8 @@ split into rows wherever they change.
   none of that command's pairs. A file's first update has no limit. A smaller slip isn't caught: it
   reads as an outage, can push history out of the rings, and blocks every earlier time. A longer
   outage calls for a new file.
+- An `rstat create` that reports a failure removes the file that it began, and exits with 1. One
+  that's killed can still leave a short file, which has to be removed by hand.
 - Slots have no checksums, so a total can only be checked while the finer rings hold its period.
   With 24 hour slots, that's just today. A wrong total for an older day can be shown as complete,
   and a wiped one as an outage, with exit code 0.

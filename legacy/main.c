@@ -6,6 +6,7 @@
 #include <stdlib.h>
 #include <string.h>
 #include <sys/file.h>
+#include <unistd.h>
 
 #include "rstat.h"
 
@@ -52,10 +53,13 @@ static FILE *load(const char *path, const char *mode, int lock) {
   return file;
 }
 
-/* Writes in place, from the front, so a crash can leave the coarser rings behind the finer ones. */
-static void store(const char *path, FILE *file) {
+/* Writes the image and closes the file. Returns 0, or the errno of the first failure.
+ * It writes in place, from the front, so a crash can leave the coarser rings behind the finer ones. */
+static int store(FILE *file) {
   rewind(file);
-  if (fwrite(image, 1, image_size, file) != image_size || fclose(file) != 0) die(path, strerror(errno));
+  int error = fwrite(image, 1, image_size, file) == image_size ? 0 : errno;
+  if (fclose(file) != 0 && !error) error = errno;
+  return error;
 }
 
 static void create(const char *path, char **sizes) {
@@ -64,9 +68,15 @@ static void create(const char *path, char **sizes) {
   rstat_create(image, slots);
   image_size = rstat_size(slots);
 
+  /* With "x", this only succeeds if the name was free, so the file is ours to remove. */
   FILE *file = fopen(path, "wbx");
   if (!file) die(path, strerror(errno));
-  store(path, file);
+
+  int error = store(file);
+  if (error) {
+    unlink(path);
+    die(path, strerror(error));
+  }
 }
 
 static void update(const char *path, char **pairs) {
@@ -76,7 +86,9 @@ static void update(const char *path, char **pairs) {
     const char *refusal = rstat_update(image, time, requests);
     if (refusal) die(pairs[0], refusal);
   }
-  store(path, file);
+
+  int error = store(file);
+  if (error) die(path, strerror(error));
 }
 
 static void print_ring(const char *path, const char *name) {
