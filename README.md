@@ -85,6 +85,9 @@ These hold for any file, even a damaged one, whenever the command runs to its en
   that agrees, the finer rings count exactly the same minutes and requests.
 - If a finer ring shows an outage inside a total's period, that total is partial. (An hour that has a
   live minute isn't an outage, whatever its own slot says.)
+- Each minute of a gap has exactly the marks in the table above, and gaps that are neighbors have
+  different marks. So a plain "no data" row never overlaps a period that's reported as damaged or
+  as disagreeing, and a file with no problems has no marked gap.
 
 **Disagreements**
 - Every total that disagrees is found, and no other. src/agreement.stet says what that means.
@@ -96,7 +99,8 @@ These hold for any file, even a damaged one, whenever the command runs to its en
 **What's printed**
 - `timeline` prints a line for each row, and `ring` for each slot. A gap, or a slot that isn't
   live, has no count. A total that misses even one minute has `>=` and "partial". A timeline total is
-  marked as disputed exactly when it's inside a total that disagrees.
+  marked as disputed exactly when it's inside a total that disagrees. A gap's status is "no data"
+  and its marks.
 - `check` ends with the numbers of disagreements and of differences from the old reader.
 - Standard error gets a line for each damaged slot, each disagreement and a missing last update,
   and at least one if the old reader differs. The exit code is 0 if there's no such line, and
@@ -114,4 +118,5 @@ reported. That there never is one is only tested.
 - That no file makes the command crash. Its arithmetic is guarded at run time.
 - Reading the command line and the file's bytes, and waiting for the updater's lock. It's only proved
   that the lock is taken before the file is read.
-- All of the C, including that the updater writes the right totals.
+- All of the C, including that the updater writes the right totals, its limit of 366 days, and that
+  a refused update or a failed create leaves every file as it was.

@@ -5,42 +5,83 @@ import ./periods { Period, Resolution }
 // A gap with neither mark is an outage.
 pub data Marks { is_damaged: Bool = false, is_disputed: Bool = false }
 
-// An audit's problems, arranged to be looked up by time.
-pub type Marker {
-  damaged: Set<Period>,
-  disagreeing: Set<Period>,
-  is_update_missing: Bool,
-  edges: List<Int>,  // Where those periods start and end, in order.
+spec fn is_damaged_at(findings: Audit, time: Int) -> Bool {
+  any period in findings.damaged { period.start() <= time < period.end() }
 }
 
+spec fn disagrees_at(findings: Audit, time: Int) -> Bool {
+  any found in findings.disagreements { found.period.start() <= time < found.period.end() }
+}
+
+// Whether these are the marks for a minute of a gap. Throughout this module, `is_last` says that
+// it's the gap after the timeline's last total.
+pub spec fn Marks.are_due(self, findings: Audit, time: Int, is_last: Bool) -> Bool {
+  @is_damaged == is_damaged_at(findings, time)
+    and @is_disputed
+      == (disagrees_at(findings, time) or (is_last and findings.missing_update is not none))
+}
+
+spec fn has_edges_of(edges: [Int], period: Period) -> Bool {
+  edges.has(period.start()) and edges.has(period.end())
+}
+
+// An audit's problems, arranged to be looked up by time.
+pub type Marker {
+  pub readonly findings: read Audit,
+  damaged: Set<Period>,
+  disagreeing: Set<Period>,
+  edges: List<Int>,  // Where those periods start and end.
+}
+  claim every period: Period { @damaged.has(period) == @findings.damaged.has(period) }
+  claim every period: Period {
+    @disagreeing.has(period) == any found in @findings.disagreements { found.period == period }
+  }
+  claim @edges.is_sorted()
+  claim every period in @findings.damaged { has_edges_of(@edges, period) }
+  claim every found in @findings.disagreements { has_edges_of(@edges, found.period) }
+
 pub fn Marker.of(findings: Audit) -> Marker {
+  claim result.findings == findings
+
   disagreeing = findings.disagreements.map(found => found.period)
   Marker {
+    findings,
     damaged: Set.of(findings.damaged),
     disagreeing: Set.of(disagreeing),
-    is_update_missing: findings.missing_update is not none,
     edges: edges_of(findings.damaged + disagreeing),
   }
 }
 
 fn edges_of(reported: [Period]) -> List<Int> {
+  claim result.is_sorted()
+  claim every period in reported { has_edges_of(result, period) }
+
   (reported.map(period => period.start()) + reported.map(period => period.end())).sorted()
 }
 
 fn covers(reported: Set<Period>, time: Int) -> Bool {
+  claim result == any period: Period {
+    reported.has(period) and period.start() <= time < period.end()
+  }
+
   Resolution.all.any(ring => reported.has(Period.containing(ring, time)))
 }
 
-// `is_last` says that the minute is in the gap after the timeline's last total.
 fn Marker.marks_at(self, time: Int, is_last: Bool) -> Marks {
+  claim result.are_due(@findings, time, is_last)
+
   Marks {
     is_damaged: covers(@damaged, time),
-    is_disputed: covers(@disagreeing, time) or (is_last and @is_update_missing),
+    is_disputed: covers(@disagreeing, time) or (is_last and @findings.missing_update is not none),
   }
 }
 
 // Returns the first edge after `time`, or `end` if that comes first.
 fn Marker.next_edge(self, time: Int, end: Int) -> Int {
+  require time < end
+  claim time < result <= end
+  claim every edge in @edges { edge <= time or result <= edge }
+
   edge = @edges.get(@edges.partition_point(earlier => earlier <= time)) else return end
   min(edge, end)
 }
@@ -48,8 +89,20 @@ fn Marker.next_edge(self, time: Int, end: Int) -> Int {
 // Returns the marks of a gap's first minute, and the time until which they stay the same. A gap can
 // be a century long, so this only looks at the edges, where marks can change.
 pub fn Marker.first_stretch(self, start: Int, end: Int, is_last: Bool) -> (Marks, Int) {
+  require start < end
+  claim start < result.1 <= end
+  claim every time in start..result.1 { result.0.are_due(@findings, time, is_last) }
+  claim result.1 == end or not result.0.are_due(@findings, result.1, is_last)
+  claim terminates
+
   first = @marks_at(start, is_last)
   var until = @next_edge(start, end)
-  while until < end and @marks_at(until, is_last) == first { until = @next_edge(until, end) }
+  while until < end and @marks_at(until, is_last) == first {
+    invariant start < until <= end
+    invariant every time in start..until { first.are_due(@findings, time, is_last) }
+
+    until = @next_edge(until, end)
+  }
+
   (first, until)
 }

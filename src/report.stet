@@ -114,7 +114,7 @@ fn format_row(row: Row, is_in_dispute: Bool) -> Text {
 }
 
 pub fn timeline_table(rows: [Row], disagreements: [Disagreement]) -> Text {
-  // Each row has one line, which is marked exactly when it's inside a total that disagrees.
+  // Each row has one line. A total's is marked exactly when it's inside a total that disagrees.
   claim result
     == timeline_line("FROM", "UNTIL", "RING", "REQUESTS", "STATUS").bytes + rows.flat_map(
       row => format_row(row, row is :total(period, _) and is_disputed(period, disagreements)).bytes

@@ -56,11 +56,16 @@ pub proof fn finer_data_adds_up_to_what_it_replaces(file: StatsFile, period: Per
     and total.requests == known_below(file, period).requests
 }
 
+spec fn admits_any_outage(file: StatsFile, period: Period, total: Tally) -> Bool {
+  total.minutes < period.resolution.minutes or reconcile.has_no_outage(file, period)
+}
+
 // Returns a period's total if it should be shown in place of anything finer. That's when the finer
 // rings don't contradict it, and have lost some of the minutes that it counted.
 fn needed_total(file: StatsFile, period: Period) -> Tally? {
   claim (result is not none) == is_needed(file, period)
   claim if result is some(total) { file.slot(period) == Slot.live(total) }
+  claim if result is some(total) { admits_any_outage(file, period, total) }
 
   some(:live(total)) = file.slot(period) else return none
   finer = reconcile.finer_evidence(file, period)
@@ -108,6 +113,27 @@ spec fn keeps_needed_totals(file: StatsFile, rows: [Row], until: Int) -> Bool {
   }
 }
 
+// If it's a gap, it has the marks of every one of its minutes.
+spec fn Row.has_due_marks(self, findings: Audit, is_last: Bool) -> Bool {
+  if self is :gap(start, end, marks) {
+    every time in start..end { marks.are_due(findings, time, is_last) }
+  } else {
+    true
+  }
+}
+
+spec fn has_no_total_from(rows: [Row], first: Int) -> Bool {
+  every index, row in rows { index < first or row is :gap(_, _, _) }
+}
+
+spec fn has_no_needless_split(rows: [Row]) -> Bool {
+  every index in 1..rows.size {
+    if rows[index - 1] is :gap(_, _, earlier) and rows[index] is :gap(_, _, later) {
+      earlier != later
+    }
+  }
+}
+
 // Returns the rows from the oldest total that can be trusted to the last update.
 pub fn assemble(file: StatsFile, findings: Audit) -> List<Row> {
   // No moment is covered twice, and none is skipped.
@@ -120,9 +146,7 @@ pub fn assemble(file: StatsFile, findings: Audit) -> List<Row> {
 
   // An outage is never passed off as traffic: a total that spans one admits to missing minutes.
   claim every row in result {
-    if row is :total(period, total) {
-      total.minutes < period.resolution.minutes or reconcile.has_no_outage(file, period)
-    }
+    if row is :total(period, total) { admits_any_outage(file, period, total) }
   }
 
   // Every live minute is inside the timeline, and not in a gap.
@@ -143,16 +167,18 @@ pub fn assemble(file: StatsFile, findings: Audit) -> List<Row> {
     result[0] is :total(_, _) and result[result.size - 1].end() >= file.end()
   }
 
-  // No outage is shown after that, and a gap is only split where its marks change.
+  // No outage is shown after that.
   claim every row in result {
     if row is :gap(_, end, _) { end <= file.end() }
   }
 
-  claim every index in 1..result.size {
-    if result[index - 1] is :gap(_, _, earlier) and result[index] is :gap(_, _, later) {
-      earlier != later
-    }
+  // Each minute of a gap has the marks that its problems call for, and a gap is only split where
+  // they change.
+  claim every index, row in result {
+    row.has_due_marks(findings, has_no_total_from(result, index))
   }
+
+  claim has_no_needless_split(result)
 
   claim terminates
 
@@ -163,11 +189,19 @@ pub fn assemble(file: StatsFile, findings: Audit) -> List<Row> {
     invariant every row in rows { row.end() <= time }
     invariant keeps_live_minutes(file, rows, time)
     invariant keeps_needed_totals(file, rows, time)
+    invariant every row in rows { row.has_due_marks(findings, is_last: false) }
+    invariant has_no_needless_split(rows)
+    invariant time <= file.end() or (rows.size > 0 and rows[rows.size - 1].end() == time)
+    invariant every row in rows {
+      if row is :gap(_, end, _) { end <= file.end() }
+    }
 
     // The prover can do without this one, but then takes several times as long.
     invariant every row in rows {
       if row is :total(period, total) {
-        file.slot(period) == Slot.live(total) and is_needed(file, period)
+        file.slot(period) == Slot.live(total)
+          and is_needed(file, period)
+          and admits_any_outage(file, period, total)
       }
     }
 
@@ -192,10 +226,79 @@ pub fn assemble(file: StatsFile, findings: Audit) -> List<Row> {
   rows
 }
 
+// Nobody can take lost data for downtime: an unmarked gap shares no minute with a reported period.
+pub proof fn a_plain_gap_hides_no_problem(file: StatsFile, findings: Audit, period: Period) {
+  require findings.damaged.has(period)
+    or any found in findings.disagreements { found.period == period }
+  claim every row in assemble(file, findings) {
+    if row is :gap(start, end, marks) and marks == (Marks {}) {
+      end <= period.start() or period.end() <= start
+    }
+  }
+
+  prove every row in assemble(file, findings) {
+    first_shared = max(row.start(), period.start())
+    if row is :gap(_, end, marks) and first_shared < end {
+      marks.are_due(findings, first_shared, true) or marks.are_due(findings, first_shared, false)
+    }
+  }
+}
+
+// Nor is doubt cast on an outage in a healthy file.
+pub proof fn only_a_problem_marks_a_gap(file: StatsFile, findings: Audit) {
+  require findings.damaged.is_empty()
+    and findings.disagreements.is_empty()
+    and findings.missing_update is none
+  claim every row in assemble(file, findings) {
+    if row is :gap(_, _, marks) { marks == Marks {} }
+  }
+
+  prove every row in assemble(file, findings) {
+    if row is :gap(start, _, marks) {
+      marks.are_due(findings, start, true) or marks.are_due(findings, start, false)
+    }
+  }
+}
+
+// The rows are those `before`, and then gaps that have their marks and end by `end`.
+spec fn only_adds_gaps(
+  rows: [Row],
+  before: [Row],
+  end: Int,
+  findings: Audit,
+  is_last: Bool,
+) -> Bool {
+  rows.size >= before.size
+    and (every index, row in before { rows[index] == row })
+    and every index in before.size..rows.size {
+      rows[index] is :gap(from, until, _)
+        and before.size > 0
+        and before[before.size - 1].end() <= from < until <= end
+        and rows[index].has_due_marks(findings, is_last)
+    }
+}
+
 // Adds a row for each stretch of the gap that has the same marks.
 fn add_gap_until(edit rows: List<Row>, end: Int, marker: Marker, is_last: Bool) {
+  proved require has_no_overlap(rows) and is_unbroken(rows) and has_no_needless_split(rows)
+  proved require if rows.size > 0 {
+    rows[rows.size - 1] is :total(_, _) and rows[rows.size - 1].end() <= end
+  }
+
+  claim has_no_overlap(rows) and is_unbroken(rows) and has_no_needless_split(rows)
+  claim only_adds_gaps(rows, old rows, end, marker.findings, is_last)
+  claim if rows.size > 0 { rows[rows.size - 1].end() == end }
+  claim terminates
+
   var start = rows.last()?.end() else return
   while start < end {
+    invariant has_no_overlap(rows) and is_unbroken(rows) and has_no_needless_split(rows)
+    invariant only_adds_gaps(rows, old rows, end, marker.findings, is_last)
+    invariant rows.size > 0 and rows[rows.size - 1].end() == start <= end
+    invariant if start < end and rows[rows.size - 1] is :gap(_, _, earlier) {
+      not earlier.are_due(marker.findings, start, is_last)
+    }
+
     (marks, until) = marker.first_stretch(start, end, is_last)
     rows.push(:gap(start, until, marks))
     start = until
