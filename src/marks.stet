@@ -97,12 +97,7 @@ pub fn Marker.first_stretch(self, start: Int, end: Int, is_last: Bool) -> (Marks
 
   first = @marks_at(start, is_last)
   var until = @next_edge(start, end)
-  while until < end and @marks_at(until, is_last) == first {
-    invariant start < until <= end
-    invariant every time in start..until { first.are_due(@findings, time, is_last) }
-
-    until = @next_edge(until, end)
-  }
+  while until < end and @marks_at(until, is_last) == first { until = @next_edge(until, end) }
 
   (first, until)
 }

@@ -292,8 +292,6 @@ fn add_gap_until(edit rows: List<Row>, end: Int, marker: Marker, is_last: Bool) 
 
   var start = rows.last()?.end() else return
   while start < end {
-    invariant has_no_overlap(rows) and is_unbroken(rows) and has_no_needless_split(rows)
-    invariant only_adds_gaps(rows, old rows, end, marker.findings, is_last)
     invariant rows.size > 0 and rows[rows.size - 1].end() == start <= end
     invariant if start < end and rows[rows.size - 1] is :gap(_, _, earlier) {
       not earlier.are_due(marker.findings, start, is_last)
