@@ -9,8 +9,13 @@
 5. Totals that disagree between rings are reported, and a healthy file raises no alarm.
 6. Every live slot matches the old reader exactly.
 7. A plain "no data" row never overlaps a period that's reported as damaged or as disagreeing, and a
-   file with no problems has no marked gap.
+   file with no problems has no marked gap in its timeline.
 8. A refused update or a failed create never changes or removes a file that was there before.
+9. A report row's number is a sum of whole live totals inside that row, with no moment counted twice.
+   A row with no counted minute has no number.
+10. On a healthy file, a report row never has more requests than were recorded in its span, and a row
+    with no marks has exactly those requests and minutes. Healthy means that the header and the slots
+    are as the updater wrote them, which passing `check` doesn't always show.
 
 ## Other rules
 - Hours and days are in UTC.
@@ -29,6 +34,12 @@
 - The timeline starts at its oldest total, so an outage or lost data before that isn't in it.
 - The hour and day of the last update are partial until they're over. If one is shown whole,
   its row runs to the end of its period, past the last update.
+- A report chooses its totals as the timeline does, from those that lie wholly inside a row. So the
+  finer slots of an hour or a day that crosses the row's edge count, even if the timeline hides them.
+- A report's span is checked before its file is opened. Its times are in 1970 to 2106, so the latest
+  UNTIL is 2106-12-31T23:59Z.
+- If the last update is missing and the timeline is empty, there's no last gap, so that disputes only
+  the report row that has the last update's minute.
 - The command waits for the updater's lock for as long as it's held, and never changes the file.
 - The updater takes one count for each minute, and refuses a minute that isn't after the last one.
 - An update is a file's first, and so may be any time ahead, if the header's time is 0.
