@@ -1,5 +1,5 @@
 // rollstat: reads a rolling statistics file. It exits with 1 if it found a problem in the data, and
-// with 2 if it couldn't read the file at all.
+// with 2 if its arguments are wrong or it couldn't read the file at all.
 import cli
 import glue
 import io
@@ -7,7 +7,9 @@ import system
 import ./audit { Audit }
 import ./periods { Resolution }
 import ./report
+import ./spans { Span, SpanError, Step }
 import ./stats_file { FormatError, StatsFile }
+import ./sums
 import ./timeline
 
 // Reads a file of minute, hour and day request totals.
@@ -15,13 +17,32 @@ type Command =
   | timeline(file: cli.File)                // print one history from all three rings
   | ring(file: cli.File, ring: Resolution)  // print one ring, and say which slots are stale
   | check(file: cli.File)                   // count the stale slots and the problems
+  | report(Request)                         // add up the requests in a span of time
+
+data Request {
+  file: cli.File,
+  from: Text,   // in UTC, as 2027-01-04T09:30Z, or 2027-01-04 for that day's start
+  until: Text,  // in the same form, and not included
+  step: Step?,  // cut the span into rows at the start of each
+}
 
 Command is cli.Cli
+
+Request is cli.Cli {
+  file as "FILE", from as "FROM", until as "UNTIL", step as "--by"
+}
 
 fn Command.path(self) -> Path {
   match self {
     :timeline(file) | :ring(file, _) | :check(file) => file.path()
+    :report(request) => request.file.path()
   }
+}
+
+// The rows that a report asks for. The other commands have none.
+fn Command.rows(self) -> List<Span> {
+  :report(request) = self else return []
+  Span.parse(request.from, request.until).rows(request.step)
 }
 
 // The updater writes in place while it holds the file's lock. Without waiting for that, half of an
@@ -50,6 +71,7 @@ fn run(command: Command) -> List<Text> {
           == report.timeline_table(timeline.assemble(file, findings), findings.disagreements).bytes
         :ring(_, resolution) => io.printed() == report.ring_table(file.ring(resolution)).bytes
         :check(_) => io.printed() == report.summary(file, findings).bytes
+        :report(_) => io.printed() == report.sums_table(sums.add_up(file, command.rows())).bytes
       }
     }
   }
@@ -59,6 +81,7 @@ fn run(command: Command) -> List<Text> {
     every Audit.of(file, _) returned _ { file.has_true_last_update() }
   }
 
+  rows = command.rows()  // A wrong span is refused without waiting for the file.
   image = read_image(command.path())
   file = StatsFile.parse(image)
   findings = Audit.of(file, image)
@@ -68,6 +91,7 @@ fn run(command: Command) -> List<Text> {
     :timeline(_) => report.timeline_table(timeline.assemble(file, findings), findings.disagreements)
     :ring(_, resolution) => report.ring_table(file.ring(resolution))
     :check(_) => report.summary(file, findings)
+    :report(_) => report.sums_table(sums.add_up(file, rows))
   }
 
   io.with_stdout(add => add(output))
@@ -96,6 +120,7 @@ fn main() -> u8 {
   problems = run(command) catch e {
     return match e {
       io.Error(error) => io.report(2, "rollstat: {error}")
+      SpanError(error) => io.report(2, "rollstat: {error.message}")
       FormatError(error) => io.report(2, "rollstat: {error.message}")
       glue.LibraryError(error) => io.report(2, "rollstat: the old reader failed: {error}")
     }

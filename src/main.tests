@@ -9,6 +9,14 @@ fn with_file(sample: Sample, scene: fn()) {
   scenarios.run(main, autostart: false, files: [("stats", sample.image)], scene)
 }
 
+// The report's span is nowhere near the faults that the tests make.
+const every_command: List<Text> = [
+  "timeline stats",
+  "ring stats day",
+  "check stats",
+  "report stats 2020-01-01 2020-01-02",
+]
+
 // Has an outage of more than a day, one of more than an hour, and one of a minute.
 fn eventful() -> Sample {
   var sample = Sample(5, 6, 5)
@@ -139,7 +147,7 @@ test "every hour and minute of a day that disagrees is disputed" with scenarios 
 
 test "every command reports a difference from the old reader, in any ring" with scenarios {
   sample = eventful()
-  command = each("timeline stats", "ring stats day", "check stats")
+  command = each(every_command)
   (wrong_ring, slot) = each(
     (Resolution.minute, "minute 2027-01-05T03:02Z counts 0 in 1 minute"),
     (Resolution.hour, "hour 2027-01-05T03:00Z counts 5 in 2 minutes"),
@@ -242,7 +250,7 @@ test "every command reports a last update that only the header has" with scenari
   (time, shown) = each((at(5, 3, 3), "2027-01-05T03:03Z"), (at(31, 0, 0), "2027-01-31T00:00Z"))
   var sample = eventful()
   sample.set_last_update(time)
-  command = each("timeline stats", "ring stats day", "check stats")
+  command = each(every_command)
   with_file(sample, () => {
     outcome = run_command(command)
     expect outcome.exit_code == 1
@@ -409,6 +417,58 @@ test "a gap can be both damaged and disputed" with scenarios {
     "hour 2027-01-02T00:00Z {counts}",
     "day 2027-01-02T00:00Z {counts}",
   ])
+}
+
+fn expect_report(sample: Sample, arguments: Str, rows: Str) {
+  stdout = "FROM               UNTIL                REQUESTS  STATUS\n{rows}\n"
+  with_file(sample, () => {
+    expect run_command("report stats {arguments}") == CommandResult { stdout }
+  })
+}
+
+test "a report adds up totals from different rings" with scenarios {
+  var sample = Sample(2, 4, 1)
+  sample.record(at(2, 0, 0), at(2, 2, 0), 2)
+  sample.record_minute(at(2, 2, 0), 10)
+  sample.record_minute(at(2, 2, 1), 20)
+  row = "2027-01-02T00:00Z  2027-01-02T02:02Z         270  complete"
+  expect_report(sample, "2027-01-02 2027-01-02T02:02Z", row)
+}
+
+test "a report tells outages from quiet periods" with scenarios {
+  rows = """
+    2027-01-05T00:00Z  2027-01-05T01:00Z         >=0  partial, 45 of 60 minutes
+    2027-01-05T01:00Z  2027-01-05T02:00Z           -  no data
+    2027-01-05T02:00Z  2027-01-05T03:00Z         300  complete
+    2027-01-05T03:00Z  2027-01-05T03:03Z         >=5  partial, 2 of 3 minutes
+    """
+  expect_report(eventful(), "2027-01-05 2027-01-05T03:03Z --by hour", rows)
+}
+
+test "a wrong span is refused, whatever the file" with scenarios {
+  form = "has to be a real time in 1970 to 2106, as in 2027-01-04 or 2027-01-04T09:30Z"
+  (arguments, reason) = each(
+    ("yesterday 2027-02-01", "FROM {form}"),
+    ("2027-02-01 2027-02-29", "UNTIL {form}"),
+    ("2027-02-01 2027-02-01T00:00Z", "UNTIL has to be after FROM"),
+    ("2027-02-01 2027-01-31", "UNTIL has to be after FROM"),
+    (
+      "2027-01-01 2027-03-11T10:41Z --by minute",
+      "too many rows: a report can have at most 100,000",
+    ),
+  )
+  with_file(eventful(), () => {
+    expect run_command("report {each("stats", "missing")} {arguments}")
+      == CommandResult { exit_code: 2, stderr: "rollstat: {reason}\n" }
+  })
+}
+
+test "an unknown step is refused" with scenarios {
+  with_file(eventful(), () => {
+    outcome = run_command("report stats 2027-01-01 2027-02-01 --by week")
+    expect outcome.exit_code == 2 and outcome.stdout == ""
+    expect outcome.stderr.contains("--by has to be one of minute")
+  })
 }
 
 test "a file that can't be read gives no output" with scenarios {

@@ -5,6 +5,7 @@ import ./periods { Period, Resolution }
 import ./reconcile { Disagreement }
 import ./slots { Slot, Tally }
 import ./stats_file { StatsFile }
+import ./sums { Sum }
 import ./timeline { Row }
 
 const no_value = "-"
@@ -130,6 +131,29 @@ pub fn timeline_table(rows: [Row], disagreements: [Disagreement]) -> Text {
     text.add(format_row(row, row is :total(period, _) and is_inside_any(period, disputed)))
   }
 
+  text
+}
+
+fn sum_line(from: Str, until: Str, requests: Str, status: Str) -> Text {
+  "{from.pad_end(17)}  {until.pad_end(17)}  {requests.pad_start(10)}  {status}\n"
+}
+
+fn format_sum(sum: Sum) -> Text {
+  length = sum.span.minutes()
+  (requests, status) = if sum.minutes == 0 {
+    ("{no_value}", "no data")
+  } else if sum.minutes < length {
+    (">={sum.requests}", "partial, {sum.minutes} of {length} minutes")
+  } else {
+    ("{sum.requests}", "complete")
+  }
+
+  sum_line(format_time(sum.span.start), format_time(sum.span.end), requests, status)
+}
+
+pub fn sums_table(rows: [Sum]) -> Text {
+  var text = sum_line("FROM", "UNTIL", "REQUESTS", "STATUS")
+  for sum in rows { text.add(format_sum(sum)) }
   text
 }
 

@@ -60,7 +60,6 @@ fn expect_edges(step: Step?, edges: [Str]) {
   span = Span { start: times[0], end: times[times.size - 1] }
   expect span.rows(step)
     == List.filled_by(times.size - 1, index => Span { start: times[index], end: times[index + 1] })
-  expect span.row_count(step) == times.size - 1
 }
 
 test "a span is cut at the start of each step" {
@@ -80,4 +79,12 @@ test "every month from 1970 to 2106 is a row" {
   }
 
   expect_edges(:month, edges.map(edge => edge[..]))
+}
+
+test "a report can have 100,000 rows, and short ones count" {
+  (step, length) = each((Step.minute, 1), (Step.hour, 60))
+  start = at(1, 0, 59)
+  end = (start / length + 100_000) * length
+  expect (Span { start, end }).rows(step).size == 100_000
+  expect (Span { start, end: end + 1 }).rows(step) fails SpanError.too_many_rows
 }
