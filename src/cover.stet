@@ -7,11 +7,14 @@ import ./timeline
 
 pub data Total { period: Period, tally: Tally }
 
-pub data Cover { totals: List<Total> }
+pub data Cover {
+  totals: List<Total>,
+  uncovered: List<Int>,  // The minutes outside those, with one to stand for any that are alike.
+}
 
 // Chooses as the timeline does, but only from the totals that lie wholly inside the span.
 pub fn Cover.of(file: StatsFile, span: Span) -> Cover {
-  var totals = List<Total>(), time = span.start
+  var totals = List<Total>(), uncovered = List<Int>(), time = span.start
   while time < span.end {
     next = total_within(file, time, span.end, :day)
       else total_within(file, time, span.end, :hour)
@@ -21,11 +24,12 @@ pub fn Cover.of(file: StatsFile, span: Span) -> Cover {
       totals.push(total)
       time = total.period.end()
     } else {
+      uncovered.push(time)
       time = finest_period(file, time).end()
     }
   }
 
-  Cover { totals }
+  Cover { totals, uncovered }
 }
 
 // Returns the total that starts at `start`, if it's needed and is over by `end`.

@@ -71,7 +71,8 @@ fn run(command: Command) -> List<Text> {
           == report.timeline_table(timeline.assemble(file, findings), findings.disagreements).bytes
         :ring(_, resolution) => io.printed() == report.ring_table(file.ring(resolution)).bytes
         :check(_) => io.printed() == report.summary(file, findings).bytes
-        :report(_) => io.printed() == report.sums_table(sums.add_up(file, command.rows())).bytes
+        :report(_) =>
+          io.printed() == report.sums_table(sums.add_up(file, findings, command.rows())).bytes
       }
     }
   }
@@ -91,7 +92,7 @@ fn run(command: Command) -> List<Text> {
     :timeline(_) => report.timeline_table(timeline.assemble(file, findings), findings.disagreements)
     :ring(_, resolution) => report.ring_table(file.ring(resolution))
     :check(_) => report.summary(file, findings)
-    :report(_) => report.sums_table(sums.add_up(file, rows))
+    :report(_) => report.sums_table(sums.add_up(file, findings, rows))
   }
 
   io.with_stdout(add => add(output))

@@ -445,6 +445,104 @@ test "a report tells outages from quiet periods" with scenarios {
   expect_report(eventful(), "2027-01-05 2027-01-05T03:03Z --by hour", rows)
 }
 
+test "a report marks the rows that reach outside the history" with scenarios {
+  var sample = Sample(1, 8, 1)
+  sample.record(at(2, 0, 0), at(2, 1, 0), 0)
+  sample.record(at(2, 2, 0), at(2, 2, 35), 2)
+  sample.record_minute(at(2, 3, 0), 9)
+  rows = """
+    2027-01-01T23:30Z  2027-01-02T00:00Z           -  no data, outside history
+    2027-01-02T00:00Z  2027-01-02T01:00Z           0  complete
+    2027-01-02T01:00Z  2027-01-02T02:00Z           -  no data
+    2027-01-02T02:00Z  2027-01-02T03:00Z        >=70  partial, 35 of 60 minutes
+    2027-01-02T03:00Z  2027-01-02T04:00Z         >=9  partial, 1 of 60 minutes, outside history
+    2027-01-02T04:00Z  2027-01-02T05:00Z           -  no data, outside history
+    """
+  expect_report(sample, "2027-01-01T23:30Z 2027-01-02T05:00Z --by hour", rows)
+}
+
+test "a new file has no history to report" with scenarios {
+  row = "1970-01-01T00:00Z  1970-01-01T00:01Z           -  no data, outside history"
+  expect_report(Sample(1, 1, 1), "1970-01-01 1970-01-01T00:01Z", row)
+}
+
+test "a minute that only its hour holds is too coarse, unless it's a known outage" with scenarios {
+  var sample = Sample(3, 2, 1)
+  for (minute, requests) in [(0, 5), (1, 6), (2, 8), (5, 7), (6, 9)] {
+    sample.record_minute(at(2, 0, minute), u32(requests))
+  }
+
+  rows = """
+    2027-01-02T00:02Z  2027-01-02T00:03Z           -  no data, too coarse
+    2027-01-02T00:03Z  2027-01-02T00:04Z           -  no data, too coarse
+    2027-01-02T00:04Z  2027-01-02T00:05Z           -  no data
+    2027-01-02T00:05Z  2027-01-02T00:06Z           7  complete
+    2027-01-02T00:06Z  2027-01-02T00:07Z           9  complete
+    """
+  expect_report(sample, "2027-01-02T00:02Z 2027-01-02T00:07Z --by minute", rows)
+}
+
+test "a day that crosses a row's edge is too coarse, and its surviving slots count" with scenarios {
+  var sample = Sample(1, 2, 1)
+  sample.record(at(2, 0, 0), at(2, 0, 2), 30)
+  sample.record(at(2, 2, 0), at(2, 3, 0), 1)
+  sample.record_minute(at(2, 3, 0), 3)
+  row = "2027-01-02T01:00Z  2027-01-02T03:01Z        >=63  partial, 61 of 121 minutes, too coarse"
+  expect_report(sample, "2027-01-02T01:00Z 2027-01-02T03:01Z", row)
+}
+
+// Returns each row's status and marks, for a file that has problems.
+fn statuses_of(sample: Sample, arguments: Str) -> List<Text> {
+  var statuses = List<Text>()
+  with_file(sample, () => {
+    outcome = run_command("report stats {arguments}")
+    expect outcome.exit_code == 1
+    statuses = outcome.stdout.lines()[1..].map(line => copy line[50..])
+  })
+
+  statuses
+}
+
+test "a report's marks come in order, and each once" with scenarios {
+  var sample = eventful()
+  for minute in [0, 2] { sample.damage(:minute, at(5, 3, minute)) }
+  sample.overwrite(:day, at(5, 0, 0), 107, 306)
+  expect statuses_of(sample, "2027-01-05T00:30Z 2027-01-05T03:30Z")
+    == ["partial, 60 of 180 minutes, too coarse, outside history, damaged, disputed"]
+}
+
+test "a fault inside an added total doesn't mark its row" with scenarios {
+  var sample = fixtures.steady()
+  sample.damage(:hour, at(4, 6, 0))
+  expect statuses_of(sample, "2027-01-04 2027-01-05") == ["complete"]
+  expect statuses_of(sample, "2027-01-04T05:00Z 2027-01-05")
+    == ["partial, 1080 of 1140 minutes, too coarse, damaged"]
+}
+
+test "a missing last update disputes the rows of the last gap, and no others" with scenarios {
+  var sample = Sample(8, 2, 1)
+  for minute in [0, 2] { sample.record_minute(at(2, 0, minute), 5) }
+  sample.set_last_update(at(2, 0, 4))
+  expect statuses_of(sample, "2027-01-02T00:01Z 2027-01-02T00:06Z --by minute")
+    == ["no data", "complete", "no data, disputed", "no data, disputed", "no data, outside history"]
+}
+
+test "with no last gap, a missing last update disputes just its own minute" with scenarios {
+  // The hour is shown whole, and so runs past the last update.
+  var sample = Sample(1, 2, 1)
+  sample.record_minute(at(2, 0, 0), 5)
+  sample.set_last_update(at(2, 0, 4))
+  expect statuses_of(sample, "2027-01-02T00:03Z 2027-01-02T00:06Z --by minute")
+    == ["no data, too coarse", "no data, disputed", "no data, outside history"]
+  expect statuses_of(sample, "2027-01-02 2027-01-02T01:00Z")
+    == ["partial, 1 of 60 minutes, outside history, disputed"]
+
+  // Now the timeline is empty.
+  sample.set_last_update(at(9, 0, 4))
+  expect statuses_of(sample, "2027-01-09T00:03Z 2027-01-09T00:05Z --by minute")
+    == ["no data, outside history", "no data, outside history, disputed"]
+}
+
 test "a wrong span is refused, whatever the file" with scenarios {
   form = "has to be a real time in 1970 to 2106, as in 2027-01-04 or 2027-01-04T09:30Z"
   (arguments, reason) = each(

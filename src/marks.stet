@@ -59,7 +59,7 @@ fn edges_of(reported: [Period]) -> List<Int> {
   (reported.map(period => period.start()) + reported.map(period => period.end())).sorted()
 }
 
-fn covers(reported: Set<Period>, time: Int) -> Bool {
+pub fn covers(reported: Set<Period>, time: Int) -> Bool {
   claim result == any period: Period {
     reported.has(period) and period.start() <= time < period.end()
   }
@@ -67,7 +67,15 @@ fn covers(reported: Set<Period>, time: Int) -> Bool {
   Resolution.all.any(ring => reported.has(Period.containing(ring, time)))
 }
 
-fn Marker.marks_at(self, time: Int, is_last: Bool) -> Marks {
+pub fn is_inside_any(period: Period, outer: Set<Period>) -> Bool {
+  Resolution.all.any(ring => {
+    ring.minutes > period.resolution.minutes and outer.has(Period.containing(ring, period.start()))
+  })
+}
+
+pub fn Marker.disputes(self, total: Period) -> Bool { is_inside_any(total, @disagreeing) }
+
+pub fn Marker.marks_at(self, time: Int, is_last: Bool) -> Marks {
   claim result.are_due(@findings, time, is_last)
 
   Marks {

@@ -1,6 +1,6 @@
 // The text that the command prints.
 import ./audit { Audit, Mismatch }
-import ./marks { Marks }
+import ./marks { Marks, is_inside_any }
 import ./periods { Period, Resolution }
 import ./reconcile { Disagreement }
 import ./slots { Slot, Tally }
@@ -77,12 +77,6 @@ fn format_coverage(period: Period, total: Tally) -> Text {
   "partial, {total.minutes} of {period.resolution.minutes} minutes"
 }
 
-fn is_inside_any(period: Period, outer: Set<Period>) -> Bool {
-  Resolution.all.any(ring => {
-    ring.minutes > period.resolution.minutes and outer.has(Period.containing(ring, period.start()))
-  })
-}
-
 fn timeline_line(from: Str, until: Str, ring: Str, requests: Str, status: Str) -> Text {
   "{from.pad_end(17)}  {until.pad_end(17)}  {ring.pad_end(6)}  {requests.pad_start(10)}  {status}\n"
 }
@@ -148,7 +142,8 @@ fn format_sum(sum: Sum) -> Text {
     ("{sum.requests}", "complete")
   }
 
-  sum_line(format_time(sum.span.start), format_time(sum.span.end), requests, status)
+  marks = sum.marks.map(mark => ", {mark.words}").join("")
+  sum_line(format_time(sum.span.start), format_time(sum.span.end), requests, status + marks)
 }
 
 pub fn sums_table(rows: [Sum]) -> Text {
