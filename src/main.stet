@@ -24,6 +24,7 @@ data Request {
   from: Text,   // in UTC, as 2027-01-04T09:30Z, or 2027-01-04 for that day's start
   until: Text,  // in the same form, and not included
   step: Step?,  // cut the span into rows at the start of each
+  csv: Bool,    // print the rows for a spreadsheet
 }
 
 Command is cli.Cli
@@ -71,8 +72,11 @@ fn run(command: Command) -> List<Text> {
           == report.timeline_table(timeline.assemble(file, findings), findings.disagreements).bytes
         :ring(_, resolution) => io.printed() == report.ring_table(file.ring(resolution)).bytes
         :check(_) => io.printed() == report.summary(file, findings).bytes
-        :report(_) =>
-          io.printed() == report.sums_table(sums.add_up(file, findings, command.rows())).bytes
+        :report(request) => {
+          added = sums.add_up(file, findings, command.rows())
+          io.printed()
+            == (if request.csv { report.sums_csv(added) } else { report.sums_table(added) }).bytes
+        }
       }
     }
   }
@@ -92,7 +96,10 @@ fn run(command: Command) -> List<Text> {
     :timeline(_) => report.timeline_table(timeline.assemble(file, findings), findings.disagreements)
     :ring(_, resolution) => report.ring_table(file.ring(resolution))
     :check(_) => report.summary(file, findings)
-    :report(_) => report.sums_table(sums.add_up(file, findings, rows))
+    :report(request) => {
+      added = sums.add_up(file, findings, rows)
+      if request.csv { report.sums_csv(added) } else { report.sums_table(added) }
+    }
   }
 
   io.with_stdout(add => add(output))

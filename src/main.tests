@@ -543,6 +543,53 @@ test "with no last gap, a missing last update disputes just its own minute" with
     == ["no data, outside history", "no data, outside history, disputed"]
 }
 
+test "in CSV, a zero is a count, and a row with no counted minute has none" with scenarios {
+  var sample = Sample(1, 1, 8)
+  sample.record(at(-36, 0, 0), at(-36, 0, 2), 20)
+  sample.record_minute(at(-32, 0, 0), 25)
+  sample.record_minute(at(-30, 0, 0), 0)
+  stdout = """
+    from,until,requests,counted_minutes,minutes,status,marks
+    2026-11-25T00:00Z,2026-12-01T00:00Z,65,3,8640,partial,
+    2026-12-01T00:00Z,2027-01-01T00:00Z,0,1,44640,partial,outside history
+    2027-01-01T00:00Z,2027-01-08T00:00Z,,0,10080,no data,outside history
+
+    """
+  with_file(sample, () => {
+    expect run_command("report stats 2026-11-25 2027-01-08 --by month --csv")
+      == CommandResult { stdout }
+    expect run_command("report stats 2026-12-01 2026-12-01T00:01Z --csv").stdout.lines()[1]
+      == "2026-12-01T00:00Z,2026-12-01T00:01Z,0,1,1,complete,"
+  })
+}
+
+test "in CSV, marks are joined by semicolons, and problems are still reported" with scenarios {
+  var sample = Sample(1, 6, 1)
+  for (hour, requests) in [(0, 5), (1, 4), (5, 9)] {
+    sample.record_minute(at(-8, hour, 0), u32(requests))
+  }
+
+  sample.damage(:hour, at(-8, 2, 0))
+  sample.overwrite(:day, at(-8, 0, 0), 2, 18)
+  stdout = """
+    from,until,requests,counted_minutes,minutes,status,marks
+    2026-12-23T00:00Z,2026-12-23T01:00Z,5,1,60,partial,disputed
+    2026-12-23T01:00Z,2026-12-23T02:00Z,4,1,60,partial,disputed
+    2026-12-23T02:00Z,2026-12-23T03:00Z,,0,60,no data,damaged;disputed
+    2026-12-23T03:00Z,2026-12-23T04:00Z,,0,60,no data,disputed
+    2026-12-23T04:00Z,2026-12-23T05:00Z,,0,60,no data,disputed
+    2026-12-23T05:00Z,2026-12-23T06:00Z,9,1,60,partial,outside history;disputed
+
+    """
+  stderr = "rollstat: hour 2026-12-23T02:00Z is damaged\n"
+    + "rollstat: day 2026-12-23T00:00Z counts 18 in 2 minutes, "
+    + "but finer rings count 18 in 3 minutes, with 60 more unknown\n"
+  with_file(sample, () => {
+    expect run_command("report stats 2026-12-23T00:00Z 2026-12-23T06:00Z --by hour --csv")
+      == CommandResult { exit_code: 1, stdout, stderr }
+  })
+}
+
 test "a wrong span is refused, whatever the file" with scenarios {
   form = "has to be a real time in 1970 to 2106, as in 2027-01-04 or 2027-01-04T09:30Z"
   (arguments, reason) = each(

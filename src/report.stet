@@ -152,6 +152,26 @@ pub fn sums_table(rows: [Sum]) -> Text {
   text
 }
 
+// No field can have a comma or a quote in it, so none is quoted.
+fn format_csv_row(sum: Sum) -> Text {
+  length = sum.span.minutes()
+  (requests, status) = if sum.minutes == 0 {
+    ("", "no data")
+  } else {
+    ("{sum.requests}", if sum.minutes < length { "partial" } else { "complete" })
+  }
+
+  (from, until) = (format_time(sum.span.start), format_time(sum.span.end))
+  marks = sum.marks.map(mark => mark.words).join(";")
+  "{from},{until},{requests},{sum.minutes},{length},{status},{marks}\n"
+}
+
+pub fn sums_csv(rows: [Sum]) -> Text {
+  var text = "from,until,requests,counted_minutes,minutes,status,marks\n"
+  for sum in rows { text.add(format_csv_row(sum)) }
+  text
+}
+
 fn ring_line(from: Str, requests: Str, status: Str) -> Text {
   "{from.pad_end(17)}  {requests.pad_start(10)}  {status}\n"
 }
