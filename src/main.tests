@@ -3,7 +3,7 @@ import codec
 import server/scenarios { CommandResult, run_command, start_command, write_file }
 import ./fixtures { History, Run, Sample, at }
 import ./legacy { Legacy }
-import ./model { Fault, Faults, Kind, Model }
+import ./model { Age, Fault, Faults, Kind, Model }
 
 fn with_file(sample: Sample, scene: fn()) {
   scenarios.run(main, autostart: false, files: [("stats", sample.image)], scene)
@@ -657,7 +657,7 @@ test "whatever the faults, the timeline and the problems match the model" (
 }
 
 // Generated faults seldom fall in one period, so this tries each pair of them in the same day.
-test "two faults that meet match the model" with scenarios {
+fn each_meeting_of_faults() -> Model {
   // It runs from 00:00 to 05:06. The minute ring starts at 02:37, and the hour ring may have lost
   // the first two hours.
   history = History {
@@ -676,7 +676,11 @@ test "two faults that meet match the model" with scenarios {
     [Fault { ring: :minute, age: 10, kind: first }, Fault { ring: :day, age: 0, kind: second }],
     [Fault { ring: :hour, age: 3, kind: first }, Fault { ring: :day, age: 0, kind: second }],
   )
-  expect_output_of(Model.of(history, faults) else panic("the history has updates"))
+  Model.of(history, faults) else panic("the history has updates")
+}
+
+test "two faults that meet match the model" with scenarios {
+  expect_output_of(each_meeting_of_faults())
 }
 
 // The last gap is the only one that all three kinds of problem can mark.
@@ -698,7 +702,84 @@ test "faults in an outage that comes just before the last update match the model
     Fault { ring: :hour, age: each(0, 1), kind: each(:erased, :damaged, :extra_minute) },
     Fault { ring: :day, age: 0, kind: each(:erased, :damaged, :lost_minute) },
   ]
-  expect_output_of(Model.of(history, faults) else panic("the history has updates"))
+  expected = Model.of(history, faults) else panic("the history has updates")
+  expect_output_of(expected)
+  expect_report_of(expected, at(0, 0, 0), at(0, 2, 34), each(Step.minute, Step.hour))
+}
+
+// The start of a minute, hour or day. It's near the last update, where the faults are, or just
+// after.
+data Edge { ring: Resolution, age: Age }
+
+fn Edge.time(self, last: Int) -> Int {
+  age = if @ring == :day { Int(@age) % 8 } else { Int(@age) }
+  (last / @ring.minutes + 2 - age) * @ring.minutes
+}
+
+// Returns the CSV's lines after the heading, and the rest of the outcome.
+fn run_report(start: Int, end: Int, step: Step?) -> (List<Text>, CommandResult) {
+  option = if step is some(unit) { " --by {unit.name}" } else { "" }
+  outcome = run_command("report stats {model.date(start)} {model.date(end)} --csv{option}")
+  (outcome.stdout.lines()[1..].map(line => copy line), outcome)
+}
+
+fn expect_report_of(expected: Model, start: Int, end: Int, step: Step?) {
+  (rows, problems) = expected.report(start, end, step)
+  with_file(expected.sample, () => {
+    (lines, outcome) = run_report(start, end, step)
+    expect lines == rows
+    expect outcome.stderr == problems.map(line => "{line}\n").join("")
+    expect outcome.exit_code == if problems.is_empty() { 0 } else { 1 }
+  })
+}
+
+test "whatever the faults, a report matches the model" (
+  history: History,
+  faults: Faults,
+  edges: [Edge; 2],
+  step: Step?,
+) with scenarios {
+  expected = Model.of(history, faults) else return
+  times = edges.map(edge => edge.time(expected.last)).sorted()
+  if times[0] < times[1] { expect_report_of(expected, times[0], times[1], step) }
+}
+
+test "a report of two faults that meet matches the model" with scenarios {
+  expected = each_meeting_of_faults()
+  expect_report_of(expected, at(0, 0, 0), at(1, 0, 0), none)
+  expect_report_of(expected, at(0, 1, 30), at(0, 5, 7), :hour)
+  expect_report_of(expected, at(0, 2, 30), at(0, 5, 9), :minute)
+}
+
+test "on a healthy file, no row has too many requests, and an unmarked row is exact" (
+  history: History,
+  edges: [Edge; 2],
+  step: Step?,
+) with scenarios {
+  (sample, counts) = history.play()
+  last = counts.keys().last() else return
+  times = edges.map(edge => edge.time(last)).sorted()
+  if times[0] == times[1] { return }
+
+  with_file(sample, () => {
+    var start = times[0]
+    for line in run_report(times[0], times[1], step).0 {
+      [_, _, requests, counted, minutes, _, marks] = line.split(',').list() else panic("7 columns")
+      length = minutes.to_int() else panic("every row has a length")
+      recorded =
+        List.filled_by(length, offset => start + offset).filter_map(time => counts.get(time))
+      expect requests.is_empty() == (counted == "0")
+      if requests.to_int() is some(sum) { expect sum <= recorded.sum() }
+      if marks.is_empty() {
+        expect counted == "{recorded.size}"
+        expect recorded.is_empty() or requests == "{recorded.sum()}"
+      }
+
+      start += length
+    }
+
+    expect start == times[1]
+  })
 }
 
 // The first 12 bytes say what kind and size of file it is, and stats_file.tests covers those.

@@ -1,8 +1,9 @@
-// What the timeline command should print for a file with faults in it. It works from what really
-// happened and what was done to the file, and never sees the file's bytes.
+// What the timeline and report commands should print for a file with faults in it. It works from
+// what really happened and what was done to the file, and never sees the file's bytes.
 import time
 import ./fixtures { History, Sample }
 import ./periods { Period, Resolution }
+import ./spans { Step }
 
 // `age` counts back from the ring's newest slot. It's small, so that faults meet each other.
 pub data Fault { ring: Resolution, age: Age, kind: Kind }
@@ -17,7 +18,7 @@ pub type Model {
   pub readonly sample: Sample,
   counts: Map<Int, Int>,
   sizes: [Int; 3],
-  last: Int,
+  pub readonly last: Int,
   altered: Map<Period, Amount?>,  // A damaged slot has none.
 }
 
@@ -129,10 +130,16 @@ fn parts(period: Period) -> List<Period> {
 
 fn Amount.words(self) -> Text { "{@requests} in {@minutes.with_noun("minute", "minutes")}" }
 
-fn date(minute: Int) -> Text { "{time.format(Moment.from_seconds(minute * 60))[..16]}Z" }
+pub fn date(minute: Int) -> Text { "{time.format(Moment.from_seconds(minute * 60))[..16]}Z" }
 
 // Returns the lines after the heading, with single spaces, and the lines on standard error.
 pub fn Model.output(self) -> (List<Text>, List<Text>) {
+  (lines, reported, problems) = @survey()
+  (@rows(lines, reported), problems)
+}
+
+// Returns the timeline's totals, what's wrong with the file, and the lines that say so.
+fn Model.survey(self) -> (List<Line>, Reported, List<Text>) {
   reach = Resolution.all.map(ring => @sizes[Int(ring)] * ring.minutes).max() else 0
   var lines = List<Line>(), disagreements = List<(Period, Text)>()
   for number in (@last - reach) / 1440..=@last / 1440 {
@@ -157,7 +164,7 @@ pub fn Model.output(self) -> (List<Text>, List<Text>) {
     is_update_missing: not header.is_empty(),
   }
 
-  (@rows(lines, reported), header + describe(damage) + describe(disagreements))
+  (lines, reported, header + describe(damage) + describe(disagreements))
 }
 
 data Reported { damaged: List<Period>, disagreeing: List<Period>, is_update_missing: Bool }
@@ -217,4 +224,113 @@ fn describe(problems: [(Period, Text)]) -> List<Text> {
     ring = period.resolution
     "rollstat: {ring.name} {date(period.number * ring.minutes)} {problem}"
   })
+}
+
+// The totals that a row adds. A period that crosses its edge is passed over for its parts.
+fn Model.added(self, period: Period, start: Int, end: Int) -> List<Line> {
+  minutes = minutes_of(period)
+  if minutes.1 <= start or end <= minutes.0 { return [] }
+
+  var unused = List<(Period, Text)>()
+  if start <= minutes.0 and minutes.1 <= end { return @account(period, edit unused).lines }
+  parts(period).flat_map(part => @added(part, start, end))
+}
+
+fn minutes_of(period: Period) -> (Int, Int) {
+  (period.number * period.resolution.minutes, (period.number + 1) * period.resolution.minutes)
+}
+
+fn minutes_inside(lines: [Line]) -> Set<Int> {
+  var inside = Set<Int>()
+  for line in lines {
+    (start, end) = minutes_of(line.period)
+    for minute in start..end { inside.add(minute) }
+  }
+
+  inside
+}
+
+// The minutes that are inside the timeline's totals.
+data Timeline { minutes: Set<Int>, first: Int?, latest: Int? }
+
+fn Model.report_row(self, shown: Timeline, reported: Reported, start: Int, end: Int) -> Text {
+  var added = List<Line>()
+  for number in start / 1440..=end / 1440 {
+    added.extend(@added(Period { resolution: :day, number }, start, end))
+  }
+
+  covered = minutes_inside(added)
+  minutes = List.filled_by(end - start, offset => start + offset)
+  uncovered = minutes.filter(minute => not covered.has(minute))
+
+  var marks = List<Text>()
+  if uncovered.any(
+    minute => minute <= @last and shown.minutes.has(minute) and not @is_outage(minute)
+  ) {
+    marks.push("too coarse")
+  }
+
+  if minutes.any(minute => minute > @last or not (shown.first is some(first) and first <= minute)) {
+    marks.push("outside history")
+  }
+
+  if uncovered.any(minute => is_in_any(reported.damaged, minute)) { marks.push("damaged") }
+
+  is_total_disputed = added.any(line => {
+    (first, until) = minutes_of(line.period)
+    reported.disagreeing.any(outer => is_in_any([outer], first) and is_in_any([outer], until - 1))
+  })
+
+  has_missing_update = reported.is_update_missing and minutes.any(minute => {
+    minute == @last or (shown.latest is some(latest) and latest < minute <= @last)
+  })
+
+  if uncovered.any(minute => is_in_any(reported.disagreeing, minute))
+      or is_total_disputed
+      or has_missing_update {
+    marks.push("disputed")
+  }
+
+  counted = added.sum(line => line.amount.minutes)
+  requests = if counted == 0 { "" } else { "{added.sum(line => line.amount.requests)}" }
+  status = if counted == minutes.size {
+    "complete"
+  } else if counted > 0 {
+    "partial"
+  } else {
+    "no data"
+  }
+
+  "{date(start)},{date(end)},{requests},{counted},{minutes.size},{status},{marks.join(";")}"
+}
+
+// Whether any ring has a stale or unused slot for a minute that's past.
+fn Model.is_outage(self, minute: Int) -> Bool {
+  Resolution.all.any(ring => {
+    @stored(Period { resolution: ring, number: minute / ring.minutes }) == Amount {}
+  })
+}
+
+table step_start(step: Step) -> Str {
+  :minute => "Z"
+  :hour   => ":00Z"
+  :day    => "T00:00Z"
+  :month  => "-01T00:00Z"
+}
+
+// Returns the CSV's lines after the heading, and the lines on standard error.
+pub fn Model.report(self, start: Int, end: Int, step: Step?) -> (List<Text>, List<Text>) {
+  (lines, reported, problems) = @survey()
+  minutes = minutes_inside(lines)
+  shown = Timeline { minutes, first: minutes.keys().min(), latest: minutes.keys().max() }
+
+  var rows = List<Text>(), from = start
+  for until in start + 1..=end {
+    if until == end or (step is some(unit) and date(until).ends_with(step_start(unit))) {
+      rows.push(@report_row(shown, reported, from, until))
+      from = until
+    }
+  }
+
+  (rows, problems)
 }
