@@ -62,7 +62,8 @@ spec fn admits_any_outage(file: StatsFile, period: Period, total: Tally) -> Bool
 
 // Returns a period's total if it should be shown in place of anything finer. That's when the finer
 // rings don't contradict it, and have lost some of the minutes that it counted. It's inline because
-// the timeline asks this for each minute of a gap, and a century of them takes twice as long if not.
+// the timeline asks this for each minute of a gap, and a century of them takes twice as long if
+// not.
 pub inline fn needed_total(file: StatsFile, period: Period) -> Tally? {
   claim (result is not none) == is_needed(file, period)
   claim if result is some(total) { file.slot(period) == Slot.live(total) }

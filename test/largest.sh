@@ -33,6 +33,19 @@ awk 'NR > 2 && $1 != end { print "out of place: " $0; exit 1 } { end = $2 }' out
 awk '{ sum += $2 } END { printf "%.0f\n", sum }' updates > expected
 awk 'NR > 1 && $4 != "-" { sub(">=", "", $4); sum += $4 } END { printf "%.0f\n", sum }' out | diff expected -
 
+# So is every request in a report of the longest span, as long as no row's edge cuts a day.
+for step in '' '--by month' '--by day'; do
+  expect_exit 0 "$PROGRAM" report stats 1970-01-01 2106-12-31T23:59Z --csv $step
+  awk -F, 'NR > 1 { sum += $3 } END { printf "%.0f\n", sum }' out | diff expected -
+done
+
+# The most rows that a report can have, over the whole minute ring, and one more.
+expect_exit 0 "$PROGRAM" report stats 2105-12-01 2106-02-08T10:40Z --by minute
+[ "$(wc -l < out)" -eq 100001 ]
+[ "$(grep -c 'complete$' out)" -eq 65535 ]
+expect_exit 2 "$PROGRAM" report stats 2105-12-01 2106-02-08T10:41Z --by minute
+expect_text err 'too many rows'
+
 # No problem is dropped, even with every slot damaged, at the earliest and the latest times.
 for time in '\000\000\000\000' '\377\377\377\377'; do
   { head -c 12 stats; printf "$time"; head -c $((3 * 65535 * 16)) /dev/zero | tr '\000' '\377'; } > damaged
@@ -40,6 +53,11 @@ for time in '\000\000\000\000' '\377\377\377\377'; do
   [ "$(wc -l < out)" -eq 1 ]
   [ "$(sort -u err | grep -c 'is damaged$')" -eq $((3 * 65535)) ]
 done
+
+mv err problems
+expect_exit 1 "$PROGRAM" report damaged 1970-01-01 2106-12-31T23:59Z
+expect_text out 'no data, outside history, damaged'
+cmp problems err
 
 # The longest gap, from 2 January 1970 to a last update that's missing in 2106. With every other slot
 # of a ring damaged, each of those that's inside the gap has a row of its own.
@@ -56,3 +74,6 @@ for rows in 32767 32767 24855; do
   [ "$(grep -c 'no data, damaged, disputed$' out)" -eq $rows ]
   ring=$((ring + 1))
 done
+
+expect_exit 1 "$PROGRAM" report striped 1970-01-01 2106-02-07
+expect_text out '>=5  partial, 1 of 71582400 minutes, damaged, disputed'
