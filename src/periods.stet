@@ -25,6 +25,12 @@ pub fn Period.start(self) -> Int { @number * @resolution.minutes }
 // The first minute after the period.
 pub fn Period.end(self) -> Int { @start() + @resolution.minutes }
 
+pub spec fn Period.has(self, time: Int) -> Bool { @start() <= time < @end() }
+
+pub spec fn Period.is_inside(self, outer: Period) -> Bool {
+  outer.start() <= @start() and @end() <= outer.end()
+}
+
 // Most claims are worded in these terms, so a slip in one would change those claims too.
 pub proof fn periods_have_their_usual_lengths(period: Period) {
   claim match period.resolution {

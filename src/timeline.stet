@@ -37,7 +37,7 @@ spec fn is_trusted(file: StatsFile, period: Period) -> Bool {
 }
 
 // It counted minutes that the finer rings have lost.
-spec fn is_needed(file: StatsFile, period: Period) -> Bool {
+pub spec fn is_needed(file: StatsFile, period: Period) -> Bool {
   is_trusted(file, period)
     and file.slot(period) is some(:live(total))
     and total.minutes > known_below(file, period).minutes
