@@ -1,5 +1,6 @@
 // Collects all that's wrong with a file, including any live slot that the old reader reads
 // differently.
+import ./agreement
 import ./legacy { Legacy, OldRow }
 import ./periods { Period, Resolution }
 import ./reconcile { Disagreement }
@@ -24,6 +25,16 @@ spec fn matches(ring: [(Period, Slot)], old_rows: [OldRow]) -> Bool {
         and old_rows[index].requests == total.requests
     }
   }
+}
+
+// It has exactly the file's damage, its disagreements and its missing update.
+pub spec fn Audit.is_of(self, file: StatsFile) -> Bool {
+  (@missing_update is not none) == (file.was_updated() and file.is_missed(file.newest(:minute)))
+    and every period: Period {
+      @damaged.has(period) == (file.slot(period) == Slot.damaged)
+        and agreement.disagrees(file, period)
+          == any found in @disagreements { found.period == period }
+    }
 }
 
 // `image` is the bytes that `file` was parsed from, so both readers see the same update.

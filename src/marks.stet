@@ -5,11 +5,11 @@ import ./periods { Period, Resolution }
 // A gap with neither mark is an outage.
 pub data Marks { is_damaged: Bool = false, is_disputed: Bool = false }
 
-spec fn is_damaged_at(findings: Audit, time: Int) -> Bool {
+pub spec fn is_damaged_at(findings: Audit, time: Int) -> Bool {
   any period in findings.damaged { period.start() <= time < period.end() }
 }
 
-spec fn disagrees_at(findings: Audit, time: Int) -> Bool {
+pub spec fn disagrees_at(findings: Audit, time: Int) -> Bool {
   any found in findings.disagreements { found.period.start() <= time < found.period.end() }
 }
 
@@ -73,7 +73,13 @@ pub fn is_inside_any(period: Period, outer: Set<Period>) -> Bool {
   })
 }
 
-pub fn Marker.disputes(self, total: Period) -> Bool { is_inside_any(total, @disagreeing) }
+pub fn Marker.disputes(self, total: Period) -> Bool {
+  claim result == any found in @findings.disagreements {
+    found.period != total and total.is_inside(found.period)
+  }
+
+  is_inside_any(total, @disagreeing)
+}
 
 pub fn Marker.marks_at(self, time: Int, is_last: Bool) -> Marks {
   claim result.are_due(@findings, time, is_last)

@@ -1,11 +1,15 @@
 // Works out the rows of a report: each one's number, and the marks that say why to doubt it.
+import ./agreement { disagrees }
 import ./audit { Audit }
-import ./cover { Cover }
+import ./cover { Cover, Total, is_uncovered }
 import ./marks { Marker }
 import ./periods { Period, Resolution }
+import ./slots { Slot }
 import ./spans { Span }
 import ./stats_file { StatsFile }
 import ./timeline { Row }
+
+part proofs/sums
 
 // The cases are in the order that they're printed.
 pub table Mark    | words: Str {
@@ -18,59 +22,179 @@ pub table Mark    | words: Str {
 // A row of a report. `minutes` is how many of the span's minutes its totals counted.
 pub data Sum { span: Span, minutes: Int, requests: Int, marks: List<Mark> }
 
-// What the marks need to know of the timeline, so that no row has to search it.
-data Outline {
-  totals: Set<Period>,
-  start: Int?,  // It has none if it's empty.
-  last_total_end: Int?,
+spec fn is_in_a_total(history: [Row], time: Int) -> Bool {
+  any row in history { row is :total(period, _) and period.has(time) }
 }
 
-fn Outline.of(history: [Row]) -> Outline {
-  totals = history.filter_map(row => if row is :total(period, _) { period } else { none })
-  Outline {
-    totals: Set.of(totals),
-    start: history.first()?.start(),
-    last_total_end: totals.last()?.end(),
+spec fn is_in_last_gap(history: [Row], time: Int) -> Bool {
+  history.size > 0 and every row in history {
+    if row is :total(period, _) { period.end() <= time }
   }
 }
 
+spec fn is_in_outage(file: StatsFile, time: Int) -> Bool {
+  any period: Period { period.has(time) and file.is_missed(period) }
+}
+
+spec fn is_in_damage(file: StatsFile, time: Int) -> Bool {
+  any period: Period { period.has(time) and file.slot(period) == Slot.damaged }
+}
+
+spec fn is_in_dispute(file: StatsFile, time: Int) -> Bool {
+  any period: Period { period.has(time) and disagrees(file, period) }
+}
+
+// Whether one of a row's minutes calls for the mark. `history` is the timeline.
+spec fn Mark.is_due_at(self, file: StatsFile, history: [Row], span: Span, time: Int) -> Bool {
+  match self {
+    :too_coarse => is_uncovered(file, span, time)
+      and time < file.end()
+      and is_in_a_total(history, time)
+      and not is_in_outage(file, time)
+    :outside_history => history.size == 0 or time < history[0].start() or time >= file.end()
+    :damaged => is_uncovered(file, span, time)
+      and any period: Period { period.has(time) and file.slot(period) == Slot.damaged }
+    :disputed => is_uncovered(file, span, time)
+      and any period: Period { period.has(time) and disagrees(file, period) }
+  }
+}
+
+spec fn adds_a_disputed_total(file: StatsFile, span: Span) -> Bool {
+  any period: Period {
+    cover.is_added(file, span, period)
+      and any outer: Period { period.is_inside(outer) and disagrees(file, outer) }
+  }
+}
+
+// A missing last update casts doubt on its own minute, and on the gap after the last total.
+spec fn is_in_doubt(file: StatsFile, history: [Row], time: Int) -> Bool {
+  time == file.end() - 1 or (time < file.end() and is_in_last_gap(history, time))
+}
+
+spec fn has_minute_in_doubt(file: StatsFile, history: [Row], span: Span) -> Bool {
+  any time in span.start..span.end { is_in_doubt(file, history, time) }
+}
+
+pub spec fn Mark.is_due(self, file: StatsFile, history: [Row], span: Span) -> Bool {
+  is_update_missing = file.was_updated() and file.is_missed(file.newest(:minute))
+  (any time in span.start..span.end { @is_due_at(file, history, span, time) })
+    or (self == :disputed and adds_a_disputed_total(file, span))
+    or (self == :disputed and is_update_missing and has_minute_in_doubt(file, history, span))
+}
+
+pub spec fn Sum.adds_up(self, totals: [Total]) -> Bool {
+  @minutes == totals.sum(total => total.tally.minutes)
+    and @requests == totals.sum(total => total.tally.requests)
+}
+
+pub spec fn Sum.has_due_marks(self, file: StatsFile, history: [Row]) -> Bool {
+  every mark: Mark { @marks.has(mark) == mark.is_due(file, history, @span) }
+}
+
+// The timeline, arranged so that no row has to search it.
+type Outline { history: List<Row>, totals: Set<Period>, last_total_end: Int? }
+  claim every period: Period {
+    @totals.has(period) == any row in @history { row is :total(shown, _) and shown == period }
+  }
+  claim every time: Int {
+    is_in_last_gap(@history, time) == (@last_total_end is some(end) and end <= time)
+  }
+
+fn Outline.of(take history: List<Row>) -> Outline {
+  proved require timeline.has_no_overlap(history)
+  proved require if history.size > 0 { history[0] is :total(_, _) }
+  claim result.history == old history
+
+  totals = history.filter_map(row => if row is :total(period, _) { period } else { none })
+  Outline { totals: Set.of(totals), last_total_end: totals.last()?.end(), history }
+}
+
 pub fn add_up(file: StatsFile, findings: Audit, rows: [Span]) -> List<Sum> {
+  proved require findings.is_of(file)
+  claim result.size == rows.size
+  claim every index, sum in result {
+    sum.span == rows[index]
+      and sum.adds_up(Cover.of(file, sum.span).totals)
+      and sum.has_due_marks(file, timeline.assemble(file, findings))
+  }
+
   outline = Outline.of(timeline.assemble(file, findings))
   marker = Marker.of(findings)
   rows.map(span => sum_of(file, outline, marker, span))
 }
 
 fn sum_of(file: StatsFile, outline: Outline, marker: Marker, span: Span) -> Sum {
-  Cover { totals, uncovered } = Cover.of(file, span)
+  proved require marker.findings.is_of(file) and has_only_live_totals(file, outline.history)
+  claim result.span == span and result.adds_up(Cover.of(file, span).totals)
+  claim result.has_due_marks(file, outline.history)
+
+  chosen = Cover.of(file, span)
   Sum {
     span,
-    minutes: totals.sum(total => total.tally.minutes),
-    requests: totals.sum(total => total.tally.requests),
-    marks: Mark.all.filter(mark => match mark {
-      :too_coarse => uncovered.any(time => is_too_coarse(file, outline, time))
-      :outside_history => leaves_history(file, outline, span)
-      :damaged => uncovered.any(time => marker.marks_at(time, is_last: false).is_damaged)
-      :disputed => uncovered.any(time => marker.marks_at(time, is_last: false).is_disputed)
-        or totals.any(total => marker.disputes(total.period))
-        or (marker.findings.missing_update is not none and meets_last_gap(file, outline, span))
-    }),
+    minutes: chosen.totals.sum(total => total.tally.minutes),
+    requests: chosen.totals.sum(total => total.tally.requests),
+    marks: Mark.all.filter(mark => mark.applies(file, outline, marker, span, chosen)),
+  }
+}
+
+fn Mark.applies(
+  self,
+  file: StatsFile,
+  outline: Outline,
+  marker: Marker,
+  span: Span,
+  chosen: Cover,
+) -> Bool {
+  proved require marker.findings.is_of(file) and has_only_live_totals(file, outline.history)
+  proved require cover.are_totals_of(chosen.totals, file, span)
+  proved require cover.stand_for_uncovered(chosen.uncovered, file, span, span.end)
+  claim result == @is_due(file, outline.history, span)
+
+  proof samples_have_all_marks(file, outline.history, span, chosen.uncovered)
+  proof a_disputed_total_is_found(file, marker.findings, span, chosen.totals)
+  proof findings_mark_as_the_file_does(file, marker.findings)
+
+  match self {
+    :too_coarse => chosen.uncovered.any(time => is_too_coarse(file, outline, time))
+    :outside_history => leaves_history(file, outline, span)
+    :damaged => chosen.uncovered.any(time => marker.marks_at(time, is_last: false).is_damaged)
+    :disputed => chosen.uncovered.any(time => marker.marks_at(time, is_last: false).is_disputed)
+      or chosen.totals.any(total => marker.disputes(total.period))
+      or (marker.findings.missing_update is not none and meets_last_gap(file, outline, span))
   }
 }
 
 // Whether an uncovered minute may have been counted by a total that crosses the row's edge.
 fn is_too_coarse(file: StatsFile, outline: Outline, time: Int) -> Bool {
+  claim result
+    == (time < file.end() and is_in_a_total(outline.history, time) and not is_in_outage(file, time))
+
   time < file.end() and marks.covers(outline.totals, time) and not Resolution.all.any(ring => {
     file.slot(Period.containing(ring, time)) is some(:stale(_)) | some(:unused)
   })
 }
 
 fn leaves_history(file: StatsFile, outline: Outline, span: Span) -> Bool {
-  start = outline.start else return true
-  span.start < start or span.end > file.end()
+  claim result == Mark.outside_history.is_due(file, outline.history, span)
+
+  prove every time in [span.start, span.end - 1] {
+    if Mark.outside_history.is_due_at(file, outline.history, span, time) {
+      Mark.outside_history.is_due(file, outline.history, span)
+    }
+  }
+
+  first = outline.history.first() else return true
+  span.start < first.start() or span.end > file.end()
 }
 
 // Whether the span has the last update's minute, or any of the gap after the timeline's last total.
 fn meets_last_gap(file: StatsFile, outline: Outline, span: Span) -> Bool {
+  claim result == has_minute_in_doubt(file, outline.history, span)
+
+  spec latest = min(span.end, file.end()) - 1
+  prove has_minute_in_doubt(file, outline.history, span)
+    == (span.start <= latest and is_in_doubt(file, outline.history, latest))
+
   span.start < file.end()
     and (span.end >= file.end() or (outline.last_total_end is some(end) and end < span.end))
 }

@@ -80,7 +80,7 @@ fn total_starting_at(file: StatsFile, time: Int, resolution: Resolution) -> Row?
   Row.total(period, try needed_total(file, period))
 }
 
-spec fn has_no_overlap(rows: [Row]) -> Bool {
+pub spec fn has_no_overlap(rows: [Row]) -> Bool {
   every later in 0..rows.size {
     rows[later].start() < rows[later].end()
       and every earlier in 0..later { rows[earlier].end() <= rows[later].start() }

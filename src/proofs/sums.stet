@@ -1,0 +1,51 @@
+// Shows that a cover's totals and its few uncovered minutes are enough to find a row's marks.
+part of sums
+
+spec fn has_only_live_totals(file: StatsFile, history: [Row]) -> Bool {
+  every row in history {
+    if row is :total(period, _) { file.is_live(period) }
+  }
+}
+
+proof fn samples_have_all_marks(file: StatsFile, history: [Row], span: Span, samples: [Int]) {
+  require has_only_live_totals(file, history)
+  require cover.stand_for_uncovered(samples, file, span, span.end)
+  claim every mark: Mark {
+    if mark != :outside_history {
+      (any time in span.start..span.end { mark.is_due_at(file, history, span, time) })
+        == any sample in samples { mark.is_due_at(file, history, span, sample) }
+    }
+  }
+
+  prove every mark: Mark {
+    every time in span.start..span.end {
+      every sample in samples {
+        if mark != :outside_history
+            and is_uncovered(file, span, time)
+            and cover.are_alike(file, sample, time) {
+          mark.is_due_at(file, history, span, sample) == mark.is_due_at(file, history, span, time)
+        }
+      }
+    }
+  }
+}
+
+proof fn a_disputed_total_is_found(file: StatsFile, findings: Audit, span: Span, totals: [Total]) {
+  require findings.is_of(file) and cover.are_totals_of(totals, file, span)
+  claim adds_a_disputed_total(file, span) == any total in totals {
+    any found in findings.disagreements {
+      found.period != total.period and total.period.is_inside(found.period)
+    }
+  }
+}
+
+proof fn findings_mark_as_the_file_does(file: StatsFile, findings: Audit) {
+  require findings.is_of(file)
+  claim every time: Int {
+    marks.is_damaged_at(findings, time) == is_in_damage(file, time)
+  }
+
+  claim every time: Int {
+    marks.disagrees_at(findings, time) == is_in_dispute(file, time)
+  }
+}
