@@ -9,6 +9,7 @@ import ./sums { Sum }
 import ./timeline { Row }
 
 const no_value = "-"
+const csv_header = "from,until,requests,counted_minutes,minutes,status,marks\n"
 
 fn format_time(time: Int) -> Text {
   with_seconds = "{Moment.from_seconds(time * 60)}"
@@ -54,6 +55,22 @@ spec fn is_disputed(period: Period, disagreements: [Disagreement]) -> Bool {
     outer = found.period
     outer != period and outer.start() <= period.start() and period.end() <= outer.end()
   }
+}
+
+// A report row's requests and status, before its marks.
+spec fn sum_columns(sum: Sum) -> ([u8], [u8]) {
+  length = sum.span.end - sum.span.start
+  if sum.minutes == 0 { return ("-", "no data") }
+  if sum.minutes >= length { return ("{sum.requests}", "complete") }
+  (">={sum.requests}", "partial, {sum.minutes} of {length} minutes")
+}
+
+// Its CSV fields from `requests` to `status`.
+spec fn sum_fields(sum: Sum) -> [u8] {
+  length = sum.span.end - sum.span.start
+  if sum.minutes == 0 { return ",0,{length},no data" }
+  if sum.minutes >= length { return "{sum.requests},{sum.minutes},{length},complete" }
+  "{sum.requests},{sum.minutes},{length},partial"
 }
 
 // Whether a line ends with these two columns.
@@ -132,7 +149,12 @@ fn sum_line(from: Str, until: Str, requests: Str, status: Str) -> Text {
   "{from.pad_end(17)}  {until.pad_end(17)}  {requests.pad_start(10)}  {status}\n"
 }
 
+fn format_marks(sum: Sum) -> Text { sum.marks.map(mark => ", {mark.words}").join("") }
+
 fn format_sum(sum: Sum) -> Text {
+  // A row with no counted minute has no number, and one that misses any is only a lower bound.
+  claim ends_with_columns(result, sum_columns(sum).0, sum_columns(sum).1 + format_marks(sum).bytes)
+
   length = sum.span.minutes()
   (requests, status) = if sum.minutes == 0 {
     ("{no_value}", "no data")
@@ -142,11 +164,15 @@ fn format_sum(sum: Sum) -> Text {
     ("{sum.requests}", "complete")
   }
 
-  marks = sum.marks.map(mark => ", {mark.words}").join("")
-  sum_line(format_time(sum.span.start), format_time(sum.span.end), requests, status + marks)
+  (from, until) = (format_time(sum.span.start), format_time(sum.span.end))
+  sum_line(from, until, requests, status + format_marks(sum))
 }
 
 pub fn sums_table(rows: [Sum]) -> Text {
+  claim result
+    == sum_line("FROM", "UNTIL", "REQUESTS", "STATUS").bytes
+      + rows.flat_map(sum => format_sum(sum).bytes)
+
   var text = sum_line("FROM", "UNTIL", "REQUESTS", "STATUS")
   for sum in rows { text.add(format_sum(sum)) }
   text
@@ -154,6 +180,10 @@ pub fn sums_table(rows: [Sum]) -> Text {
 
 // No field can have a comma or a quote in it, so none is quoted.
 fn format_csv_row(sum: Sum) -> Text {
+  claim result.starts_with(
+    "{format_time(sum.span.start)},{format_time(sum.span.end)},".bytes + sum_fields(sum) + ",".bytes
+  )
+
   length = sum.span.minutes()
   (requests, status) = if sum.minutes == 0 {
     ("", "no data")
@@ -167,7 +197,9 @@ fn format_csv_row(sum: Sum) -> Text {
 }
 
 pub fn sums_csv(rows: [Sum]) -> Text {
-  var text = "from,until,requests,counted_minutes,minutes,status,marks\n"
+  claim result == csv_header.bytes + rows.flat_map(sum => format_csv_row(sum).bytes)
+
+  var text: Text = csv_header
   for sum in rows { text.add(format_csv_row(sum)) }
   text
 }
