@@ -9,16 +9,16 @@ import ./stats_file { StatsFile }
 part proofs/alarms
 
 // What really happened: the count of each minute that was recorded.
-type Counts = Map<Int, u32>
+pub type Counts = Map<Int, u32>
 
-spec fn minutes_between(counts: Counts, start: Int, end: Int) -> Int {
+pub spec fn minutes_between(counts: Counts, start: Int, end: Int) -> Int {
   decreases end - start
 
   if end <= start { return 0 }
   minutes_between(counts, start, end - 1) + if counts.has(end - 1) { 1 } else { 0 }
 }
 
-spec fn requests_between(counts: Counts, start: Int, end: Int) -> Int {
+pub spec fn requests_between(counts: Counts, start: Int, end: Int) -> Int {
   decreases end - start
 
   if end <= start { return 0 }
@@ -36,7 +36,7 @@ spec fn tells_the_truth(file: StatsFile, period: Period, counts: Counts) -> Bool
 }
 
 // The header is right, and so is each slot of this ring that isn't damaged.
-spec fn is_truthful(file: StatsFile, ring: Resolution, counts: Counts) -> Bool {
+pub spec fn is_truthful(file: StatsFile, ring: Resolution, counts: Counts) -> Bool {
   (every time, _ in counts { time < file.end() }) and every period: Period {
     if period.resolution == ring { tells_the_truth(file, period, counts) }
   }

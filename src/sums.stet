@@ -32,11 +32,11 @@ spec fn is_in_last_gap(history: [Row], time: Int) -> Bool {
   }
 }
 
-spec fn is_in_outage(file: StatsFile, time: Int) -> Bool {
+pub spec fn is_in_outage(file: StatsFile, time: Int) -> Bool {
   any period: Period { period.has(time) and file.is_missed(period) }
 }
 
-spec fn is_in_damage(file: StatsFile, time: Int) -> Bool {
+pub spec fn is_in_damage(file: StatsFile, time: Int) -> Bool {
   any period: Period { period.has(time) and file.slot(period) == Slot.damaged }
 }
 
@@ -45,7 +45,7 @@ spec fn is_in_dispute(file: StatsFile, time: Int) -> Bool {
 }
 
 // Whether one of a row's minutes calls for the mark. `history` is the timeline.
-spec fn Mark.is_due_at(self, file: StatsFile, history: [Row], span: Span, time: Int) -> Bool {
+pub spec fn Mark.is_due_at(self, file: StatsFile, history: [Row], span: Span, time: Int) -> Bool {
   match self {
     :too_coarse => is_uncovered(file, span, time)
       and time < file.end()
@@ -87,6 +87,12 @@ pub spec fn Sum.adds_up(self, totals: [Total]) -> Bool {
     and @requests == totals.sum(total => total.tally.requests)
 }
 
+pub spec fn Sum.has_due_number(self, file: StatsFile) -> Bool {
+  any chosen: Cover {
+    cover.are_totals_of(chosen.totals, file, @span) and @adds_up(chosen.totals)
+  }
+}
+
 pub spec fn Sum.has_due_marks(self, file: StatsFile, history: [Row]) -> Bool {
   every mark: Mark { @marks.has(mark) == mark.is_due(file, history, @span) }
 }
@@ -114,7 +120,7 @@ pub fn add_up(file: StatsFile, findings: Audit, rows: [Span]) -> List<Sum> {
   claim result.size == rows.size
   claim every index, sum in result {
     sum.span == rows[index]
-      and sum.adds_up(Cover.of(file, sum.span).totals)
+      and sum.has_due_number(file)
       and sum.has_due_marks(file, timeline.assemble(file, findings))
   }
 
@@ -125,7 +131,7 @@ pub fn add_up(file: StatsFile, findings: Audit, rows: [Span]) -> List<Sum> {
 
 fn sum_of(file: StatsFile, outline: Outline, marker: Marker, span: Span) -> Sum {
   proved require marker.findings.is_of(file) and has_only_live_totals(file, outline.history)
-  claim result.span == span and result.adds_up(Cover.of(file, span).totals)
+  claim result.span == span and result.has_due_number(file)
   claim result.has_due_marks(file, outline.history)
 
   chosen = Cover.of(file, span)

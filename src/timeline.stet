@@ -103,7 +103,7 @@ spec fn keeps_live_minutes(file: StatsFile, rows: [Row], until: Int) -> Bool {
   }
 }
 
-spec fn is_inside_a_total(period: Period, rows: [Row]) -> Bool {
+pub spec fn is_inside_a_total(period: Period, rows: [Row]) -> Bool {
   any row in rows {
     row is :total(outer, _) and outer.start() <= period.start() and period.end() <= outer.end()
   }

@@ -2,11 +2,11 @@
 // minute, then for a run of minutes, an hour and a run of hours.
 part of alarms
 
-spec fn allows_the_truth(known: Known, counts: Counts, start: Int, end: Int) -> Bool {
+pub spec fn allows_the_truth(known: Known, counts: Counts, start: Int, end: Int) -> Bool {
   known.allows(minutes_between(counts, start, end), requests_between(counts, start, end))
 }
 
-proof fn counts_are_possible(counts: Counts, start: Int, end: Int) {
+pub proof fn counts_are_possible(counts: Counts, start: Int, end: Int) {
   require start <= end
   decreases end - start
   claim allows_the_truth(Known { unknown_minutes: end - start }, counts, start, end)
@@ -15,7 +15,7 @@ proof fn counts_are_possible(counts: Counts, start: Int, end: Int) {
   if start < end { counts_are_possible(counts, start, end - 1) }
 }
 
-proof fn counts_add_up(counts: Counts, start: Int, middle: Int, end: Int) {
+pub proof fn counts_add_up(counts: Counts, start: Int, middle: Int, end: Int) {
   require start <= middle <= end
   decreases end - middle
   claim minutes_between(counts, start, end)
@@ -26,12 +26,12 @@ proof fn counts_add_up(counts: Counts, start: Int, middle: Int, end: Int) {
   if middle < end { counts_add_up(counts, start, middle, end - 1) }
 }
 
-proof fn minute_allows_the_truth(file: StatsFile, counts: Counts, number: Int) {
+pub proof fn minute_allows_the_truth(file: StatsFile, counts: Counts, number: Int) {
   require is_truthful(file, :minute, counts)
   claim allows_the_truth(known_of_minute(file, number), counts, number, number + 1)
 }
 
-proof fn minutes_allow_the_truth(file: StatsFile, counts: Counts, first: Int, end: Int) {
+pub proof fn minutes_allow_the_truth(file: StatsFile, counts: Counts, first: Int, end: Int) {
   require is_truthful(file, :minute, counts) and first <= end
   decreases end - first
   claim allows_the_truth(known_of_minutes(file, first, end), counts, first, end)
@@ -42,7 +42,7 @@ proof fn minutes_allow_the_truth(file: StatsFile, counts: Counts, first: Int, en
   }
 }
 
-proof fn hour_allows_the_truth(file: StatsFile, counts: Counts, number: Int) {
+pub proof fn hour_allows_the_truth(file: StatsFile, counts: Counts, number: Int) {
   require is_truthful(file, :minute, counts), is_truthful(file, :hour, counts)
   claim allows_the_truth(known_of_hour(file, number), counts, number * 60, (number + 1) * 60)
 
@@ -50,7 +50,7 @@ proof fn hour_allows_the_truth(file: StatsFile, counts: Counts, number: Int) {
   minutes_allow_the_truth(file, counts, number * 60, (number + 1) * 60)
 }
 
-proof fn hours_allow_the_truth(file: StatsFile, counts: Counts, first: Int, end: Int) {
+pub proof fn hours_allow_the_truth(file: StatsFile, counts: Counts, first: Int, end: Int) {
   require is_truthful(file, :minute, counts), is_truthful(file, :hour, counts) and first <= end
   decreases end - first
   claim allows_the_truth(known_of_hours(file, first, end), counts, first * 60, end * 60)

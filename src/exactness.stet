@@ -1,0 +1,56 @@
+// Checks a report's rules against what users need of it, in terms that don't come from them: a
+// row can be compared with what really happened. This is only for claims.
+import ./agreement { known_of_hours, known_of_minutes, slot_at }
+import ./alarms { Counts, is_truthful, minutes_between, requests_between }
+import ./audit { Audit }
+import ./cover { Cover, Total }
+import ./periods { Period }
+import ./spans { Span }
+import ./stats_file { StatsFile }
+import ./sums { Mark, Sum }
+import ./timeline { Row, is_needed }
+
+part proofs/exactness
+
+// The header is right, and so is every slot that isn't damaged.
+spec fn is_healthy(file: StatsFile, counts: Counts) -> Bool {
+  is_truthful(file, :minute, counts)
+    and is_truthful(file, :hour, counts)
+    and is_truthful(file, :day, counts)
+}
+
+// It has no more requests than were recorded, and if it has no marks, exactly what was.
+spec fn is_true_to(sum: Sum, counts: Counts) -> Bool {
+  requests = requests_between(counts, sum.span.start, sum.span.end)
+  minutes = minutes_between(counts, sum.span.start, sum.span.end)
+  sum.requests <= requests
+    and (sum.marks.size > 0 or (sum.requests == requests and sum.minutes == minutes))
+}
+
+// Whatever the outages, the rings' sizes and the rows' edges.
+pub proof fn a_healthy_report_is_true(
+  file: StatsFile,
+  findings: Audit,
+  rows: [Span],
+  counts: Counts,
+) {
+  require is_healthy(file, counts) and findings.is_of(file)
+  claim if timeline.assemble(file, findings) returns _
+      and sums.add_up(file, findings, rows) returns added {
+    every sum in added { is_true_to(sum, counts) }
+  }
+
+  if timeline.assemble(file, findings) returns history
+      and sums.add_up(file, findings, rows) returns added {
+    prove is_timeline_of(history, file)
+    prove every sum in added { is_true_to(sum, counts) } by {
+      prove every chosen: Cover {
+        if cover.are_totals_of(chosen.totals, file, sum.span) and sum.adds_up(chosen.totals) {
+          is_true_to(sum, counts)
+        }
+      } by {
+        a_row_is_true(file, counts, history, chosen.totals, sum)
+      }
+    }
+  }
+}
