@@ -42,7 +42,6 @@ pub proof fn a_healthy_report_is_true(
 
   if timeline.assemble(file, findings) returns history
       and sums.add_up(file, findings, rows) returns added {
-    prove is_timeline_of(history, file)
     prove every sum in added { is_true_to(sum, counts) } by {
       prove every chosen: Cover {
         if cover.are_totals_of(chosen.totals, file, sum.span) and sum.adds_up(chosen.totals) {

@@ -183,12 +183,6 @@ fn is_too_coarse(file: StatsFile, outline: Outline, time: Int) -> Bool {
 fn leaves_history(file: StatsFile, outline: Outline, span: Span) -> Bool {
   claim result == Mark.outside_history.is_due(file, outline.history, span)
 
-  prove every time in [span.start, span.end - 1] {
-    if Mark.outside_history.is_due_at(file, outline.history, span, time) {
-      Mark.outside_history.is_due(file, outline.history, span)
-    }
-  }
-
   first = outline.history.first() else return true
   span.start < first.start() or span.end > file.end()
 }

@@ -71,11 +71,9 @@ proof fn a_recorded_minute_is_kept(file: StatsFile, counts: Counts, time: Int, e
   } else if file.slot(hour) is not none {
     alarms.a_right_total_never_disagrees(file, hour, counts)
     minutes_miss_a_lost_one(file, counts, time, hour.start(), hour.end())
-    prove is_needed(file, hour)
   } else {
     alarms.a_right_total_never_disagrees(file, day, counts)
     hours_miss_a_lost_minute(file, counts, time, day.number * 24, (day.number + 1) * 24)
-    prove is_needed(file, day)
   }
 }
 
@@ -110,8 +108,6 @@ proof fn totals_add_up(counts: Counts, totals: [Total], start: Int, end: Int) {
     alarms.counts_add_up(counts, start, from, until)
     alarms.counts_add_up(counts, start, until, end)
     a_recorded_minute_counts(counts, until, end)
-  } else {
-    a_recorded_minute_counts(counts, start, end)
   }
 }
 

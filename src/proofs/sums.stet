@@ -16,18 +16,6 @@ proof fn samples_have_all_marks(file: StatsFile, history: [Row], span: Span, sam
         == any sample in samples { mark.is_due_at(file, history, span, sample) }
     }
   }
-
-  prove every mark: Mark {
-    every time in span.start..span.end {
-      every sample in samples {
-        if mark != :outside_history
-            and is_uncovered(file, span, time)
-            and cover.are_alike(file, sample, time) {
-          mark.is_due_at(file, history, span, sample) == mark.is_due_at(file, history, span, time)
-        }
-      }
-    }
-  }
 }
 
 proof fn a_disputed_total_is_found(file: StatsFile, findings: Audit, span: Span, totals: [Total]) {
