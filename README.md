@@ -9,6 +9,7 @@ program in legacy/, which still writes the file. legacy/rstat.h describes the fo
 | `rollstat timeline FILE` | one history, from the finest data that can be trusted |
 | `rollstat ring FILE minute\|hour\|day` | one ring, with its stale slots named |
 | `rollstat check FILE` | how many slots are stale, and how many problems there are |
+| `rollstat report FILE FROM UNTIL [--by minute\|hour\|day\|month] [--csv]` | the requests in a span of time |
 
 Every command also compares the rings with each other and with the header's last update, and every
 live slot with the old C reader, which it calls in a sandbox. Problems go to standard error. The exit
@@ -46,6 +47,41 @@ split into rows wherever they change.
 | `, damaged` | inside the period of a damaged slot, in any ring, whatever the other rings say |
 | `, disputed` | inside the period of a total that disagrees, and, if the last update is missing from the minute ring, in the whole gap after the last total |
 
+## Reports
+FROM and UNTIL are in UTC, in the years 1970 to 2106, written as `2027-01-04T09:30Z`, or `2027-01-04`
+for that day's start. FROM is included and UNTIL isn't. There's one row, unless `--by` cuts the span
+at the start of each calendar minute, hour, day or month. A wrong time or step, an UNTIL that isn't
+after FROM, and a report of over 100,000 rows are refused, with exit code 2. For the file above,
+
+    out/rollstat report out/stats 2027-01-04T01:00Z 2027-01-05T02:04Z --by day
+
+prints:
+
+    FROM               UNTIL                REQUESTS  STATUS
+    2027-01-04T01:00Z  2027-01-05T00:00Z           -  no data, too coarse
+    2027-01-05T00:00Z  2027-01-05T02:04Z        >=37  partial, 3 of 124 minutes
+
+A row adds up the live totals that lie wholly inside it, chosen as the timeline chooses. An hour or
+a day that crosses its edge, like the 4th here, isn't added or divided, but its surviving finer slots
+do count. So a span's single row can count more than its hourly rows together.
+
+A minute is *uncovered* if it's outside all the totals that its row adds. The status is followed by
+each of these marks that applies, in this order.
+
+| Mark | When |
+|-|-|
+| `too coarse` | an uncovered minute, no later than the last update's, is inside a total that the timeline shows, and in no stale or unused slot's period |
+| `outside history` | the row has a minute before the timeline's first row or after the last update's, or the timeline is empty |
+| `damaged` | an uncovered minute is inside a damaged slot's period |
+| `disputed` | an uncovered minute or an added total is inside a total that disagrees, or the last update is missing and the row has its minute or any of the gap after the timeline's last total |
+
+With `--csv`, the same rows are printed like this. `requests` is empty if no minute was counted, and
+marks are joined by `;`.
+
+    from,until,requests,counted_minutes,minutes,status,marks
+    2027-01-04T01:00Z,2027-01-05T00:00Z,,0,1380,no data,too coarse
+    2027-01-05T00:00Z,2027-01-05T02:04Z,37,3,124,partial,
+
 ## Limits
 - `rstat update` refuses a minute that's more than 366 days (527,040 minutes) after the last one
   recorded, counting the command's earlier pairs. It says "too far ahead", exits with 1 and records
@@ -56,7 +92,7 @@ split into rows wherever they change.
   that's killed can still leave a short file, which has to be removed by hand.
 - Slots have no checksums, so a total can only be checked while the finer rings hold its period.
   With 24 hour slots, that's just today. A wrong total for an older day can be shown as complete,
-  and a wiped one as an outage, with exit code 0.
+  and a wiped one as an outage, with exit code 0. A report doesn't mark either.
 - When two rings disagree, the finer one wins, even if it's the one that's wrong. The coarser total
   is left out of the timeline, so one wiped hour slot can cost a whole day. `ring` still prints it.
 - Neither program reads the clock. The history ends at the file's last update, so an outage that's
@@ -96,11 +132,20 @@ These hold for any file, even a damaged one, whenever the command runs to its en
   off by one request, if the finer rings still hold its whole period. If they don't, a wrong total
   can go unnoticed.
 
+**Reports**
+- A row's requests and minutes are the sums of whole live totals inside it, with no moment counted
+  twice. They're exactly the ones that the timeline's rule chooses from those inside the row.
+- A row has exactly the marks in the table under Reports.
+- As long as the header and the readable slots are right, a row never has more requests than were
+  recorded in its span, and a row with no marks has exactly those requests and minutes.
+
 **What's printed**
 - `timeline` prints a line for each row, and `ring` for each slot. A gap, or a slot that isn't
   live, has no count. A total that misses even one minute has `>=` and "partial". A timeline total is
   marked as disputed exactly when it's inside a total that disagrees. A gap's status is "no data"
   and its marks.
+- `report` prints a line for each row, as a table or as CSV. A row with no counted minute has no
+  number, and one that misses even one minute is "partial", with `>=` in the table.
 - `check` ends with the numbers of disagreements and of differences from the old reader.
 - Standard error gets a line for each damaged slot, each disagreement and a missing last update,
   and at least one if the old reader differs. The exit code is 0 if there's no such line, and
@@ -115,6 +160,8 @@ reported. That there never is one is only tested.
 - The dates and ring names in the output, the columns' widths, the wording of problems, the rest of
   `check`'s lines, and that each of several differences from the old reader gets its own line.
   The rows and problems that `timeline` prints are compared with a model, on files with faults too.
+- Reading a report's times, refusing a wrong span and cutting it into rows, and the words and order
+  of its marks. Its CSV rows are compared with the model too, and with what was really recorded.
 - That no file makes the command crash. Its arithmetic is guarded at run time.
 - Reading the command line and the file's bytes, and waiting for the updater's lock. It's only proved
   that the lock is taken before the file is read.
