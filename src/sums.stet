@@ -52,10 +52,8 @@ pub spec fn Mark.is_due_at(self, file: StatsFile, history: [Row], span: Span, ti
       and is_in_a_total(history, time)
       and not is_in_outage(file, time)
     :outside_history => history.size == 0 or time < history[0].start() or time >= file.end()
-    :damaged => is_uncovered(file, span, time)
-      and any period: Period { period.has(time) and file.slot(period) == Slot.damaged }
-    :disputed => is_uncovered(file, span, time)
-      and any period: Period { period.has(time) and disagrees(file, period) }
+    :damaged => is_uncovered(file, span, time) and is_in_damage(file, time)
+    :disputed => is_uncovered(file, span, time) and is_in_dispute(file, time)
   }
 }
 
