@@ -1,5 +1,13 @@
 # Notes
 
+## Open question
+What should `--peak` print for a row that adds an hour or a day? The ticket asks for the busiest of
+all its counted minutes, bare if the row is complete, but the file has lost some of those minutes,
+and a coarse total is never divided. So for now, such a row gives the busiest minute that survives,
+only as a lower bound:
+- The table has `>=` before it, even if the row is complete. If no minute survives, PEAK and AT are "-".
+- CSV has no `>=`, so there both fields are empty unless the row is partial and a minute survives.
+
 ## Rules that always hold
 1. No moment is covered twice in the timeline, and none is skipped between its first row and its last.
 2. An outage is never shown as zero traffic, or as the traffic that a stale slot still holds.
@@ -16,6 +24,10 @@
 10. On a healthy file, a report row never has more requests than were recorded in its span, and a row
     with no marks has exactly those requests and minutes. Healthy means that the header and the slots
     are as the updater wrote them, which passing `check` doesn't always show.
+11. A row's peak is never more than its requests, and its busiest minute is inside that row.
+12. A peak is one live minute's count, and is never worked out from an hour or a day. It's only shown
+    as exact if every minute of its row survives in the minute ring.
+13. `--peak` only adds columns: a row's times, requests, status and marks are the same without it.
 
 ## Other rules
 - Hours and days are in UTC.
@@ -36,6 +48,8 @@
   its row runs to the end of its period, past the last update.
 - A report chooses its totals as the timeline does, from those that lie wholly inside a row. So the
   finer slots of an hour or a day that crosses the row's edge count, even if the timeline hides them.
+- A row's peak is the most requests in one of its live minutes, and the earliest wins a tie. Those
+  inside an hour or a day that the row adds count too, and so do disputed ones.
 - A report's span is checked before its file is opened. Its times are in 1970 to 2106, so the latest
   UNTIL is 2106-12-31T23:59Z.
 - If the last update is missing and the timeline is empty, there's no last gap, so that disputes only
