@@ -3,6 +3,7 @@ import ./agreement { disagrees }
 import ./audit { Audit }
 import ./cover { Cover, Total, is_uncovered }
 import ./marks { Marker }
+import ./peaks { Peak }
 import ./periods { Period, Resolution }
 import ./slots { Slot }
 import ./spans { Span }
@@ -20,7 +21,14 @@ pub table Mark    | words: Str {
 }
 
 // A row of a report. `minutes` is how many of the span's minutes its totals counted.
-pub data Sum { span: Span, minutes: Int, requests: Int, marks: List<Mark> }
+pub data Sum {
+  span: Span,
+  minutes: Int,
+  requests: Int,
+  marks: List<Mark>,
+  peak: Peak?,             // The busiest of its live minutes.
+  has_lost_minutes: Bool,  // It adds an hour or a day, which may hide a busier one.
+}
 
 spec fn is_in_a_total(history: [Row], time: Int) -> Bool {
   any row in history { row is :total(period, _) and period.has(time) }
@@ -138,6 +146,8 @@ fn sum_of(file: StatsFile, outline: Outline, marker: Marker, span: Span) -> Sum 
     minutes: chosen.totals.sum(total => total.tally.minutes),
     requests: chosen.totals.sum(total => total.tally.requests),
     marks: Mark.all.filter(mark => mark.applies(file, outline, marker, span, chosen)),
+    peak: Peak.of(file, span),
+    has_lost_minutes: chosen.totals.any(total => total.period.resolution != :minute),
   }
 }
 
