@@ -25,6 +25,7 @@ data Request {
   until: Text,  // in the same form, and not included
   step: Step?,  // cut the span into rows at the start of each
   csv: Bool,    // print the rows for a spreadsheet
+  peak: Bool,   // add each row's busiest minute, of those that the minute ring still has
 }
 
 Command is cli.Cli
@@ -75,7 +76,11 @@ fn run(command: Command) -> List<Text> {
         :report(request) => {
           added = sums.add_up(file, findings, command.rows())
           io.printed()
-            == (if request.csv { report.sums_csv(added) } else { report.sums_table(added) }).bytes
+            == (if request.csv {
+              report.sums_csv(added)
+            } else {
+              report.sums_table(added, request.peak)
+            }).bytes
         }
       }
     }
@@ -98,7 +103,7 @@ fn run(command: Command) -> List<Text> {
     :check(_) => report.summary(file, findings)
     :report(request) => {
       added = sums.add_up(file, findings, rows)
-      if request.csv { report.sums_csv(added) } else { report.sums_table(added) }
+      if request.csv { report.sums_csv(added) } else { report.sums_table(added, request.peak) }
     }
   }
 

@@ -590,6 +590,131 @@ test "in CSV, marks are joined by semicolons, and problems are still reported" w
   })
 }
 
+// Records each count in its minute, counted from the start of the 2nd.
+fn with_minutes(minute_slots: u16, counts: [(Int, u32)]) -> Sample {
+  var sample = Sample(minute_slots, 6, 2)
+  for (minute, requests) in counts { sample.record_minute(at(2, 0, minute), requests) }
+  sample
+}
+
+const peak_heading =
+  "FROM               UNTIL                REQUESTS        PEAK  AT                 STATUS"
+
+fn expect_peaks(sample: Sample, arguments: Str, rows: Str) {
+  with_file(sample, () => {
+    expect run_command("report stats {arguments} --peak")
+      == CommandResult { stdout: "{peak_heading}\n{rows}\n" }
+  })
+}
+
+test "a complete row's peak is bare, and the earliest minute wins a tie" with scenarios {
+  (counts, columns) = each(
+    ([u32(12), 40, 7], "        59          40  2027-01-02T00:01Z"),
+    ([u32(30), 8, 30], "        68          30  2027-01-02T00:00Z"),
+  )
+  sample = with_minutes(10, [(0, counts[0]), (1, counts[1]), (2, counts[2])])
+  row = "2027-01-02T00:00Z  2027-01-02T00:03Z  {columns}  complete"
+  expect_peaks(sample, "2027-01-02 2027-01-02T00:03Z", row)
+}
+
+test "a peak of ten digits fills its column" with scenarios {
+  row = "2027-01-02T00:00Z  2027-01-02T00:02Z  1999967248  1999967232  2027-01-02T00:00Z  complete"
+  expect_peaks(with_minutes(10, [(0, 1_999_967_232), (1, 16)]), "2027-01-02 2027-01-02T00:02Z", row)
+}
+
+test "a partial row's peak is a lower bound, from inside the row" with scenarios {
+  sample = with_minutes(10, [(0, 50), (1, 9), (2, 4), (5, 3), (6, 45)])
+  row = """
+    2027-01-02T00:01Z  2027-01-02T00:06Z        >=16         >=9  2027-01-02T00:01Z  partial, 3 of 5 minutes
+    """
+  expect_peaks(sample, "2027-01-02T00:01Z 2027-01-02T00:06Z", row)
+}
+
+test "a quiet minute has a peak of 0, and an outage has none" with scenarios {
+  rows = """
+    2027-01-02T00:00Z  2027-01-02T00:01Z           0           0  2027-01-02T00:00Z  complete
+    2027-01-02T00:01Z  2027-01-02T00:02Z           3           3  2027-01-02T00:01Z  complete
+    2027-01-02T00:02Z  2027-01-02T00:03Z           0           0  2027-01-02T00:02Z  complete
+    2027-01-02T00:03Z  2027-01-02T00:04Z           -           -  -                  no data
+    2027-01-02T00:04Z  2027-01-02T00:05Z           -           -  -                  no data
+    2027-01-02T00:05Z  2027-01-02T00:06Z           8           8  2027-01-02T00:05Z  complete
+    """
+  sample = with_minutes(10, [(0, 0), (1, 3), (2, 0), (5, 8)])
+  expect_peaks(sample, "2027-01-02 2027-01-02T00:06Z --by minute", rows)
+}
+
+// Its minute ring still has every minute.
+fn scattered() -> Sample {
+  with_minutes(260, [(0, 5), (1, 20), (5, 6), (120, 0), (121, 0), (180, 14), (181, 9)])
+}
+
+test "each row has its own peak" with scenarios {
+  rows = """
+    2027-01-02T00:00Z  2027-01-02T01:00Z        >=31        >=20  2027-01-02T00:01Z  partial, 3 of 60 minutes
+    2027-01-02T01:00Z  2027-01-02T02:00Z           -           -  -                  no data
+    2027-01-02T02:00Z  2027-01-02T03:00Z         >=0         >=0  2027-01-02T02:00Z  partial, 2 of 60 minutes
+    2027-01-02T03:00Z  2027-01-02T04:00Z        >=23        >=14  2027-01-02T03:00Z  partial, 2 of 60 minutes, outside history
+    2027-01-02T04:00Z  2027-01-02T05:00Z           -           -  -                  no data, outside history
+    """
+  expect_peaks(scattered(), "2027-01-02 2027-01-02T05:00Z --by hour", rows)
+}
+
+test "a disputed row has a peak, and its problem is still reported" with scenarios {
+  var sample = with_minutes(70, [(0, 6), (1, 11), (60, 4)])
+  sample.overwrite(:hour, at(2, 0, 0), 2, 99)
+  stdout = """
+    {peak_heading}
+    2027-01-02T00:00Z  2027-01-02T01:00Z        >=17        >=11  2027-01-02T00:01Z  partial, 2 of 60 minutes, disputed
+    2027-01-02T01:00Z  2027-01-02T01:01Z           4           4  2027-01-02T01:00Z  complete
+
+    """
+  stderr = "rollstat: hour 2027-01-02T00:00Z counts 99 in 2 minutes, "
+    + "but finer rings count 17 in 2 minutes\n"
+  with_file(sample, () => {
+    expect run_command("report stats 2027-01-02 2027-01-02T01:01Z --by hour --peak")
+      == CommandResult { exit_code: 1, stdout, stderr }
+  })
+}
+
+// The minute ring starts at 01:30, so it has lost the spike at 01:10.
+fn with_lost_spike() -> Sample {
+  var sample = Sample(90, 6, 2)
+  for minute in 0..180 {
+    sample.record_minute(at(2, 0, minute), match minute {
+      70 => 900
+      100 => 7
+      else => 2
+    })
+  }
+
+  sample
+}
+
+test "an hour's lost minutes make the peak a lower bound, or leave none" with scenarios {
+  rows = """
+    2027-01-02T00:00Z  2027-01-02T01:00Z         120           -  -                  complete
+    2027-01-02T01:00Z  2027-01-02T02:00Z        1023         >=7  2027-01-02T01:40Z  complete
+    2027-01-02T02:00Z  2027-01-02T03:00Z         120           2  2027-01-02T02:00Z  complete
+    """
+  expect_peaks(with_lost_spike(), "2027-01-02 2027-01-02T03:00Z --by hour", rows)
+}
+
+test "a day's lost minutes make the peak a lower bound, or leave none" with scenarios {
+  var sample = Sample(5, 2, 3)
+  sample.record(at(2, 0, 0), at(4, 0, 0), 1)
+  rows = """
+    2027-01-02T00:00Z  2027-01-03T00:00Z        1440           -  -                  complete
+    2027-01-03T00:00Z  2027-01-04T00:00Z        1440         >=1  2027-01-03T23:55Z  complete
+    """
+  expect_peaks(sample, "2027-01-02 2027-01-04 --by day", rows)
+}
+
+test "the report's help names --peak" with scenarios {
+  with_file(eventful(), () => {
+    expect run_command("report --help").stdout.contains("--peak     add each row's busiest minute")
+  })
+}
+
 test "a wrong span is refused, whatever the file" with scenarios {
   form = "has to be a real time in 1970 to 2106, as in 2027-01-04 or 2027-01-04T09:30Z"
   (arguments, reason) = each(
@@ -603,7 +728,7 @@ test "a wrong span is refused, whatever the file" with scenarios {
     ),
   )
   with_file(eventful(), () => {
-    expect run_command("report {each("stats", "missing")} {arguments}")
+    expect run_command("report {each("stats", "missing")} {arguments}{each("", " --peak")}")
       == CommandResult { exit_code: 2, stderr: "rollstat: {reason}\n" }
   })
 }

@@ -145,15 +145,33 @@ pub fn timeline_table(rows: [Row], disagreements: [Disagreement]) -> Text {
   text
 }
 
-fn sum_line(from: Str, until: Str, requests: Str, status: Str) -> Text {
-  "{from.pad_end(17)}  {until.pad_end(17)}  {requests.pad_start(10)}  {status}\n"
+// `rest` is the status, after any columns that --peak adds.
+fn sum_line(from: Str, until: Str, requests: Str, rest: Str) -> Text {
+  "{from.pad_end(17)}  {until.pad_end(17)}  {requests.pad_start(10)}  {rest}\n"
+}
+
+fn peak_columns(peak: Str, at: Str) -> Text { "{peak.pad_start(10)}  {at.pad_end(17)}  " }
+
+// A minute that was missed may have been busier, and so may one that only an hour or a day counts.
+fn format_peak(sum: Sum) -> Text {
+  peak = sum.peak else return peak_columns(no_value, no_value)
+  is_lower_bound = sum.minutes < sum.span.minutes() or sum.has_lost_minutes
+  requests = if is_lower_bound { ">={peak.requests}" } else { "{peak.requests}" }
+  peak_columns(requests, format_time(peak.time))
 }
 
 fn format_marks(sum: Sum) -> Text { sum.marks.map(mark => ", {mark.words}").join("") }
 
-fn format_sum(sum: Sum) -> Text {
+fn format_sum(sum: Sum, with_peak: Bool) -> Text {
   // A row with no counted minute has no number, and one that misses any is only a lower bound.
-  claim ends_with_columns(result, sum_columns(sum).0, sum_columns(sum).1 + format_marks(sum).bytes)
+  // The peak's columns go between the two, and change neither.
+  claim ends_with_columns(
+    result,
+    sum_columns(sum).0,
+    (if with_peak { format_peak(sum).bytes } else { [] })
+      + sum_columns(sum).1
+      + format_marks(sum).bytes,
+  )
 
   length = sum.span.minutes()
   (requests, status) = if sum.minutes == 0 {
@@ -165,16 +183,21 @@ fn format_sum(sum: Sum) -> Text {
   }
 
   (from, until) = (format_time(sum.span.start), format_time(sum.span.end))
-  sum_line(from, until, requests, status + format_marks(sum))
+  peak = if with_peak { format_peak(sum) } else { "" }
+  sum_line(from, until, requests, peak + status + format_marks(sum))
 }
 
-pub fn sums_table(rows: [Sum]) -> Text {
-  claim result
-    == sum_line("FROM", "UNTIL", "REQUESTS", "STATUS").bytes
-      + rows.flat_map(sum => format_sum(sum).bytes)
+fn sums_heading(with_peak: Bool) -> Text {
+  peak = if with_peak { peak_columns("PEAK", "AT") } else { "" }
+  sum_line("FROM", "UNTIL", "REQUESTS", peak + "STATUS")
+}
 
-  var text = sum_line("FROM", "UNTIL", "REQUESTS", "STATUS")
-  for sum in rows { text.add(format_sum(sum)) }
+pub fn sums_table(rows: [Sum], with_peak: Bool) -> Text {
+  claim result
+    == sums_heading(with_peak).bytes + rows.flat_map(sum => format_sum(sum, with_peak).bytes)
+
+  var text = sums_heading(with_peak)
+  for sum in rows { text.add(format_sum(sum, with_peak)) }
   text
 }
 
