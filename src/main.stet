@@ -77,7 +77,7 @@ fn run(command: Command) -> List<Text> {
           added = sums.add_up(file, findings, command.rows())
           io.printed()
             == (if request.csv {
-              report.sums_csv(added)
+              report.sums_csv(added, request.peak)
             } else {
               report.sums_table(added, request.peak)
             }).bytes
@@ -103,7 +103,11 @@ fn run(command: Command) -> List<Text> {
     :check(_) => report.summary(file, findings)
     :report(request) => {
       added = sums.add_up(file, findings, rows)
-      if request.csv { report.sums_csv(added) } else { report.sums_table(added, request.peak) }
+      if request.csv {
+        report.sums_csv(added, request.peak)
+      } else {
+        report.sums_table(added, request.peak)
+      }
     }
   }
 

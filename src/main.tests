@@ -709,6 +709,36 @@ test "a day's lost minutes make the peak a lower bound, or leave none" with scen
   expect_peaks(sample, "2027-01-02 2027-01-04 --by day", rows)
 }
 
+test "in CSV, the peak's two fields come last" with scenarios {
+  stdout = """
+    from,until,requests,counted_minutes,minutes,status,marks,peak,peak_at
+    2027-01-02T00:00Z,2027-01-02T01:00Z,31,3,60,partial,,20,2027-01-02T00:01Z
+    2027-01-02T01:00Z,2027-01-02T02:00Z,,0,60,no data,,,
+    2027-01-02T02:00Z,2027-01-02T03:00Z,0,2,60,partial,,0,2027-01-02T02:00Z
+    2027-01-02T03:00Z,2027-01-02T04:00Z,23,2,60,partial,outside history,14,2027-01-02T03:00Z
+    2027-01-02T04:00Z,2027-01-02T05:00Z,,0,60,no data,outside history,,
+
+    """
+  with_file(scattered(), () => {
+    expect run_command("report stats 2027-01-02 2027-01-02T05:00Z --by hour --peak --csv")
+      == CommandResult { stdout }
+  })
+}
+
+test "in CSV, a peak that's a lower bound is only given in a partial row" with scenarios {
+  (span, fields) = each(
+    ("2027-01-02T00:00Z 2027-01-02T01:00Z", "120,60,60,complete,,,"),
+    ("2027-01-02T01:00Z 2027-01-02T02:00Z", "1023,60,60,complete,,,"),
+    ("2027-01-02T01:30Z 2027-01-02T02:00Z", "65,30,30,complete,,7,2027-01-02T01:40Z"),
+    ("2027-01-02T00:00Z 2027-01-02T01:01Z", "120,60,61,partial,too coarse,,"),
+    ("2027-01-02T00:59Z 2027-01-02T02:00Z", "1023,60,61,partial,too coarse,7,2027-01-02T01:40Z"),
+  )
+  with_file(with_lost_spike(), () => {
+    expect run_command("report stats {span} --csv --peak").stdout.lines()[1]
+      == "{span.replace(" ", ",")},{fields}"
+  })
+}
+
 test "the report's help names --peak" with scenarios {
   with_file(eventful(), () => {
     expect run_command("report --help").stdout.contains("--peak     add each row's busiest minute")

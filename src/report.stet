@@ -9,7 +9,6 @@ import ./sums { Sum }
 import ./timeline { Row }
 
 const no_value = "-"
-const csv_header = "from,until,requests,counted_minutes,minutes,status,marks\n"
 
 fn format_time(time: Int) -> Text {
   with_seconds = "{Moment.from_seconds(time * 60)}"
@@ -201,8 +200,16 @@ pub fn sums_table(rows: [Sum], with_peak: Bool) -> Text {
   text
 }
 
+// There's no ">=" here, so only the status can say that a peak is a lower bound. If it doesn't, the
+// peak is left out, or a spreadsheet would take it for the worst minute.
+fn format_csv_peak(sum: Sum) -> Text {
+  peak = sum.peak else return ",,"
+  if sum.has_lost_minutes and sum.minutes >= sum.span.minutes() { return ",," }
+  ",{peak.requests},{format_time(peak.time)}"
+}
+
 // No field can have a comma or a quote in it, so none is quoted.
-fn format_csv_row(sum: Sum) -> Text {
+fn format_csv_row(sum: Sum, with_peak: Bool) -> Text {
   claim result.starts_with(
     "{format_time(sum.span.start)},{format_time(sum.span.end)},".bytes + sum_fields(sum) + ",".bytes
   )
@@ -216,14 +223,21 @@ fn format_csv_row(sum: Sum) -> Text {
 
   (from, until) = (format_time(sum.span.start), format_time(sum.span.end))
   marks = sum.marks.map(mark => mark.words).join(";")
-  "{from},{until},{requests},{sum.minutes},{length},{status},{marks}\n"
+  peak = if with_peak { format_csv_peak(sum) } else { "" }
+  "{from},{until},{requests},{sum.minutes},{length},{status},{marks}{peak}\n"
 }
 
-pub fn sums_csv(rows: [Sum]) -> Text {
-  claim result == csv_header.bytes + rows.flat_map(sum => format_csv_row(sum).bytes)
+fn csv_header(with_peak: Bool) -> Text {
+  peak = if with_peak { ",peak,peak_at" } else { "" }
+  "from,until,requests,counted_minutes,minutes,status,marks{peak}\n"
+}
 
-  var text: Text = csv_header
-  for sum in rows { text.add(format_csv_row(sum)) }
+pub fn sums_csv(rows: [Sum], with_peak: Bool) -> Text {
+  claim result
+    == csv_header(with_peak).bytes + rows.flat_map(sum => format_csv_row(sum, with_peak).bytes)
+
+  var text = csv_header(with_peak)
+  for sum in rows { text.add(format_csv_row(sum, with_peak)) }
   text
 }
 
