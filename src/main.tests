@@ -871,20 +871,24 @@ fn Edge.time(self, last: Int) -> Int {
   (last / @ring.minutes + 2 - age) * @ring.minutes
 }
 
-// Returns the CSV's lines after the heading, and the rest of the outcome.
-fn run_report(start: Int, end: Int, step: Step?) -> (List<Text>, CommandResult) {
+// Returns the lines after the heading, and the rest of the outcome.
+fn run_report(start: Int, end: Int, step: Step?, flags: Str) -> (List<Text>, CommandResult) {
   option = if step is some(unit) { " --by {unit.name}" } else { "" }
-  outcome = run_command("report stats {model.date(start)} {model.date(end)} --csv{option}")
+  outcome = run_command("report stats {model.date(start)} {model.date(end)}{flags}{option}")
   (outcome.stdout.lines()[1..].map(line => copy line), outcome)
 }
 
 fn expect_report_of(expected: Model, start: Int, end: Int, step: Step?) {
   (rows, problems) = expected.report(start, end, step)
   with_file(expected.sample, () => {
-    (lines, outcome) = run_report(start, end, step)
-    expect lines == rows
+    (lines, outcome) = run_report(start, end, step, " --csv")
+    expect lines == rows.map(row => row.fields)
     expect outcome.stderr == problems.map(line => "{line}\n").join("")
     expect outcome.exit_code == if problems.is_empty() { 0 } else { 1 }
+
+    (longer_lines, with_peak) = run_report(start, end, step, " --csv --peak")
+    expect longer_lines == rows.map(row => row.fields + row.peak_fields)
+    expect with_peak.stderr == outcome.stderr and with_peak.exit_code == outcome.exit_code
   })
 }
 
@@ -918,7 +922,7 @@ test "on a healthy file, no row has too many requests, and an unmarked row is ex
 
   with_file(sample, () => {
     var start = times[0]
-    for line in run_report(times[0], times[1], step).0 {
+    for line in run_report(times[0], times[1], step, " --csv").0 {
       [_, _, requests, counted, minutes, _, marks] = line.split(',').list() else panic("7 columns")
       length = minutes.to_int() else panic("every row has a length")
       recorded =
@@ -934,6 +938,41 @@ test "on a healthy file, no row has too many requests, and an unmarked row is ex
     }
 
     expect start == times[1]
+  })
+}
+
+test "on a healthy file, a peak was really recorded, and a bare one is the row's worst minute" (
+  history: History,
+  edges: [Edge; 2],
+  step: Step?,
+) with scenarios {
+  (sample, counts) = history.play()
+  last = counts.keys().last() else return
+  times = edges.map(edge => edge.time(last)).sorted()
+  if times[0] == times[1] { return }
+
+  with_file(sample, () => {
+    plain = run_report(times[0], times[1], step, "").0
+    lines = run_report(times[0], times[1], step, " --peak").0
+    expect lines.size == plain.size
+
+    for index, line in lines {
+      [from, until, requests, peak, peak_at, ..] = line.words().list() else panic("6 columns")
+      expect line.replace("  {peak.pad_start(10)}  {peak_at.pad_end(17)}  ", "  ") == plain[index]
+      if peak == "-" { continue }
+
+      row = Span.parse(from, until)
+      busiest = Span.parse(peak_at, until).start
+      count = counts.get(busiest) else panic("the busiest minute wasn't recorded")
+      expect row.start <= busiest and peak.trim_prefix(">=") == "{count}"
+      expect requests.trim_prefix(">=").to_int() is some(sum) and count <= sum
+      if peak.starts_with(">=") { continue }
+
+      for minute in row.start..row.end {
+        expect counts.get(minute) is some(other)
+          and (other < count or (other == count and minute >= busiest))
+      }
+    }
   })
 }
 

@@ -253,7 +253,10 @@ fn minutes_inside(lines: [Line]) -> Set<Int> {
 // The minutes that are inside the timeline's totals.
 data Timeline { minutes: Set<Int>, first: Int?, latest: Int? }
 
-fn Model.report_row(self, shown: Timeline, reported: Reported, start: Int, end: Int) -> Text {
+// A line of CSV, and what --peak adds to it.
+pub data CsvRow { fields: Text, peak_fields: Text }
+
+fn Model.report_row(self, shown: Timeline, reported: Reported, start: Int, end: Int) -> CsvRow {
   var added = List<Line>()
   for number in start / 1440..=end / 1440 {
     added.extend(@added(Period { resolution: :day, number }, start, end))
@@ -301,7 +304,22 @@ fn Model.report_row(self, shown: Timeline, reported: Reported, start: Int, end: 
     "no data"
   }
 
-  "{date(start)},{date(end)},{requests},{counted},{minutes.size},{status},{marks.join(";")}"
+  CsvRow {
+    fields: "{date(start)},{date(end)},{requests},{counted},{minutes.size},{status},{marks.join(";")}",
+    peak_fields: @peak_fields(covered, status),
+  }
+}
+
+// A complete row's peak has to be the busiest of all its minutes, so it needs the count of each.
+fn Model.peak_fields(self, covered: Set<Int>, status: Str) -> Text {
+  known = covered.keys().filter(minute => minute <= @last).filter_map(minute => {
+    amount = try @stored(Period { resolution: :minute, number: minute })
+    if amount.minutes == 1 { (amount.requests, minute) } else { none }
+  })
+
+  if status == "complete" and known.size < covered.size { return ",," }
+  (requests, minute) = known.min_by(((count, at)) => (-count, at)) else return ",,"
+  ",{requests},{date(minute)}"
 }
 
 // Whether any ring has a stale or unused slot for a minute that's past.
@@ -319,12 +337,12 @@ table step_start(step: Step) -> Str {
 }
 
 // Returns the CSV's lines after the heading, and the lines on standard error.
-pub fn Model.report(self, start: Int, end: Int, step: Step?) -> (List<Text>, List<Text>) {
+pub fn Model.report(self, start: Int, end: Int, step: Step?) -> (List<CsvRow>, List<Text>) {
   (lines, reported, problems) = @survey()
   minutes = minutes_inside(lines)
   shown = Timeline { minutes, first: minutes.keys().min(), latest: minutes.keys().max() }
 
-  var rows = List<Text>(), from = start
+  var rows = List<CsvRow>(), from = start
   for until in start + 1..=end {
     if until == end or (step is some(unit) and date(until).ends_with(step_start(unit))) {
       rows.push(@report_row(shown, reported, from, until))
