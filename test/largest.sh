@@ -46,6 +46,17 @@ expect_exit 0 "$PROGRAM" report stats 2105-12-01 2106-02-08T10:40Z --by minute
 expect_exit 2 "$PROGRAM" report stats 2105-12-01 2106-02-08T10:41Z --by minute
 expect_text err 'too many rows'
 
+# The peak is the busiest update that the minute ring still has, and the earliest of those that tie.
+tail -n 65535 updates | sort -k2,2nr -k1,1n | head -n 1 > busiest
+read seconds requests < busiest
+expect_exit 0 "$PROGRAM" report stats 1970-01-01 2106-12-31T23:59Z --peak
+expect_text out ">=$requests  $(date -u -d "@$seconds" +%Y-%m-%dT%H:%MZ)  partial"
+
+# In the most rows that a report can have, each live minute is its own row's peak.
+expect_exit 0 "$PROGRAM" report stats 2105-12-01 2106-02-08T10:40Z --by minute --csv --peak
+[ "$(awk -F, '$8 == $3 && $9 == $1' out | wc -l)" -eq 65535 ]
+[ "$(grep -c ',,$' out)" -eq $((100000 - 65535)) ]
+
 # No problem is dropped, even with every slot damaged, at the earliest and the latest times.
 for time in '\000\000\000\000' '\377\377\377\377'; do
   { head -c 12 stats; printf "$time"; head -c $((3 * 65535 * 16)) /dev/zero | tr '\000' '\377'; } > damaged
