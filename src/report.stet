@@ -72,6 +72,11 @@ spec fn sum_fields(sum: Sum) -> [u8] {
   "{sum.requests},{sum.minutes},{length},partial"
 }
 
+// A complete row's peak is only its worst minute if no hour or day stands in for some of them.
+pub spec fn has_exact_peak(sum: Sum) -> Bool {
+  sum.minutes >= sum.span.end - sum.span.start and not sum.has_lost_minutes
+}
+
 // Whether a line ends with these two columns.
 spec fn ends_with_columns(line: [u8], requests: [u8], status: [u8]) -> Bool {
   line.ends_with(" ".bytes + requests + "  ".bytes + status + "\n".bytes)
@@ -149,10 +154,21 @@ fn sum_line(from: Str, until: Str, requests: Str, rest: Str) -> Text {
   "{from.pad_end(17)}  {until.pad_end(17)}  {requests.pad_start(10)}  {rest}\n"
 }
 
-fn peak_columns(peak: Str, at: Str) -> Text { "{peak.pad_start(10)}  {at.pad_end(17)}  " }
+fn peak_columns(peak: Str, at: Str) -> Text {
+  claim result.starts_with(peak.pad_start(10).bytes + "  ".bytes + at.bytes)
+
+  "{peak.pad_start(10)}  {at.pad_end(17)}  "
+}
 
 // A minute that was missed may have been busier, and so may one that only an hour or a day counts.
 fn format_peak(sum: Sum) -> Text {
+  claim match sum.peak {
+    none => result == peak_columns("-", "-")
+    some(peak) if has_exact_peak(sum) =>
+      result == peak_columns("{peak.requests}", format_time(peak.time))
+    some(peak) => result == peak_columns(">={peak.requests}", format_time(peak.time))
+  }
+
   peak = sum.peak else return peak_columns(no_value, no_value)
   is_lower_bound = sum.minutes < sum.span.minutes() or sum.has_lost_minutes
   requests = if is_lower_bound { ">={peak.requests}" } else { "{peak.requests}" }
@@ -186,6 +202,17 @@ fn format_sum(sum: Sum, with_peak: Bool) -> Text {
   sum_line(from, until, requests, peak + status + format_marks(sum))
 }
 
+// --peak puts its columns before the status, and changes nothing else.
+pub proof fn a_peak_only_adds_columns(sum: Sum) {
+  claim if format_sum(sum, false) returns plain
+      and format_sum(sum, true) returns longer
+      and format_peak(sum) returns columns
+      and format_marks(sum) returns marks {
+    status_start = plain.size - (sum_columns(sum).1.size + marks.size + 1)
+    longer.bytes == plain.bytes[..status_start] + columns.bytes + plain.bytes[status_start..]
+  }
+}
+
 fn sums_heading(with_peak: Bool) -> Text {
   peak = if with_peak { peak_columns("PEAK", "AT") } else { "" }
   sum_line("FROM", "UNTIL", "REQUESTS", peak + "STATUS")
@@ -200,9 +227,18 @@ pub fn sums_table(rows: [Sum], with_peak: Bool) -> Text {
   text
 }
 
+fn format_csv_marks(sum: Sum) -> Text { sum.marks.map(mark => mark.words).join(";") }
+
 // There's no ">=" here, so only the status can say that a peak is a lower bound. If it doesn't, the
 // peak is left out, or a spreadsheet would take it for the worst minute.
 fn format_csv_peak(sum: Sum) -> Text {
+  claim if sum.peak is some(peak)
+      and (has_exact_peak(sum) or sum.minutes < sum.span.end - sum.span.start) {
+    result == ",{peak.requests},{format_time(peak.time)}"
+  } else {
+    result == ",,"
+  }
+
   peak = sum.peak else return ",,"
   if sum.has_lost_minutes and sum.minutes >= sum.span.minutes() { return ",," }
   ",{peak.requests},{format_time(peak.time)}"
@@ -210,9 +246,14 @@ fn format_csv_peak(sum: Sum) -> Text {
 
 // No field can have a comma or a quote in it, so none is quoted.
 fn format_csv_row(sum: Sum, with_peak: Bool) -> Text {
-  claim result.starts_with(
-    "{format_time(sum.span.start)},{format_time(sum.span.end)},".bytes + sum_fields(sum) + ",".bytes
-  )
+  // --peak puts its fields at the end, and changes nothing else.
+  claim result
+    == "{format_time(sum.span.start)},{format_time(sum.span.end)},".bytes
+      + sum_fields(sum)
+      + ",".bytes
+      + format_csv_marks(sum).bytes
+      + (if with_peak { format_csv_peak(sum).bytes } else { [] })
+      + "\n".bytes
 
   length = sum.span.minutes()
   (requests, status) = if sum.minutes == 0 {
@@ -222,7 +263,7 @@ fn format_csv_row(sum: Sum, with_peak: Bool) -> Text {
   }
 
   (from, until) = (format_time(sum.span.start), format_time(sum.span.end))
-  marks = sum.marks.map(mark => mark.words).join(";")
+  marks = format_csv_marks(sum)
   peak = if with_peak { format_csv_peak(sum) } else { "" }
   "{from},{until},{requests},{sum.minutes},{length},{status},{marks}{peak}\n"
 }

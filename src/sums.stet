@@ -103,6 +103,13 @@ pub spec fn Sum.has_due_marks(self, file: StatsFile, history: [Row]) -> Bool {
   every mark: Mark { @marks.has(mark) == mark.is_due(file, history, @span) }
 }
 
+pub spec fn Sum.has_due_peak(self, file: StatsFile) -> Bool {
+  peaks.is_busiest(@peak, file, @span.start, @span.end)
+    and @has_lost_minutes == any period: Period {
+      period.resolution != :minute and cover.is_added(file, @span, period)
+    }
+}
+
 // The timeline, arranged so that no row has to search it.
 type Outline { history: List<Row>, totals: Set<Period>, last_total_end: Int? }
   claim every period: Period {
@@ -127,6 +134,7 @@ pub fn add_up(file: StatsFile, findings: Audit, rows: [Span]) -> List<Sum> {
   claim every index, sum in result {
     sum.span == rows[index]
       and sum.has_due_number(file)
+      and sum.has_due_peak(file)
       and sum.has_due_marks(file, timeline.assemble(file, findings))
   }
 
@@ -139,6 +147,7 @@ fn sum_of(file: StatsFile, outline: Outline, marker: Marker, span: Span) -> Sum 
   proved require marker.findings.is_of(file) and has_only_live_totals(file, outline.history)
   claim result.span == span and result.has_due_number(file)
   claim result.has_due_marks(file, outline.history)
+  claim result.has_due_peak(file)
 
   chosen = Cover.of(file, span)
   Sum {
