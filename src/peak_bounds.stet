@@ -1,0 +1,84 @@
+// Checks a report's peaks against what users need of them: a peak fits in its row's total, and one
+// that's shown as exact hides no busier minute. This is only for claims.
+import ./agreement { known_of_hours, known_of_minutes }
+import ./alarms { Counts, is_truthful }
+import ./audit { Audit }
+import ./cover { Cover, Total }
+import ./peaks { count_at }
+import ./periods { Period }
+import ./report { has_exact_peak }
+import ./spans { Span }
+import ./stats_file { StatsFile }
+import ./sums { Sum }
+import ./timeline { is_needed }
+
+part proofs/peak_bounds
+
+spec fn has_peak_within_row(sum: Sum) -> Bool {
+  if sum.peak is some(peak) {
+    sum.minutes > 0 and peak.requests <= sum.requests and sum.span.start <= peak.time < sum.span.end
+  } else {
+    sum.minutes == 0 or sum.has_lost_minutes
+  }
+}
+
+spec fn has_only_live_minutes(file: StatsFile, start: Int, end: Int) -> Bool {
+  every time in start..end { count_at(file, time) is not none }
+}
+
+spec fn has_sound_peak(sum: Sum, file: StatsFile) -> Bool {
+  has_peak_within_row(sum)
+    and (not has_exact_peak(sum) or has_only_live_minutes(file, sum.span.start, sum.span.end))
+}
+
+// For any file, even a damaged one.
+pub proof fn every_peak_is_sound(file: StatsFile, findings: Audit, rows: [Span]) {
+  require findings.is_of(file)
+  claim if sums.add_up(file, findings, rows) returns added {
+    every sum in added { has_sound_peak(sum, file) }
+  }
+
+  if sums.add_up(file, findings, rows) returns added {
+    prove every sum in added { has_sound_peak(sum, file) } by {
+      prove every chosen: Cover {
+        if cover.are_totals_of(chosen.totals, file, sum.span) and sum.adds_up(chosen.totals) {
+          has_sound_peak(sum, file)
+        }
+      } by {
+        a_peak_is_sound(file, chosen.totals, sum)
+      }
+    }
+  }
+}
+
+// It was really recorded, and if it's shown as exact, no minute of its row was busier.
+spec fn has_true_peak(sum: Sum, counts: Counts) -> Bool {
+  peak = sum.peak else return true
+  counts.get(peak.time) is some(recorded)
+    and recorded == peak.requests
+    and (not has_exact_peak(sum) or every time in sum.span.start..sum.span.end {
+      counts.get(time) is some(count) and count <= peak.requests
+    })
+}
+
+// As long as the header and the readable minute slots are right.
+pub proof fn a_healthy_peak_is_true(
+  file: StatsFile,
+  findings: Audit,
+  rows: [Span],
+  counts: Counts,
+) {
+  require is_truthful(file, :minute, counts) and findings.is_of(file)
+  claim if sums.add_up(file, findings, rows) returns added {
+    every sum in added { has_true_peak(sum, counts) }
+  }
+
+  every_peak_is_sound(file, findings, rows)
+  prove every time: Int {
+    if count_at(file, time) is some(count) {
+      counts.get(time) is some(recorded) and recorded == count
+    }
+  } by {
+    a_live_minute_was_recorded(file, counts, time)
+  }
+}
