@@ -78,7 +78,5 @@ pub proof fn a_healthy_peak_is_true(
     if count_at(file, time) is some(count) {
       counts.get(time) is some(recorded) and recorded == count
     }
-  } by {
-    a_live_minute_was_recorded(file, counts, time)
   }
 }

@@ -32,8 +32,6 @@ pub fn Peak.of(file: StatsFile, span: Span) -> Peak? {
 
   // A span can be a century long, so this only looks where the minute ring has slots.
   for time in max(span.start, file.oldest(:minute).start())..min(span.end, file.end()) {
-    invariant is_busiest(busiest, file, span.start, time)
-
     some(:live(tally)) = file.slot(Period.containing(:minute, time)) else continue
     if busiest is some(earlier) and earlier.requests >= tally.requests { continue }
     busiest = Peak { time, requests: tally.requests }

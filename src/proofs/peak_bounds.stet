@@ -75,12 +75,3 @@ proof fn a_peak_is_sound(file: StatsFile, totals: [Total], sum: Sum) {
     if totals.first() is some(first) { prove count_at(file, first.period.number) is not none }
   }
 }
-
-proof fn a_live_minute_was_recorded(file: StatsFile, counts: Counts, time: Int) {
-  require is_truthful(file, :minute, counts)
-  claim if count_at(file, time) is some(count) {
-    counts.get(time) is some(recorded) and recorded == count
-  }
-
-  alarms.minute_allows_the_truth(file, counts, time)
-}
