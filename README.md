@@ -9,7 +9,7 @@ program in legacy/, which still writes the file. legacy/rstat.h describes the fo
 | `rollstat timeline FILE` | one history, from the finest data that can be trusted |
 | `rollstat ring FILE minute\|hour\|day` | one ring, with its stale slots named |
 | `rollstat check FILE` | how many slots are stale, and how many problems there are |
-| `rollstat report FILE FROM UNTIL [--by minute\|hour\|day\|month] [--csv]` | the requests in a span of time |
+| `rollstat report FILE FROM UNTIL [--by minute\|hour\|day\|month] [--csv] [--peak]` | the requests in a span of time, and its busiest minute |
 
 Every command also compares the rings with each other and with the header's last update, and every
 live slot with the old C reader, which it calls in a sandbox. Problems go to standard error. The exit
@@ -82,6 +82,32 @@ marks are joined by `;`.
     2027-01-04T01:00Z,2027-01-05T00:00Z,,0,1380,no data,too coarse
     2027-01-05T00:00Z,2027-01-05T02:04Z,37,3,124,partial,
 
+### The busiest minute
+`--peak` adds the most requests in any one of a row's minutes, and that minute's start. The earliest
+wins a tie, and a minute that was recorded with no requests counts.
+
+    out/rollstat report out/stats 2027-01-05 2027-01-05T02:04Z --by hour --peak
+
+prints:
+
+    FROM               UNTIL                REQUESTS        PEAK  AT                 STATUS
+    2027-01-05T00:00Z  2027-01-05T01:00Z        >=25           -  -                  partial, 1 of 60 minutes
+    2027-01-05T01:00Z  2027-01-05T02:00Z           -           -  -                  no data
+    2027-01-05T02:00Z  2027-01-05T02:04Z        >=12        >=12  2027-01-05T02:00Z  partial, 2 of 4 minutes
+
+With `--csv`, each line ends with two more fields, `peak` and `peak_at`.
+
+Only the minute ring can give a peak, since an hour or a day is never divided. The first row here has
+none, because the ring has overwritten its minute. After `>=`, AT is the busiest of the minutes that
+survive, and the true peak may be far higher, at another time.
+
+| The row | PEAK | `peak` and `peak_at` in CSV |
+|-|-|-|
+| is complete, and all of its minutes survive | the bare number | given, and exact |
+| is complete, and only some survive | `>=` and the number | empty, since they'd pass for exact |
+| is partial, and any of its minutes survive | `>=` and the number | given, as a lower bound |
+| has no data, or none of its minutes survive | `-` | empty |
+
 ## Limits
 - `rstat update` refuses a minute that's more than 366 days (527,040 minutes) after the last one
   recorded, counting the command's earlier pairs. It says "too far ahead", exits with 1 and records
@@ -93,6 +119,7 @@ marks are joined by `;`.
 - Slots have no checksums, so a total can only be checked while the finer rings hold its period.
   With 24 hour slots, that's just today. A wrong total for an older day can be shown as complete,
   and a wiped one as an outage, with exit code 0. A report doesn't mark either.
+- Peaks reach back only as far as the minute ring does, which is at most 65,535 minutes, or 45 days.
 - When two rings disagree, the finer one wins, even if it's the one that's wrong. The coarser total
   is left out of the timeline, so one wiped hour slot can cost a whole day. `ring` still prints it.
 - Neither program reads the clock. The history ends at the file's last update, so an outage that's
@@ -138,6 +165,12 @@ These hold for any file, even a damaged one, whenever the command runs to its en
 - A row has exactly the marks in the table under Reports.
 - As long as the header and the readable slots are right, a row never has more requests than were
   recorded in its span, and a row with no marks has exactly those requests and minutes.
+- A row's peak is its busiest live minute, and the earliest of any that tie. It's inside the row, and
+  never more than the row's requests. A row with no data has none, and a row with data lacks one only
+  if it adds an hour or a day and has no live minute.
+- A peak is shown as exact only if every minute of its row is live. As long as the header and the
+  readable minute slots are right, every peak was really recorded in its minute, and no minute of a
+  row was busier than an exact one.
 
 **What's printed**
 - `timeline` prints a line for each row, and `ring` for each slot. A gap, or a slot that isn't
@@ -146,6 +179,8 @@ These hold for any file, even a damaged one, whenever the command runs to its en
   and its marks.
 - `report` prints a line for each row, as a table or as CSV. A row with no counted minute has no
   number, and one that misses even one minute is "partial", with `>=` in the table.
+- `--peak` adds its two columns to each row, with the number bare, after `>=` or left out as the table
+  under The busiest minute says. The rest of the row's line is the same without it.
 - `check` ends with the numbers of disagreements and of differences from the old reader.
 - Standard error gets a line for each damaged slot, each disagreement and a missing last update,
   and at least one if the old reader differs. The exit code is 0 if there's no such line, and
@@ -162,6 +197,7 @@ reported. That there never is one is only tested.
   The rows and problems that `timeline` prints are compared with a model, on files with faults too.
 - Reading a report's times, refusing a wrong span and cutting it into rows, and the words and order
   of its marks. Its CSV rows are compared with the model too, and with what was really recorded.
+  So are its peaks. The headings of a report's columns are only tested.
 - That no file makes the command crash. Its arithmetic is guarded at run time.
 - Reading the command line and the file's bytes, and waiting for the updater's lock. It's only proved
   that the lock is taken before the file is read.
