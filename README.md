@@ -128,49 +128,40 @@ survive, and the true peak may be far higher, at another time.
   which then read as an outage. A power cut or a failed write can also leave part of an update.
 
 ## What's proved
-These hold for any file, even a damaged one, whenever the command runs to its end.
+These hold whenever the command runs to its end. All but the last group hold for any file, even a
+damaged one.
 
 **Reading**
-- A file is parsed exactly when its header and size are right, and each number comes from its place
+- A file is accepted exactly when its header and size are right, and each number comes from its place
   in the layout.
-- A slot is live exactly when it has a possible total for its own period, stale when it has one
-  from an earlier lap of the ring, and unused when it's all zeros. Any other is damaged.
-- A file has a problem unless its header's last update is in the minute ring's latest minute.
+- A slot is *live* exactly when it has a possible total for its own period, *stale* when it has one
+  from an earlier lap of the ring, and *unused* when it's all zeros. Any other is *damaged*.
+- A problem is reported if the header's last update isn't the latest minute in the minute ring.
+- Every total that disagrees with the finer rings is found, and no other. NOTES.md says what it means
+  to disagree.
 
 **The timeline**
-- No moment is covered twice, and each row starts where the one before it ends. Unless it's empty,
-  it starts with a total and reaches the last update.
-- Every total is stored in the file with that very period's time. So none comes from a stale or
-  unused slot, and none is a share of a coarser one.
-- It has the finest data that can be trusted. A total that disagrees is never shown. An hour or a
-  day is shown whole only if it counted minutes that the finer rings have lost. Every such hour or
-  day, and every live minute, is shown by itself or inside a coarser total. For any other total
-  that agrees, the finer rings count exactly the same minutes and requests.
+- No moment is covered twice, and each row starts where the one before it ends. Unless the timeline
+  is empty, it starts with a total and reaches the last update.
+- Every total is one live slot's, over that slot's whole period. None is a share of a coarser one.
+- A total that disagrees is never shown. An hour or a day is shown whole only if it counted minutes
+  that the finer rings have lost.
+- Every live total that doesn't disagree is shown, by itself or inside a coarser total, unless the
+  finer rings count exactly the same minutes and requests.
 - If a finer ring shows an outage inside a total's period, that total is partial. (An hour that has a
   live minute isn't an outage, whatever its own slot says.)
-- Each minute of a gap has exactly the marks in the table above, and gaps that are neighbors have
-  different marks. So a plain "no data" row never overlaps a period that's reported as damaged or
-  as disagreeing, and a file with no problems has no marked gap.
-
-**Disagreements**
-- Every total that disagrees is found, and no other. src/agreement.stet says what that means.
-- As long as the header and the finer rings' readable slots are right, a right total raises no
-  alarm, whatever has been overwritten or damaged. A wrong hour or day does raise one, even if it's
-  off by one request, if the finer rings still hold its whole period. If they don't, a wrong total
-  can go unnoticed.
+- Each minute of a gap has exactly the marks in the table under Try it, and a gap is only split where
+  they change. So a plain "no data" row never overlaps a period that's reported as damaged or as
+  disagreeing, and a file with no problems has no marked gap.
 
 **Reports**
 - A row's requests and minutes are the sums of whole live totals inside it, with no moment counted
   twice. They're exactly the ones that the timeline's rule chooses from those inside the row.
-- A row has exactly the marks in the table under Reports.
-- As long as the header and the readable slots are right, a row never has more requests than were
-  recorded in its span, and a row with no marks has exactly those requests and minutes.
+- A row is given exactly the marks in the table under Reports. That they're printed is only tested.
 - A row's peak is its busiest live minute, and the earliest of any that tie. It's inside the row, and
-  never more than the row's requests. A row with no data has none, and a row with data lacks one only
-  if it adds an hour or a day and has no live minute.
-- A peak is shown as exact only if every minute of its row is live. As long as the header and the
-  readable minute slots are right, every peak was really recorded in its minute, and no minute of a
-  row was busier than an exact one.
+  never more than the row's requests. A row has no peak only if it has no live minute.
+- A peak is shown as *exact* only if every minute of its row is live. An exact peak is one with no
+  `>=` in the table, or one in a complete row of CSV. Any other may be far below the true peak.
 
 **What's printed**
 - `timeline` prints a line for each row, and `ring` for each slot. A gap, or a slot that isn't
@@ -184,7 +175,21 @@ These hold for any file, even a damaged one, whenever the command runs to its en
 - `check` ends with the numbers of disagreements and of differences from the old reader.
 - Standard error gets a line for each damaged slot, each disagreement and a missing last update,
   and at least one if the old reader differs. The exit code is 0 if there's no such line, and
-  otherwise 1. It's 2 if the file, the old reader or the output fails.
+  otherwise 1.
+- The exit code is 2 if the file can't be read, the old reader refuses it or the output can't be
+  written. A crash, even in the old reader, isn't covered, and nor is a closed pipe.
+
+**If the file is right**
+
+These compare the answers with what was really recorded. They need the header, and the slots that
+aren't reported as damaged, to be as the updater wrote them. Passing `check` doesn't show that: a
+wrong minute, hour or day can go unnoticed, and be printed as complete or as an exact peak.
+- A right total is never said to disagree, whatever has been overwritten or damaged.
+- If just one hour or day is wrong, even by one request, it's reported, as long as the finer rings
+  still hold its whole period.
+- A report's row never has more requests than were recorded in its span. A row with no marks has
+  exactly the requests and minutes that were recorded.
+- Every peak was really recorded in its minute, and no minute of a row was busier than an exact peak.
 
 ## What's checked on every run
 Every live slot has the same time, minutes and requests as in the old reader. It's proved that the
@@ -195,9 +200,9 @@ reported. That there never is one is only tested.
 - The dates and ring names in the output, the columns' widths, the wording of problems, the rest of
   `check`'s lines, and that each of several differences from the old reader gets its own line.
   The rows and problems that `timeline` prints are compared with a model, on files with faults too.
-- Reading a report's times, refusing a wrong span and cutting it into rows, and the words and order
-  of its marks. Its CSV rows are compared with the model too, and with what was really recorded.
-  So are its peaks. The headings of a report's columns are only tested.
+- Reading a report's times, refusing a wrong span, cutting it into rows, and printing its headings
+  and marks. Its CSV rows and its peaks are compared with the model too, and with what was really
+  recorded.
 - That no file makes the command crash. Its arithmetic is guarded at run time.
 - Reading the command line and the file's bytes, and waiting for the updater's lock. It's only proved
   that the lock is taken before the file is read.
