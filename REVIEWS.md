@@ -49,3 +49,45 @@ and 365 slots, and 5 requests in every minute from 2027-01-03T00:00Z through 202
 Under `ulimit -f 64`, the call to the old reader can't be made, and `check` panics, with exit code 101
 and "too many open files". With `ulimit -f 1024`, even the largest file is read. It isn't counted as
 a bug, since so low a limit is unlikely and no wrong answer is given.
+
+## 2027-01-07, a second review, of 9044d53
+No bug found.
+
+### What was tried, on the built program
+- The answers for damaged files, which the first review only checked for crashes and consistency.
+  1,500 files got wiped slots, flipped bits, lost sectors, torn writes or a wrong header time, or no
+  fault, and the updater often went on writing to them. 1,006 ended with problems. All four commands
+  matched a separate minute-by-minute model of README.md and NOTES.md, in about 6.7 million lines,
+  with their marks, peaks, exit codes and numbers of problems.
+- README.md's release and examples, in a fresh clone. The program moved, linked and found by PATH.
+- File names with spaces, a newline, a leading dash or Latin-1, and `..` after a link. Another time
+  zone, no environment, closed input, a removed working folder, one core, and 16 open files at most.
+- A lock held for 130 s, input and output stalled for 70 s, non-blocking pipes, signals, suspending
+  and resuming, `nohup`, updaters queued on the lock, and a reader among busy updaters.
+
+### More gaps for the owner to decide
+No document rules these out, but they could hurt a user. As before, the file has 5 requests in every
+minute from 2027-01-03T00:00Z through 2027-01-05T22:29Z, and later minutes get 5 too.
+
+8. **After a power cut, a minute can be counted twice, and hide an outage.** Use rings of 1,440, 720
+   and 730 slots, and leave 22:20 on the 5th unrecorded. Run `rstat update FILE 1799188200 9000`, and
+   put back the file's first 4,096 bytes, as if that page never reached the disk. `check` reports
+   problems, and gives 22:29 as the last update. Repeat the update, which is accepted, and record
+   25 more hours. `report FILE 2027-01-05T22:00Z 2027-01-05T23:00Z` then gives 18290 and "complete",
+   and exits with 0. The truth is 9,290 in 59 minutes. Should the updater refuse a torn file?
+9. **A plain `kill` of the updater can tear an update.** README.md names only a power cut and a failed
+   write. With 65,535 slots in each ring, SIGTERM at a random moment ended 252 runs of
+   `rstat update FILE 1799188200 7`, and 36 of them left part of the update. That's reported, but a
+   second try is refused and nothing repairs it. Where the hour was left behind, the file went on
+   giving exit code 1 for 45 days, which could hide a new problem from whoever watches that code.
+10. **An update can succeed and be lost, if the file is replaced while it waits.** Hold the lock, start
+    `rstat update FILE 1799188200 7`, copy the file, rename the copy over it, and release the lock.
+    The updater exits with 0, but after the next update that minute is a plain "no data".
+11. **A report up to now can lose most of today, if the hour ring is short.** With rings of 60, 6 and
+    365 slots, `report FILE 2027-01-05 2027-01-05T22:30Z` gives `>=1650` and "too coarse". Up to
+    2027-01-06 it gives `>=6750`, though all of those requests were before 22:30.
+
+### Also seen
+After a long wait for the lock, the toolchain writes "waiting for the lock on FILE: end the run that
+has it", and more, to standard error. The answer and the exit code are right, but that run may be the
+updater, and ending it risks gap 9.
