@@ -739,6 +739,68 @@ test "in CSV, a peak that's a lower bound is only given in a partial row" with s
   })
 }
 
+test "CSV gives no peak for a day whose spike the minute ring has lost" with scenarios {
+  var sample = Sample(60, 24, 365)
+  sample.record(at(3, 0, 0), at(5, 10, 0), 5)
+  sample.record_minute(at(5, 10, 0), 9000)
+  sample.record(at(5, 10, 1), at(5, 22, 30), 5)
+  with_file(sample, () => {
+    expect run_command("report stats 2027-01-05 2027-01-06 --peak --csv").stdout.lines()[1]
+      == "2027-01-05T00:00Z,2027-01-06T00:00Z,15745,1350,1440,partial,outside history,,"
+  })
+}
+
+// The minute ring has lost the first two minutes, so only their hour counts them.
+fn with_lost_start() -> Sample {
+  with_minutes(60, [(0, 90), (1, 4), (5, 6), (6, 7), (60, 3), (61, 9)])
+}
+
+test "a partial row that adds an hour has no peak in CSV" with scenarios {
+  (arguments, rows) = each(
+    (
+      "2027-01-02T00:00Z 2027-01-02T02:00Z --by hour",
+      "2027-01-02T00:00Z,2027-01-02T01:00Z,107,4,60,partial,,,\n"
+        + "2027-01-02T01:00Z,2027-01-02T02:00Z,12,2,60,partial,outside history,9,2027-01-02T01:01Z",
+    ),
+    (
+      "2027-01-02T00:00Z 2027-01-02T01:02Z",
+      "2027-01-02T00:00Z,2027-01-02T01:02Z,119,6,62,partial,,,",
+    ),
+    (  // This row cuts the hour, and so only adds minutes.
+      "2027-01-02T00:01Z 2027-01-02T01:02Z",
+      "2027-01-02T00:01Z,2027-01-02T01:02Z,25,4,61,partial,too coarse,9,2027-01-02T01:01Z",
+    ),
+  )
+  stdout = "from,until,requests,counted_minutes,minutes,status,marks,peak,peak_at\n{rows}\n"
+  with_file(with_lost_start(), () => {
+    expect run_command("report stats {arguments} --peak --csv") == CommandResult { stdout }
+  })
+}
+
+test "a partial row that adds an hour has a lower bound in the table" with scenarios {
+  rows = """
+    2027-01-02T00:00Z  2027-01-02T01:00Z       >=107         >=7  2027-01-02T00:06Z  partial, 4 of 60 minutes
+    2027-01-02T01:00Z  2027-01-02T02:00Z        >=12         >=9  2027-01-02T01:01Z  partial, 2 of 60 minutes, outside history
+    """
+  expect_peaks(with_lost_start(), "2027-01-02T00:00Z 2027-01-02T02:00Z --by hour", rows)
+}
+
+// Only the day still counts the first two minutes.
+fn with_lost_hour() -> Sample {
+  var sample = Sample(3, 2, 4)
+  sample.record(at(2, 0, 0), at(2, 0, 2), 50)
+  sample.record_minute(at(2, 3, 0), 5)
+  sample.record_minute(at(2, 3, 1), 6)
+  sample
+}
+
+test "a partial row that adds a day has no peak in CSV" with scenarios {
+  with_file(with_lost_hour(), () => {
+    expect run_command("report stats 2027-01-02 2027-01-03 --peak --csv").stdout.lines()[1]
+      == "2027-01-02T00:00Z,2027-01-03T00:00Z,111,4,1440,partial,outside history,,"
+  })
+}
+
 test "the report's help names --peak" with scenarios {
   with_file(eventful(), () => {
     expect run_command("report --help").stdout.contains("--peak     add each row's busiest minute")
