@@ -306,18 +306,19 @@ fn Model.report_row(self, shown: Timeline, reported: Reported, start: Int, end: 
 
   CsvRow {
     fields: "{date(start)},{date(end)},{requests},{counted},{minutes.size},{status},{marks.join(";")}",
-    peak_fields: @peak_fields(covered, status),
+    peak_fields: @peak_fields(covered, counted),
   }
 }
 
-// A complete row's peak has to be the busiest of all its minutes, so it needs the count of each.
-fn Model.peak_fields(self, covered: Set<Int>, status: Str) -> Text {
+// A peak has to be the busiest of all the minutes that its row counts, so it needs the count of
+// each.
+fn Model.peak_fields(self, covered: Set<Int>, counted: Int) -> Text {
   known = covered.keys().filter(minute => minute <= @last).filter_map(minute => {
     amount = try @stored(Period { resolution: :minute, number: minute })
     if amount.minutes == 1 { (amount.requests, minute) } else { none }
   })
 
-  if status == "complete" and known.size < covered.size { return ",," }
+  if known.size < counted { return ",," }
   (requests, minute) = known.min_by(((count, at)) => (-count, at)) else return ",,"
   ",{requests},{date(minute)}"
 }

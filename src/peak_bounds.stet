@@ -6,7 +6,7 @@ import ./audit { Audit }
 import ./cover { Cover, Total }
 import ./peaks { count_at }
 import ./periods { Period }
-import ./report { has_exact_peak }
+import ./report { format_csv_peak, has_exact_peak }
 import ./spans { Span }
 import ./stats_file { StatsFile }
 import ./sums { Sum }
@@ -46,6 +46,26 @@ pub proof fn every_peak_is_sound(file: StatsFile, findings: Audit, rows: [Span])
         }
       } by {
         a_peak_is_sound(file, chosen.totals, sum)
+      }
+    }
+  }
+}
+
+// Each minute that's inside one of the row's totals has its own count, and none is above the peak.
+spec fn has_peak_of_all_counted(sum: Sum, file: StatsFile) -> Bool {
+  sum.peak is some(peak) and every time in sum.span.start..sum.span.end {
+    cover.is_uncovered(file, sum.span, time)
+      or (count_at(file, time) is some(count) and count <= peak.requests)
+  }
+}
+
+// For any file. CSV can't say that a peak comes from just some of the minutes that its row counts.
+pub proof fn a_csv_peak_hides_no_counted_minute(file: StatsFile, findings: Audit, rows: [Span]) {
+  require findings.is_of(file)
+  claim if sums.add_up(file, findings, rows) returns added {
+    every sum in added {
+      if format_csv_peak(sum) returns fields and fields != ",," {
+        has_peak_of_all_counted(sum, file)
       }
     }
   }

@@ -231,7 +231,7 @@ fn format_csv_marks(sum: Sum) -> Text { sum.marks.map(mark => mark.words).join("
 
 // There's no ">=" here, so only the status can say that a peak is a lower bound. If it doesn't, the
 // peak is left out, or a spreadsheet would take it for the worst minute.
-fn format_csv_peak(sum: Sum) -> Text {
+pub fn format_csv_peak(sum: Sum) -> Text {
   claim if sum.peak is some(peak)
       and (has_exact_peak(sum) or sum.minutes < sum.span.end - sum.span.start) {
     result == ",{peak.requests},{format_time(peak.time)}"
