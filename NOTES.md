@@ -1,13 +1,5 @@
 # Notes
 
-## Open question
-What should `--peak` print for a row that adds an hour or a day? The ticket asks for the busiest of
-all its counted minutes, bare if the row is complete, but the file has lost some of those minutes,
-and a coarse total is never divided. So for now, such a row gives the busiest minute that survives,
-only as a lower bound:
-- The table has `>=` before it, even if the row is complete. If no minute survives, PEAK and AT are "-".
-- CSV has no `>=`, so there both fields are empty unless the row is partial and a minute survives.
-
 ## Rules that always hold
 1. No moment is covered twice in the timeline, and none is skipped between its first row and its last.
 2. An outage is never shown as zero traffic, or as the traffic that a stale slot still holds.
@@ -28,6 +20,7 @@ only as a lower bound:
 12. A peak is one live minute's count, and is never worked out from an hour or a day. It's only shown
     as exact if every minute of its row survives in the minute ring.
 13. `--peak` only adds columns: a row's times, requests, status and marks are the same without it.
+14. A peak in CSV is the busiest of all the minutes that its row counts.
 
 ## Other rules
 - Hours and days are in UTC.

@@ -104,8 +104,8 @@ survive, and the true peak may be far higher, at another time.
 | The row | PEAK | `peak` and `peak_at` in CSV |
 |-|-|-|
 | is complete, and all of its minutes survive | the bare number | given, and exact |
-| is complete, and only some survive | `>=` and the number | empty, since they'd pass for exact |
-| is partial, and any of its minutes survive | `>=` and the number | given, as a lower bound |
+| is partial, and all of its counted minutes survive | `>=` and the number | given, as the busiest of those |
+| adds an hour or a day, and some of its minutes survive | `>=` and the number | empty, since a counted minute may have been busier |
 | has no data, or none of its minutes survive | `-` | empty |
 
 ## Limits
@@ -162,6 +162,7 @@ damaged one.
   never more than the row's requests. A row has no peak only if it has no live minute.
 - A peak is shown as *exact* only if every minute of its row is live. An exact peak is one with no
   `>=` in the table, or one in a complete row of CSV. Any other may be far below the true peak.
+- CSV gives a peak only if every minute inside the row's totals is live, and none of them is busier.
 
 **What's printed**
 - `timeline` prints a line for each row, and `ring` for each slot. A gap, or a slot that isn't

@@ -725,13 +725,14 @@ test "in CSV, the peak's two fields come last" with scenarios {
   })
 }
 
-test "in CSV, a peak that's a lower bound is only given in a partial row" with scenarios {
+test "in CSV, a peak is only given in a row that adds minutes alone" with scenarios {
   (span, fields) = each(
     ("2027-01-02T00:00Z 2027-01-02T01:00Z", "120,60,60,complete,,,"),
     ("2027-01-02T01:00Z 2027-01-02T02:00Z", "1023,60,60,complete,,,"),
     ("2027-01-02T01:30Z 2027-01-02T02:00Z", "65,30,30,complete,,7,2027-01-02T01:40Z"),
     ("2027-01-02T00:00Z 2027-01-02T01:01Z", "120,60,61,partial,too coarse,,"),
-    ("2027-01-02T00:59Z 2027-01-02T02:00Z", "1023,60,61,partial,too coarse,7,2027-01-02T01:40Z"),
+    ("2027-01-02T00:59Z 2027-01-02T02:00Z", "1023,60,61,partial,too coarse,,"),
+    ("2027-01-02T01:29Z 2027-01-02T02:00Z", "65,30,31,partial,too coarse,7,2027-01-02T01:40Z"),
   )
   with_file(with_lost_spike(), () => {
     expect run_command("report stats {span} --csv --peak").stdout.lines()[1]

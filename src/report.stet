@@ -229,18 +229,17 @@ pub fn sums_table(rows: [Sum], with_peak: Bool) -> Text {
 
 fn format_csv_marks(sum: Sum) -> Text { sum.marks.map(mark => mark.words).join(";") }
 
-// There's no ">=" here, so only the status can say that a peak is a lower bound. If it doesn't, the
-// peak is left out, or a spreadsheet would take it for the worst minute.
+// There's no ">=" here, and the status only tells of minutes that weren't counted. So the peak is
+// left out if a counted minute may have been busier.
 pub fn format_csv_peak(sum: Sum) -> Text {
-  claim if sum.peak is some(peak)
-      and (has_exact_peak(sum) or sum.minutes < sum.span.end - sum.span.start) {
+  claim if sum.peak is some(peak) and not sum.has_lost_minutes {
     result == ",{peak.requests},{format_time(peak.time)}"
   } else {
     result == ",,"
   }
 
   peak = sum.peak else return ",,"
-  if sum.has_lost_minutes and sum.minutes >= sum.span.minutes() { return ",," }
+  if sum.has_lost_minutes { return ",," }
   ",{peak.requests},{format_time(peak.time)}"
 }
 
