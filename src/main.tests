@@ -802,6 +802,54 @@ test "a partial row that adds a day has no peak in CSV" with scenarios {
   })
 }
 
+test "a day's row is disputed if one of its hours disagrees" with scenarios {
+  var sample = Sample(1440, 24, 365)
+  sample.record(at(3, 0, 0), at(5, 22, 30), 5)
+  sample.overwrite(:minute, at(4, 23, 10), 1, 1029)
+  expect statuses_of(sample, "2027-01-04 2027-01-05 --peak")
+    == ["    >=1029  2027-01-04T23:10Z  complete, disputed"]
+  expect statuses_of(sample, "2027-01-03 2027-01-05T22:30Z --by day")
+    == ["complete", "complete, disputed", "complete"]
+}
+
+test "a wrong hour disputes a report's row, but not the timeline's day" with scenarios {
+  var sample = with_lost_hour()
+  sample.overwrite(:minute, at(2, 3, 1), 1, 70)
+  (command, stdout) = each(
+    (
+      "report stats 2027-01-02 2027-01-03 --peak",
+      """
+        {peak_heading}
+        2027-01-02T00:00Z  2027-01-03T00:00Z       >=111        >=70  2027-01-02T03:01Z  partial, 4 of 1440 minutes, outside history, disputed
+
+        """,
+    ),
+    (
+      "report stats 2027-01-01 2027-01-04 --by day --csv",
+      """
+        from,until,requests,counted_minutes,minutes,status,marks
+        2027-01-01T00:00Z,2027-01-02T00:00Z,,0,1440,no data,outside history
+        2027-01-02T00:00Z,2027-01-03T00:00Z,111,4,1440,partial,outside history;disputed
+        2027-01-03T00:00Z,2027-01-04T00:00Z,,0,1440,no data,outside history
+
+        """,
+    ),
+    (
+      "timeline stats",
+      """
+        FROM               UNTIL              RING      REQUESTS  STATUS
+        2027-01-02T00:00Z  2027-01-03T00:00Z  day          >=111  partial, 4 of 1440 minutes
+
+        """,
+    ),
+  )
+  stderr = "rollstat: hour 2027-01-02T03:00Z counts 11 in 2 minutes, "
+    + "but finer rings count 75 in 2 minutes\n"
+  with_file(sample, () => {
+    expect run_command(command) == CommandResult { exit_code: 1, stdout, stderr }
+  })
+}
+
 test "the report's help names --peak" with scenarios {
   with_file(eventful(), () => {
     expect run_command("report --help").stdout.contains("--peak     add each row's busiest minute")
