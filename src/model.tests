@@ -279,18 +279,11 @@ fn Model.report_row(self, shown: Timeline, reported: Reported, start: Int, end: 
 
   if uncovered.any(minute => is_in_any(reported.damaged, minute)) { marks.push("damaged") }
 
-  is_total_disputed = added.any(line => {
-    (first, until) = minutes_of(line.period)
-    reported.disagreeing.any(outer => is_in_any([outer], first) and is_in_any([outer], until - 1))
-  })
-
   has_missing_update = reported.is_update_missing and minutes.any(minute => {
     minute == @last or (shown.latest is some(latest) and latest < minute <= @last)
   })
 
-  if uncovered.any(minute => is_in_any(reported.disagreeing, minute))
-      or is_total_disputed
-      or has_missing_update {
+  if minutes.any(minute => is_in_any(reported.disagreeing, minute)) or has_missing_update {
     marks.push("disputed")
   }
 

@@ -143,6 +143,23 @@ pub fn add_up(file: StatsFile, findings: Audit, rows: [Span]) -> List<Sum> {
   rows.map(span => sum_of(file, outline, marker, span))
 }
 
+// Whatever a row shows, and wherever that comes from: unless it's disputed, it shares no minute
+// with a total that's reported as disagreeing.
+pub proof fn an_undisputed_row_hides_no_disagreement(
+  file: StatsFile,
+  findings: Audit,
+  rows: [Span],
+) {
+  require findings.is_of(file)
+  claim if add_up(file, findings, rows) returns added {
+    every sum in added {
+      sum.marks.has(:disputed) or every found in findings.disagreements {
+        found.period.end() <= sum.span.start or sum.span.end <= found.period.start()
+      }
+    }
+  }
+}
+
 fn sum_of(file: StatsFile, outline: Outline, marker: Marker, span: Span) -> Sum {
   proved require marker.findings.is_of(file) and has_only_live_totals(file, outline.history)
   claim result.span == span and result.has_due_number(file)
