@@ -21,6 +21,7 @@
     as exact if every minute of its row survives in the minute ring.
 13. `--peak` only adds columns: a row's times, requests, status and marks are the same without it.
 14. A peak in CSV is the busiest of all the minutes that its row counts.
+15. A report row without "disputed" never overlaps a total that's reported as disagreeing.
 
 ## Other rules
 - Hours and days are in UTC.

@@ -73,7 +73,7 @@ each of these marks that applies, in this order.
 | `too coarse` | an uncovered minute, no later than the last update's, is inside a total that the timeline shows, and in no stale or unused slot's period |
 | `outside history` | the row has a minute before the timeline's first row or after the last update's, or the timeline is empty |
 | `damaged` | an uncovered minute is inside a damaged slot's period |
-| `disputed` | an uncovered minute or an added total is inside a total that disagrees, or the last update is missing and the row has its minute or any of the gap after the timeline's last total |
+| `disputed` | any of the row's minutes is inside a total that disagrees, or the last update is missing and the row has its minute or any of the gap after the timeline's last total |
 
 With `--csv`, the same rows are printed like this. `requests` is empty if no minute was counted, and
 marks are joined by `;`.
@@ -157,7 +157,8 @@ damaged one.
 **Reports**
 - A row's requests and minutes are the sums of whole live totals inside it, with no moment counted
   twice. They're exactly the ones that the timeline's rule chooses from those inside the row.
-- A row is given exactly the marks in the table under Reports. That they're printed is only tested.
+- A row is given exactly the marks in the table under Reports. So a row without "disputed" never
+  overlaps a total that's reported as disagreeing. That the marks are printed is only tested.
 - A row's peak is its busiest live minute, and the earliest of any that tie. It's inside the row, and
   never more than the row's requests. A row has no peak only if it has no live minute.
 - A peak is shown as *exact* only if every minute of its row is live. An exact peak is one with no

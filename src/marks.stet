@@ -73,14 +73,6 @@ pub fn is_inside_any(period: Period, outer: Set<Period>) -> Bool {
   })
 }
 
-pub fn Marker.disputes(self, total: Period) -> Bool {
-  claim result == any found in @findings.disagreements {
-    found.period != total and total.is_inside(found.period)
-  }
-
-  is_inside_any(total, @disagreeing)
-}
-
 pub fn Marker.marks_at(self, time: Int, is_last: Bool) -> Marks {
   claim result.are_due(@findings, time, is_last)
 
@@ -98,6 +90,22 @@ fn Marker.next_edge(self, time: Int, end: Int) -> Int {
 
   edge = @edges.get(@edges.partition_point(earlier => earlier <= time)) else return end
   min(edge, end)
+}
+
+// Whether any minute from `start` up to `end` is inside a total that disagrees.
+pub fn Marker.disputes(self, start: Int, end: Int) -> Bool {
+  claim result == any time in start..end { disagrees_at(@findings, time) }
+  claim terminates
+
+  var time = start
+  while time < end {
+    invariant every earlier in start..time { not disagrees_at(@findings, earlier) }
+
+    if covers(@disagreeing, time) { return true }
+    time = @next_edge(time, end)
+  }
+
+  false
 }
 
 // Returns the marks of a gap's first minute, and the time until which they stay the same. A gap can

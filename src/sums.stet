@@ -61,14 +61,7 @@ pub spec fn Mark.is_due_at(self, file: StatsFile, history: [Row], span: Span, ti
       and not is_in_outage(file, time)
     :outside_history => history.size == 0 or time < history[0].start() or time >= file.end()
     :damaged => is_uncovered(file, span, time) and is_in_damage(file, time)
-    :disputed => is_uncovered(file, span, time) and is_in_dispute(file, time)
-  }
-}
-
-spec fn adds_a_disputed_total(file: StatsFile, span: Span) -> Bool {
-  any period: Period {
-    cover.is_added(file, span, period)
-      and any outer: Period { period.is_inside(outer) and disagrees(file, outer) }
+    :disputed => is_in_dispute(file, time)
   }
 }
 
@@ -84,7 +77,6 @@ spec fn has_minute_in_doubt(file: StatsFile, history: [Row], span: Span) -> Bool
 pub spec fn Mark.is_due(self, file: StatsFile, history: [Row], span: Span) -> Bool {
   is_update_missing = file.was_updated() and file.is_missed(file.newest(:minute))
   (any time in span.start..span.end { @is_due_at(file, history, span, time) })
-    or (self == :disputed and adds_a_disputed_total(file, span))
     or (self == :disputed and is_update_missing and has_minute_in_doubt(file, history, span))
 }
 
@@ -158,6 +150,17 @@ pub proof fn an_undisputed_row_hides_no_disagreement(
       }
     }
   }
+
+  if add_up(file, findings, rows) returns added {
+    prove every sum in added {
+      every found in findings.disagreements {
+        first_shared = max(sum.span.start, found.period.start())
+        if first_shared < min(sum.span.end, found.period.end()) {
+          is_in_dispute(file, first_shared) and sum.marks.has(:disputed)
+        }
+      }
+    }
+  }
 }
 
 fn sum_of(file: StatsFile, outline: Outline, marker: Marker, span: Span) -> Sum {
@@ -171,7 +174,7 @@ fn sum_of(file: StatsFile, outline: Outline, marker: Marker, span: Span) -> Sum 
     span,
     minutes: chosen.totals.sum(total => total.tally.minutes),
     requests: chosen.totals.sum(total => total.tally.requests),
-    marks: Mark.all.filter(mark => mark.applies(file, outline, marker, span, chosen)),
+    marks: Mark.all.filter(mark => mark.applies(file, outline, marker, span, chosen.uncovered)),
     peak: Peak.of(file, span),
     has_lost_minutes: chosen.totals.any(total => total.period.resolution != :minute),
   }
@@ -183,23 +186,20 @@ fn Mark.applies(
   outline: Outline,
   marker: Marker,
   span: Span,
-  chosen: Cover,
+  uncovered: [Int],
 ) -> Bool {
   proved require marker.findings.is_of(file) and has_only_live_totals(file, outline.history)
-  proved require cover.are_totals_of(chosen.totals, file, span)
-  proved require cover.stand_for_uncovered(chosen.uncovered, file, span, span.end)
+  proved require cover.stand_for_uncovered(uncovered, file, span, span.end)
   claim result == @is_due(file, outline.history, span)
 
-  proof samples_have_all_marks(file, outline.history, span, chosen.uncovered)
-  proof a_disputed_total_is_found(file, marker.findings, span, chosen.totals)
+  proof samples_have_all_marks(file, outline.history, span, uncovered)
   proof findings_mark_as_the_file_does(file, marker.findings)
 
   match self {
-    :too_coarse => chosen.uncovered.any(time => is_too_coarse(file, outline, time))
+    :too_coarse => uncovered.any(time => is_too_coarse(file, outline, time))
     :outside_history => leaves_history(file, outline, span)
-    :damaged => chosen.uncovered.any(time => marker.marks_at(time, is_last: false).is_damaged)
-    :disputed => chosen.uncovered.any(time => marker.marks_at(time, is_last: false).is_disputed)
-      or chosen.totals.any(total => marker.disputes(total.period))
+    :damaged => uncovered.any(time => marker.marks_at(time, is_last: false).is_damaged)
+    :disputed => marker.disputes(span.start, span.end)
       or (marker.findings.missing_update is not none and meets_last_gap(file, outline, span))
   }
 }

@@ -1,4 +1,4 @@
-// Shows that a cover's totals and its few uncovered minutes are enough to find a row's marks.
+// Shows that a cover's few uncovered minutes and the audit are enough to find a row's marks.
 part of sums
 
 spec fn has_only_live_totals(file: StatsFile, history: [Row]) -> Bool {
@@ -11,18 +11,9 @@ proof fn samples_have_all_marks(file: StatsFile, history: [Row], span: Span, sam
   require has_only_live_totals(file, history)
   require cover.stand_for_uncovered(samples, file, span, span.end)
   claim every mark: Mark {
-    if mark != :outside_history {
+    if mark is :too_coarse | :damaged {
       (any time in span.start..span.end { mark.is_due_at(file, history, span, time) })
         == any sample in samples { mark.is_due_at(file, history, span, sample) }
-    }
-  }
-}
-
-proof fn a_disputed_total_is_found(file: StatsFile, findings: Audit, span: Span, totals: [Total]) {
-  require findings.is_of(file) and cover.are_totals_of(totals, file, span)
-  claim adds_a_disputed_total(file, span) == any total in totals {
-    any found in findings.disagreements {
-      found.period != total.period and total.period.is_inside(found.period)
     }
   }
 }
