@@ -50,4 +50,6 @@
   the report row that has the last update's minute.
 - The command waits for the updater's lock for as long as it's held, and never changes the file.
 - The updater takes one count for each minute, and refuses a minute that isn't after the last one.
+- It names the first pair that it refuses. "already recorded" is only given if no other refusal fits
+  that pair, and goes by the file as the command found it, whatever its earlier pairs overwrite.
 - An update is a file's first, and so may be any time ahead, if the header's time is 0.

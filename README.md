@@ -126,6 +126,17 @@ survive, and the true peak may be far higher, at another time.
   still going on isn't shown, and a file whose updater has died passes `check`.
 - The updater writes in place and doesn't sync. A power cut can lose updates that had succeeded,
   which then read as an outage. A power cut or a failed write can also leave part of an update.
+- `rstat update` refuses a minute whose slot in the minute ring is already dated that minute, as when
+  a power cut has lost the header's last update. It says "already recorded", exits with 1 and records
+  none of that command's pairs. The repeat isn't caught if that slot was lost too, or has since been
+  overwritten, and then an hour or a day that kept the minute counts it twice.
+
+### After a power cut
+1. Don't repeat any update from before the cut. A minute that was lost reads as an outage, which is
+   safer than counting it twice.
+2. Go on with the next minute. That also mends a header that was left behind.
+3. Then run `rollstat check`. Nothing repairs a total that it still reports, so note which periods
+   those are: once the finer rings have overwritten them, they're no longer marked.
 
 ## What's proved
 These hold whenever the command runs to its end. All but the last group hold for any file, even a

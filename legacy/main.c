@@ -14,6 +14,9 @@
 static unsigned char image[RSTAT_MAX_SIZE + 1];
 static size_t image_size;
 
+/* The file as an update found it. */
+static unsigned char original[RSTAT_MAX_SIZE];
+
 static _Noreturn void usage(void) {
   fputs("usage: rstat create FILE MINUTES HOURS DAYS\n"
         "       rstat update FILE TIME REQUESTS [TIME REQUESTS]...\n"
@@ -81,9 +84,12 @@ static void create(const char *path, char **sizes) {
 
 static void update(const char *path, char **pairs) {
   FILE *file = load(path, "r+b", LOCK_EX);
+  memcpy(original, image, image_size);
   for (; *pairs; pairs += 2) {
     uint32_t time = parse_number(pairs[0], 0, UINT32_MAX), requests = parse_number(pairs[1], 0, UINT32_MAX);
     const char *refusal = rstat_update(image, time, requests);
+    /* An earlier pair may have overwritten the slot that shows this one to be a repeat. */
+    if (!refusal) refusal = rstat_check_repeat(original, time);
     if (refusal) die(pairs[0], refusal);
   }
 

@@ -59,10 +59,17 @@ int rstat_is_valid(const unsigned char *image, size_t size) {
   return size == rstat_size(slots);
 }
 
+const char *rstat_check_repeat(const unsigned char *image, uint32_t time) {
+  const unsigned char *slot = image + slot_offset(image, RSTAT_MINUTE, time / 60);
+  return get(slot + SLOT_START, 4) == time / 60 * 60 ? "already recorded" : NULL;
+}
+
 const char *rstat_update(unsigned char *image, uint32_t time, uint32_t requests) {
   uint32_t last = last_update(image);
   if (time / 60 <= last / 60) return "not after the last minute recorded";
   if (last != 0 && time / 60 - last / 60 > MAX_JUMP_MINUTES) return "too far ahead";
+  const char *repeat = rstat_check_repeat(image, time);
+  if (repeat) return repeat;
 
   put(image + HEADER_UPDATED, 4, time);
   for (int ring = 0; ring < RSTAT_RINGS; ring++) {

@@ -42,9 +42,14 @@ void rstat_create(unsigned char *image, const uint16_t slots[RSTAT_RINGS]);
 /* Returns 1 if the header and the size are right. The functions below need such an image. */
 int rstat_is_valid(const unsigned char *image, size_t size);
 
+/* Returns the reason to refuse the minute that contains `time` if its slot in the minute ring is already
+ * dated that minute, and otherwise NULL. A power cut can leave a slot that's later than the header. */
+const char *rstat_check_repeat(const unsigned char *image, uint32_t time);
+
 /* Records the requests of the minute that contains `time` in all three rings, and returns NULL.
  * That minute has to be later than the last update's, and by no more than 366 days unless this is the
- * file's first update. Otherwise, it changes nothing and returns the reason.
+ * file's first update. It also has to pass rstat_check_repeat().
+ * Otherwise, this changes nothing and returns the reason.
  * The slots of any periods that were skipped keep what they held. */
 const char *rstat_update(unsigned char *image, uint32_t time, uint32_t requests);
 

@@ -21,6 +21,20 @@ test "the updater never counts a minute twice" {
   expect image == before
 }
 
+test "the updater refuses a minute that's in the minute ring, even if the header has lost it" {
+  var image = Legacy.create(3, 1, 1)
+  header = copy image[..16]
+  Legacy.update(edit image, 90_000, [1])
+  image = header + image[16..]
+  before = image
+  expect Legacy.update(edit image, each(90_000, 90_059), [1]) fails glue.LibraryError {
+    message: "already recorded",
+    ..,
+  }
+
+  expect image == before
+}
+
 test "the updater goes at most 366 days ahead" {
   var image = Legacy.create(3, 1, 1)
   Legacy.update(edit image, 1_799_020_800, [1])
