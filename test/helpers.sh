@@ -17,3 +17,24 @@ expect_exit() {
 expect_text() {
   grep -qF -- "$2" "$1" || { echo "expected '$2' in $1, but got: $(head "$1")"; exit 1; }
 }
+
+# Builds faulty_disk.c, and makes two small files: `before`, and `after` an update with $pairs.
+# Its pairs cross midnight, and change every slot.
+prepare_faults() {
+  cc -O2 -Wall -Wextra -Werror -shared -fPIC -o faulty_disk.so "$(dirname "$0")/faulty_disk.c" -ldl
+  rm -f before
+  ./rstat create before 3 2 2
+  ./rstat update before 1799193420 5
+  pairs='1799193480 7 1799193540 8 1799193600 9'
+  cp before after
+  ./rstat update after $pairs
+}
+
+# Runs that update on `stats`, a copy of `before`, with the given settings of faulty_disk.c.
+# It sets $code, and fails if the update ended before its fault was due.
+update_with_fault() {
+  cp before stats
+  code=0
+  env --default-signal LD_PRELOAD=./faulty_disk.so "$@" ./rstat update stats $pairs 2> err || code=$?
+  grep -q '^fault$' err
+}

@@ -19,3 +19,31 @@ for slots in '65535 65535 65535' '1440 720 365'; do
     cmp -s before stats || cmp -s after stats || { echo "torn by SIGTERM after $delay s"; exit 1; }
   done
 done
+
+# Whichever signal comes, at whichever step of the writing, the update either records all of its
+# pairs and exits with 0, or leaves the file as it was. KILL and STOP can't be caught, nor can the C
+# library's own 32 and 33. The three that a terminal sends to pause a program don't end it.
+prepare_faults
+ulimit -c 0
+for signal in $(seq 1 31) $(seq 34 64); do
+  case $(kill -l $signal) in KILL | STOP | TSTP | TTIN | TTOU) continue ;; esac
+  step=1
+  while update_with_fault FAULT_SIGNAL=$signal FAULT_STEP=$step; do
+    if [ $code = 0 ]; then expected=after; else expected=before; fi
+    cmp -s $expected stats || { echo "signal $signal at step $step: exit code $code, but the file isn't as $expected"; exit 1; }
+    step=$((step + 1))
+  done
+
+  # The file's 128 bytes take 13 steps, so no write went past faulty_disk.c.
+  [ $step -gt 13 ]
+done
+
+# A signal ends a wait for the lock, while the lock is still held. If it didn't, KILL would give 137.
+cp before stats
+exec 9< stats
+flock --shared 9
+for signal in 1 2 3 10 14 15; do
+  expect_exit $((128 + signal)) \
+    timeout --foreground --preserve-status --signal=$signal --kill-after=5 0.2 ./rstat update stats $pairs 9<&-
+  cmp before stats
+done
