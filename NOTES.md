@@ -53,3 +53,5 @@
 - It names the first pair that it refuses. "already recorded" is only given if no other refusal fits
   that pair, and goes by the file as the command found it, whatever its earlier pairs overwrite.
 - An update is a file's first, and so may be any time ahead, if the header's time is 0.
+- A signal ends an update at once until it begins to write. After that it's dropped, so the update
+  finishes, and its exit code says whether the pairs were recorded.

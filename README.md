@@ -126,6 +126,8 @@ survive, and the true peak may be far higher, at another time.
   still going on isn't shown, and a file whose updater has died passes `check`.
 - The updater writes in place and doesn't sync. A power cut can lose updates that had succeeded,
   which then read as an outage. A power cut or a failed write can also leave part of an update.
+- A signal that ends `rstat update` leaves the file as it was, unless it's one that can't be caught.
+  Those can leave part of an update: SIGKILL, and the C library's own signals 32 and 33.
 - `rstat update` refuses a minute whose slot in the minute ring is already dated that minute, as when
   a power cut has lost the header's last update. It says "already recorded", exits with 1 and records
   none of that command's pairs. The repeat isn't caught if that slot was lost too, or has since been
@@ -220,4 +222,4 @@ reported. That there never is one is only tested.
 - Reading the command line and the file's bytes, and waiting for the updater's lock. It's only proved
   that the lock is taken before the file is read.
 - All of the C, including that the updater writes the right totals, its limit of 366 days, and that
-  a refused update or a failed create leaves every file as it was.
+  a refused or interrupted update, or a failed create, leaves every file as it was.

@@ -2,6 +2,7 @@
 #include <errno.h>
 #include <fcntl.h>
 #include <inttypes.h>
+#include <signal.h>
 #include <stdio.h>
 #include <stdlib.h>
 #include <string.h>
@@ -82,6 +83,13 @@ static void create(const char *path, char **sizes) {
   }
 }
 
+/* Nothing unblocks them again, so the program gets to finish, and to say how it went by its exit code. */
+static void block_signals(void) {
+  sigset_t signals;
+  sigfillset(&signals);
+  sigprocmask(SIG_BLOCK, &signals, NULL);
+}
+
 static void update(const char *path, char **pairs) {
   FILE *file = load(path, "r+b", LOCK_EX);
   memcpy(original, image, image_size);
@@ -93,6 +101,7 @@ static void update(const char *path, char **pairs) {
     if (refusal) die(pairs[0], refusal);
   }
 
+  block_signals();
   int error = store(file);
   if (error) die(path, strerror(error));
 }
