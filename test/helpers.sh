@@ -18,6 +18,14 @@ expect_text() {
   grep -qF -- "$2" "$1" || { echo "expected '$2' in $1, but got: $(head "$1")"; exit 1; }
 }
 
+# Runs a command that can't write more than the given number of 512-byte blocks to a file.
+with_room() (
+  trap '' XFSZ
+  ulimit -f "$1"
+  shift
+  "$@"
+)
+
 # Builds faulty_disk.c, and makes two small files: `before`, and `after` an update with $pairs.
 # Its pairs cross midnight, and change every slot.
 prepare_faults() {

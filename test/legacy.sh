@@ -104,14 +104,6 @@ for first in 60 1799020800 1799020859 2147483640 $((4294967295 - limit)); do
   done
 done
 
-# Runs a command that can't write more than the given number of 512-byte blocks to a file.
-with_room() (
-  trap '' XFSZ
-  ulimit -f "$1"
-  shift
-  "$@"
-)
-
 # A create that fails doesn't block the next try.
 expect_exit 1 with_room 1 ./rstat create retried 1440 720 365
 expect_text err 'File too large'
