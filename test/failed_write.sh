@@ -14,3 +14,78 @@ expect_exit 0 ./rstat update stats 1799188200 7
 ./rstat update stats 1799188260 5
 expect_exit 0 "$PROGRAM" report stats 2027-01-05T22:30Z 2027-01-05T22:31Z
 expect_text out ' 7  complete'
+
+# Wherever the room ends, the update is all or nothing. It goes to the same file by any of its names,
+# and leaves no other. The limit's own signal needn't be ignored, and the message may be lost.
+mkdir folder
+./rstat create folder/stats 100 24 100
+./rstat update folder/stats $(seq -f '%.0f 5' 1798934400 60 1799188140)
+cp folder/stats before
+cp before after
+pairs=$(seq -f '%.0f 7' 1799188200 60 1799194200)
+./rstat update after $pairs
+chmod 640 folder/stats
+ln folder/stats folder/hard
+ln -s stats folder/soft
+describe_folder() { (cd folder && stat -c '%N %i %h %a %u %g %s' $(ls -A)); }
+describe_folder > untouched
+with_signal() (ulimit -c 0 && ulimit -f "$1" && shift && env --default-signal "$@")
+
+# The file's 3600 bytes need 8 blocks.
+for room in 0 1 2 3 4 5 6 7 8; do
+  if [ $room -lt 8 ]; then expected_exit=1 expected=before; else expected_exit=0 expected=after; fi
+  for name in stats hard soft; do
+    for limit in with_room with_signal; do
+      for messages in '' '2>&-' '2> /dev/full'; do
+        cat before > folder/stats
+        expect_exit $expected_exit eval "$limit $room ./rstat update folder/$name \$pairs $messages"
+        cmp $expected folder/stats
+        describe_folder | diff untouched -
+      done
+    done
+  done
+done
+
+# Whichever step fails with EIO, the update exits with 1 and the file is as it was. If a step of
+# putting it back fails too, and only then, it says so. A SIGTERM at those moments makes no difference.
+prepare_faults
+for signal in 0 15; do
+  step=1
+  while update_with_fault FAULT_ERROR=5 FAULT_STEP=$step; do
+    for again in 0 $(seq $((step + 1)) $((step + 15))); do
+      update_with_fault FAULT_ERROR=5 FAULT_SIGNAL=$signal FAULT_STEP=$step FAULT_AGAIN=$again
+      [ $code = 1 ] || { echo "steps $step and $again: exit code $code"; exit 1; }
+      message='rstat: stats: Input/output error'
+      if [ "$(grep -c '^fault$' err)" = 2 ]; then
+        message="$message, and the file may be torn"
+      else
+        cmp -s before stats || { echo "step $step failed, and the file has changed"; exit 1; }
+      fi
+      [ "$(grep -v '^fault$' err)" = "$message" ] || { echo "steps $step and $again: $(cat err)"; exit 1; }
+    done
+    step=$((step + 1))
+  done
+
+  # The file's 128 bytes take 13 steps, and a network disk can report a failure as late as the close.
+  [ $step -gt 14 ]
+done
+
+# A disk that refuses every write has torn nothing.
+update_with_fault FAULT_ERROR=5 FAULT_STEP=1 FAULT_AGAIN=2
+printf 'fault\nrstat: stats: Input/output error\n' | diff - err
+
+# Several updaters offer the same minute at once, and half of them run out of room. Exactly one of the
+# others records it, and no failure puts back what was there before that.
+rm stats
+./rstat create stats 65535 24 365
+cp stats expected
+for time in $(seq 1799188200 60 1799189400); do
+  ./rstat update expected $time 7
+  : > recorded
+  for room in 1000 unlimited 1000 unlimited 2000 unlimited; do
+    { if with_room $room ./rstat update stats $time 7 2> /dev/null; then echo $room >> recorded; fi; } &
+  done
+  wait
+  echo unlimited | diff - recorded
+  cmp expected stats
+done
