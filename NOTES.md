@@ -22,6 +22,8 @@
 13. `--peak` only adds columns: a row's times, requests, status and marks are the same without it.
 14. A peak in CSV is the busiest of all the minutes that its row counts.
 15. A report row without "disputed" never overlaps a total that's reported as disagreeing.
+16. Short of the limits in README.md, an update records all of its pairs once, or leaves the file as
+    it was.
 
 ## Other rules
 - Hours and days are in UTC.

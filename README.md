@@ -125,9 +125,14 @@ survive, and the true peak may be far higher, at another time.
 - Neither program reads the clock. The history ends at the file's last update, so an outage that's
   still going on isn't shown, and a file whose updater has died passes `check`.
 - The updater writes in place and doesn't sync. A power cut can lose updates that had succeeded,
-  which then read as an outage. A power cut or a failed write can also leave part of an update.
+  which then read as an outage. A power cut can also leave part of an update, and so can a disk that
+  only fails after the updater has exited.
+- An `rstat update` whose write fails puts back every byte and exits with 1, so it can be tried again.
+  If the disk refuses that too, it says "may be torn", and part of the update may be left.
 - A signal that ends `rstat update` leaves the file as it was, unless it's one that can't be caught.
   Those can leave part of an update: SIGKILL, and the C library's own signals 32 and 33.
+- The lock is on the file, and not its name. If the file is replaced or removed while an update waits
+  or runs, that update goes to the old file, and still exits with 0.
 - `rstat update` refuses a minute whose slot in the minute ring is already dated that minute, as when
   a power cut has lost the header's last update. It says "already recorded", exits with 1 and records
   none of that command's pairs. The repeat isn't caught if that slot was lost too, or has since been
@@ -139,6 +144,8 @@ survive, and the true peak may be far higher, at another time.
 2. Go on with the next minute. That also mends a header that was left behind.
 3. Then run `rollstat check`. Nothing repairs a total that it still reports, so note which periods
    those are: once the finer rings have overwritten them, they're no longer marked.
+
+Do the same after an update that was ended by SIGKILL, or that said "may be torn".
 
 ## What's proved
 These hold whenever the command runs to its end. All but the last group hold for any file, even a
@@ -222,4 +229,5 @@ reported. That there never is one is only tested.
 - Reading the command line and the file's bytes, and waiting for the updater's lock. It's only proved
   that the lock is taken before the file is read.
 - All of the C, including that the updater writes the right totals, its limit of 366 days, and that
-  a refused or interrupted update, or a failed create, leaves every file as it was.
+  an update that's refused, fails or is ended by a signal leaves every file as it was, as does a
+  failed create.

@@ -57,12 +57,23 @@ static FILE *load(const char *path, const char *mode, int lock) {
   return file;
 }
 
-/* Writes the image and closes the file. Returns 0, or the errno of the first failure.
+/* Writes the file's first `size` bytes, and counts those that it took in `written`. Returns 0, or the
+ * errno of the first failure.
  * It writes in place, from the front, so a crash can leave the coarser rings behind the finer ones. */
-static int store(FILE *file) {
-  rewind(file);
-  int error = fwrite(image, 1, image_size, file) == image_size ? 0 : errno;
-  if (fclose(file) != 0 && !error) error = errno;
+static int store(FILE *file, const unsigned char *bytes, size_t size, size_t *written) {
+  *written = 0;
+
+  /* A network disk may only report a failure at a close. Closing a duplicate keeps the lock. */
+  int fd = dup(fileno(file));
+  if (fd == -1) return errno;
+
+  int error = 0;
+  while (*written < size && !error) {
+    ssize_t count = pwrite(fd, bytes + *written, size - *written, (off_t)*written);
+    if (count > 0) *written += (size_t)count;
+    else error = count == 0 ? EIO : errno;
+  }
+  if (close(fd) != 0 && !error) error = errno;
   return error;
 }
 
@@ -76,7 +87,9 @@ static void create(const char *path, char **sizes) {
   FILE *file = fopen(path, "wbx");
   if (!file) die(path, strerror(errno));
 
-  int error = store(file);
+  size_t written;
+  int error = store(file, image, image_size, &written);
+  if (fclose(file) != 0 && !error) error = errno;
   if (error) {
     unlink(path);
     die(path, strerror(error));
@@ -102,7 +115,16 @@ static void update(const char *path, char **pairs) {
   }
 
   block_signals();
-  int error = store(file);
+  size_t written, restored;
+  int error = store(file, image, image_size, &written);
+
+  /* Only what was written is put back, since the rest would meet the same failure. */
+  int torn = error && written > 0 && store(file, original, written, &restored) != 0;
+  fclose(file);
+  if (torn) {
+    fprintf(stderr, "rstat: %s: %s, and the file may be torn\n", path, strerror(error));
+    exit(1);
+  }
   if (error) die(path, strerror(error));
 }
 

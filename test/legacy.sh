@@ -109,8 +109,8 @@ expect_exit 1 with_room 1 ./rstat create retried 1440 720 365
 expect_text err 'File too large'
 expect_exit 0 ./rstat create retried 1440 720 365
 
-# Wherever a create fails, and whatever already has its name, the folder is left as it was. A small
-# file's write only fails when it's closed. The message may be lost too.
+# Wherever a create fails, and whatever already has its name, the folder is left as it was. The
+# message may be lost too.
 mkdir folder folder/subfolder
 cp stats short folder
 : > folder/empty
