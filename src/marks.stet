@@ -101,7 +101,11 @@ pub fn Marker.disputes(self, start: Int, end: Int) -> Bool {
   while time < end {
     invariant every earlier in start..time { not disagrees_at(@findings, earlier) }
 
-    if covers(@disagreeing, time) { return true }
+    if covers(@disagreeing, time) {
+      prove disagrees_at(@findings, time)
+      return true
+    }
+
     time = @next_edge(time, end)
   }
 
