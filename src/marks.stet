@@ -99,6 +99,7 @@ pub fn Marker.disputes(self, start: Int, end: Int) -> Bool {
 
   var time = start
   while time < end {
+    // A total can only begin at an edge, so none is missed in the minutes that are skipped.
     invariant every earlier in start..time { not disagrees_at(@findings, earlier) }
 
     if covers(@disagreeing, time) {
