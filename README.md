@@ -2,7 +2,8 @@
 
 Reads a service's request counts from a fixed-size file with rings of minute, hour and day totals,
 and stitches them into one history. It replaces the single-ring reader of `rstat`, the older C
-program in legacy/, which still writes the file. legacy/rstat.h describes the format.
+program in legacy/, which still writes the file. legacy/rstat.h describes the format. `rollstat` never
+changes the file, and its hours and days are in UTC.
 
 | Command | Prints |
 |-|-|
