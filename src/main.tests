@@ -9,6 +9,32 @@ fn with_file(sample: Sample, scene: fn()) {
   scenarios.run(main, autostart: false, files: [("stats", sample.image)], scene)
 }
 
+// Runs a command on a machine whose file `stats` is the sample.
+fn run_on(sample: Sample, command: Str) -> CommandResult {
+  var outcome = CommandResult {}
+  with_file(sample, () => { outcome = run_command(command) })
+  outcome
+}
+
+const timeline_heading = "FROM               UNTIL              RING      REQUESTS  STATUS"
+const report_heading = "FROM               UNTIL                REQUESTS  STATUS"
+
+const peak_heading =
+  "FROM               UNTIL                REQUESTS        PEAK  AT                 STATUS"
+
+// The outcome of a command that prints these rows and reports these problems.
+fn printed(heading: Str, rows: Str, problems: [Text] = []) -> CommandResult {
+  CommandResult {
+    exit_code: if problems.is_empty() { 0 } else { 1 },
+    stdout: "{heading}\n{rows}\n",
+    stderr: problems.map(problem => "rollstat: {problem}\n").join(""),
+  }
+}
+
+fn missing_update(time: Str) -> Text {
+  "the header's last update, {time}, is missing from the minute ring"
+}
+
 // The report's span is nowhere near the faults that the tests make.
 const every_command: List<Text> = [
   "timeline stats",
@@ -81,7 +107,8 @@ test "a file with a longer jump than the updater now takes is still read" with s
     "80db3271010000000500000000000000",
   ]
   sample = Sample { image: codec.from_hex(hex.join("")) else panic("it's hex") }
-  expect_timeline(sample, "2030-03-08T08:46Z  2030-03-08T08:47Z  minute           5  complete", [])
+  row = "2030-03-08T08:46Z  2030-03-08T08:47Z  minute           5  complete"
+  expect run_on(sample, "timeline stats") == printed(timeline_heading, row)
 }
 
 test "an outage of one minute makes its hour and its day partial" with scenarios {
@@ -293,15 +320,6 @@ test "a file whose rings were wiped doesn't pass the check" with scenarios {
   })
 }
 
-fn expect_timeline(sample: Sample, rows: Str, problems: [Text]) {
-  stdout = "FROM               UNTIL              RING      REQUESTS  STATUS\n{rows}\n"
-  stderr = problems.map(problem => "rollstat: {problem}\n").join("")
-  exit_code: u8 = if problems.is_empty() { 0 } else { 1 }
-  with_file(sample, () => {
-    expect run_command("timeline stats") == CommandResult { exit_code, stdout, stderr }
-  })
-}
-
 test "a day that's lost to one wiped hour doesn't read as an outage" with scenarios {
   var sample = Sample(60, 24, 365)
   sample.record(at(3, 0, 0), at(5, 23, 0), 5)
@@ -327,7 +345,7 @@ test "a gap in a healthy file has no mark" with scenarios {
     2027-01-02T00:05Z  2027-01-02T00:06Z  minute           7  complete
     2027-01-02T00:06Z  2027-01-02T00:07Z  minute           9  complete
     """
-  expect_timeline(sample, rows, [])
+  expect run_on(sample, "timeline stats") == printed(timeline_heading, rows)
 }
 
 test "a damaged day splits the outage around it" with scenarios {
@@ -342,7 +360,8 @@ test "a damaged day splits the outage around it" with scenarios {
     2026-12-26T00:00Z  2026-12-27T00:00Z  -                -  no data
     2026-12-27T00:00Z  2026-12-27T00:01Z  minute          12  complete
     """
-  expect_timeline(sample, rows, ["day 2026-12-25T00:00Z is damaged"])
+  expect run_on(sample, "timeline stats")
+    == printed(timeline_heading, rows, ["day 2026-12-25T00:00Z is damaged"])
 }
 
 test "damaged hours in a row are one gap, even if their day adds up without them" with scenarios {
@@ -357,7 +376,7 @@ test "damaged hours in a row are one gap, even if their day adds up without them
     2026-12-23T04:00Z  2026-12-23T05:00Z  -                -  no data
     2026-12-23T05:00Z  2026-12-23T05:01Z  minute           9  complete
     """
-  expect_timeline(sample, rows, [
+  expect run_on(sample, "timeline stats") == printed(timeline_heading, rows, [
     "hour 2026-12-23T02:00Z is damaged",
     "hour 2026-12-23T03:00Z is damaged",
   ])
@@ -376,7 +395,7 @@ test "a gap is disputed from where the day that disagrees begins" with scenarios
     2026-12-23T01:00Z  2026-12-23T02:00Z  hour          >=30  partial, 1 of 60 minutes, disputed
     2026-12-23T02:00Z  2026-12-23T02:01Z  minute          12  complete, disputed
     """
-  expect_timeline(sample, rows, [
+  expect run_on(sample, "timeline stats") == printed(timeline_heading, rows, [
     "day 2026-12-23T00:00Z counts 67 in 3 minutes, but finer rings count 42 in 2 minutes",
   ])
 }
@@ -392,9 +411,8 @@ test "a missing last update disputes the whole last gap, and no other" with scen
     2027-01-02T00:02Z  2027-01-02T00:03Z  minute           7  complete
     2027-01-02T00:03Z  2027-01-02T00:06Z  -                -  no data, disputed
     """
-  expect_timeline(sample, rows, [
-    "the header's last update, 2027-01-02T00:05Z, is missing from the minute ring",
-  ])
+  expect run_on(sample, "timeline stats")
+    == printed(timeline_heading, rows, [missing_update("2027-01-02T00:05Z")])
 }
 
 test "a gap can be both damaged and disputed" with scenarios {
@@ -411,19 +429,12 @@ test "a gap can be both damaged and disputed" with scenarios {
     2027-01-02T00:05Z  2027-01-02T00:06Z  minute           8  complete, disputed
     """
   counts = "counts 1 in 4 minutes, but finer rings count 13 in 2 minutes, with 2 more unknown"
-  expect_timeline(sample, rows, [
+  expect run_on(sample, "timeline stats") == printed(timeline_heading, rows, [
     "minute 2027-01-02T00:01Z is damaged",
     "minute 2027-01-02T00:02Z is damaged",
     "hour 2027-01-02T00:00Z {counts}",
     "day 2027-01-02T00:00Z {counts}",
   ])
-}
-
-fn expect_report(sample: Sample, arguments: Str, rows: Str) {
-  stdout = "FROM               UNTIL                REQUESTS  STATUS\n{rows}\n"
-  with_file(sample, () => {
-    expect run_command("report stats {arguments}") == CommandResult { stdout }
-  })
 }
 
 test "a report adds up totals from different rings" with scenarios {
@@ -432,7 +443,7 @@ test "a report adds up totals from different rings" with scenarios {
   sample.record_minute(at(2, 2, 0), 10)
   sample.record_minute(at(2, 2, 1), 20)
   row = "2027-01-02T00:00Z  2027-01-02T02:02Z         270  complete"
-  expect_report(sample, "2027-01-02 2027-01-02T02:02Z", row)
+  expect run_on(sample, "report stats 2027-01-02 2027-01-02T02:02Z") == printed(report_heading, row)
 }
 
 test "a report tells outages from quiet periods" with scenarios {
@@ -442,7 +453,8 @@ test "a report tells outages from quiet periods" with scenarios {
     2027-01-05T02:00Z  2027-01-05T03:00Z         300  complete
     2027-01-05T03:00Z  2027-01-05T03:03Z         >=5  partial, 2 of 3 minutes
     """
-  expect_report(eventful(), "2027-01-05 2027-01-05T03:03Z --by hour", rows)
+  expect run_on(eventful(), "report stats 2027-01-05 2027-01-05T03:03Z --by hour")
+    == printed(report_heading, rows)
 }
 
 test "a report marks the rows that reach outside the history" with scenarios {
@@ -458,12 +470,14 @@ test "a report marks the rows that reach outside the history" with scenarios {
     2027-01-02T03:00Z  2027-01-02T04:00Z         >=9  partial, 1 of 60 minutes, outside history
     2027-01-02T04:00Z  2027-01-02T05:00Z           -  no data, outside history
     """
-  expect_report(sample, "2027-01-01T23:30Z 2027-01-02T05:00Z --by hour", rows)
+  expect run_on(sample, "report stats 2027-01-01T23:30Z 2027-01-02T05:00Z --by hour")
+    == printed(report_heading, rows)
 }
 
 test "a new file has no history to report" with scenarios {
   row = "1970-01-01T00:00Z  1970-01-01T00:01Z           -  no data, outside history"
-  expect_report(Sample(1, 1, 1), "1970-01-01 1970-01-01T00:01Z", row)
+  expect run_on(Sample(1, 1, 1), "report stats 1970-01-01 1970-01-01T00:01Z")
+    == printed(report_heading, row)
 }
 
 test "a minute that only its hour holds is too coarse, unless it's a known outage" with scenarios {
@@ -479,7 +493,8 @@ test "a minute that only its hour holds is too coarse, unless it's a known outag
     2027-01-02T00:05Z  2027-01-02T00:06Z           7  complete
     2027-01-02T00:06Z  2027-01-02T00:07Z           9  complete
     """
-  expect_report(sample, "2027-01-02T00:02Z 2027-01-02T00:07Z --by minute", rows)
+  expect run_on(sample, "report stats 2027-01-02T00:02Z 2027-01-02T00:07Z --by minute")
+    == printed(report_heading, rows)
 }
 
 test "a day that crosses a row's edge is too coarse, and its surviving slots count" with scenarios {
@@ -488,43 +503,53 @@ test "a day that crosses a row's edge is too coarse, and its surviving slots cou
   sample.record(at(2, 2, 0), at(2, 3, 0), 1)
   sample.record_minute(at(2, 3, 0), 3)
   row = "2027-01-02T01:00Z  2027-01-02T03:01Z        >=63  partial, 61 of 121 minutes, too coarse"
-  expect_report(sample, "2027-01-02T01:00Z 2027-01-02T03:01Z", row)
-}
-
-// Returns each row's status and marks, for a file that has problems.
-fn statuses_of(sample: Sample, arguments: Str) -> List<Text> {
-  var statuses = List<Text>()
-  with_file(sample, () => {
-    outcome = run_command("report stats {arguments}")
-    expect outcome.exit_code == 1
-    statuses = outcome.stdout.lines()[1..].map(line => copy line[50..])
-  })
-
-  statuses
+  expect run_on(sample, "report stats 2027-01-02T01:00Z 2027-01-02T03:01Z")
+    == printed(report_heading, row)
 }
 
 test "a report's marks come in order, and each once" with scenarios {
   var sample = eventful()
   for minute in [0, 2] { sample.damage(:minute, at(5, 3, minute)) }
   sample.overwrite(:day, at(5, 0, 0), 107, 306)
-  expect statuses_of(sample, "2027-01-05T00:30Z 2027-01-05T03:30Z")
-    == ["partial, 60 of 180 minutes, too coarse, outside history, damaged, disputed"]
+  row = """
+    2027-01-05T00:30Z  2027-01-05T03:30Z       >=300  partial, 60 of 180 minutes, too coarse, outside history, damaged, disputed
+    """
+  problems: List<Text> = [
+    "minute 2027-01-05T03:00Z is damaged",
+    "minute 2027-01-05T03:02Z is damaged",
+    "day 2027-01-05T00:00Z counts 306 in 107 minutes, but finer rings count 305 in 107 minutes",
+  ]
+  expect run_on(sample, "report stats 2027-01-05T00:30Z 2027-01-05T03:30Z")
+    == printed(report_heading, row, problems)
 }
 
 test "a fault inside an added total doesn't mark its row" with scenarios {
   var sample = fixtures.steady()
   sample.damage(:hour, at(4, 6, 0))
-  expect statuses_of(sample, "2027-01-04 2027-01-05") == ["complete"]
-  expect statuses_of(sample, "2027-01-04T05:00Z 2027-01-05")
-    == ["partial, 1080 of 1140 minutes, too coarse, damaged"]
+  (from, row) = each(
+    ("2027-01-04", "2027-01-04T00:00Z  2027-01-05T00:00Z        2880  complete"),
+    (
+      "2027-01-04T05:00Z",
+      "2027-01-04T05:00Z  2027-01-05T00:00Z      >=2160  partial, 1080 of 1140 minutes, too coarse, damaged",
+    ),
+  )
+  expect run_on(sample, "report stats {from} 2027-01-05")
+    == printed(report_heading, row, ["hour 2027-01-04T06:00Z is damaged"])
 }
 
 test "a missing last update disputes the rows of the last gap, and no others" with scenarios {
   var sample = Sample(8, 2, 1)
   for minute in [0, 2] { sample.record_minute(at(2, 0, minute), 5) }
   sample.set_last_update(at(2, 0, 4))
-  expect statuses_of(sample, "2027-01-02T00:01Z 2027-01-02T00:06Z --by minute")
-    == ["no data", "complete", "no data, disputed", "no data, disputed", "no data, outside history"]
+  rows = """
+    2027-01-02T00:01Z  2027-01-02T00:02Z           -  no data
+    2027-01-02T00:02Z  2027-01-02T00:03Z           5  complete
+    2027-01-02T00:03Z  2027-01-02T00:04Z           -  no data, disputed
+    2027-01-02T00:04Z  2027-01-02T00:05Z           -  no data, disputed
+    2027-01-02T00:05Z  2027-01-02T00:06Z           -  no data, outside history
+    """
+  expect run_on(sample, "report stats 2027-01-02T00:01Z 2027-01-02T00:06Z --by minute")
+    == printed(report_heading, rows, [missing_update("2027-01-02T00:04Z")])
 }
 
 test "with no last gap, a missing last update disputes just its own minute" with scenarios {
@@ -532,15 +557,28 @@ test "with no last gap, a missing last update disputes just its own minute" with
   var sample = Sample(1, 2, 1)
   sample.record_minute(at(2, 0, 0), 5)
   sample.set_last_update(at(2, 0, 4))
-  expect statuses_of(sample, "2027-01-02T00:03Z 2027-01-02T00:06Z --by minute")
-    == ["no data, too coarse", "no data, disputed", "no data, outside history"]
-  expect statuses_of(sample, "2027-01-02 2027-01-02T01:00Z")
-    == ["partial, 1 of 60 minutes, outside history, disputed"]
+  problems = [missing_update("2027-01-02T00:04Z")]
+  minutes = """
+    2027-01-02T00:03Z  2027-01-02T00:04Z           -  no data, too coarse
+    2027-01-02T00:04Z  2027-01-02T00:05Z           -  no data, disputed
+    2027-01-02T00:05Z  2027-01-02T00:06Z           -  no data, outside history
+    """
+  expect run_on(sample, "report stats 2027-01-02T00:03Z 2027-01-02T00:06Z --by minute")
+    == printed(report_heading, minutes, problems)
+  hour = """
+    2027-01-02T00:00Z  2027-01-02T01:00Z         >=5  partial, 1 of 60 minutes, outside history, disputed
+    """
+  expect run_on(sample, "report stats 2027-01-02 2027-01-02T01:00Z")
+    == printed(report_heading, hour, problems)
 
   // Now the timeline is empty.
   sample.set_last_update(at(9, 0, 4))
-  expect statuses_of(sample, "2027-01-09T00:03Z 2027-01-09T00:05Z --by minute")
-    == ["no data, outside history", "no data, outside history, disputed"]
+  rows = """
+    2027-01-09T00:03Z  2027-01-09T00:04Z           -  no data, outside history
+    2027-01-09T00:04Z  2027-01-09T00:05Z           -  no data, outside history, disputed
+    """
+  expect run_on(sample, "report stats 2027-01-09T00:03Z 2027-01-09T00:05Z --by minute")
+    == printed(report_heading, rows, [missing_update("2027-01-09T00:04Z")])
 }
 
 test "in CSV, a zero is a count, and a row with no counted minute has none" with scenarios {
@@ -597,16 +635,6 @@ fn with_minutes(minute_slots: u16, counts: [(Int, u32)]) -> Sample {
   sample
 }
 
-const peak_heading =
-  "FROM               UNTIL                REQUESTS        PEAK  AT                 STATUS"
-
-fn expect_peaks(sample: Sample, arguments: Str, rows: Str) {
-  with_file(sample, () => {
-    expect run_command("report stats {arguments} --peak")
-      == CommandResult { stdout: "{peak_heading}\n{rows}\n" }
-  })
-}
-
 test "a complete row's peak is bare, and the earliest minute wins a tie" with scenarios {
   (counts, columns) = each(
     ([u32(12), 40, 7], "        59          40  2027-01-02T00:01Z"),
@@ -614,12 +642,16 @@ test "a complete row's peak is bare, and the earliest minute wins a tie" with sc
   )
   sample = with_minutes(10, [(0, counts[0]), (1, counts[1]), (2, counts[2])])
   row = "2027-01-02T00:00Z  2027-01-02T00:03Z  {columns}  complete"
-  expect_peaks(sample, "2027-01-02 2027-01-02T00:03Z", row)
+  expect run_on(sample, "report stats 2027-01-02 2027-01-02T00:03Z --peak")
+    == printed(peak_heading, row)
 }
 
 test "a peak of ten digits fills its column" with scenarios {
   row = "2027-01-02T00:00Z  2027-01-02T00:02Z  1999967248  1999967232  2027-01-02T00:00Z  complete"
-  expect_peaks(with_minutes(10, [(0, 1_999_967_232), (1, 16)]), "2027-01-02 2027-01-02T00:02Z", row)
+  expect run_on(
+    with_minutes(10, [(0, 1_999_967_232), (1, 16)]),
+    "report stats 2027-01-02 2027-01-02T00:02Z --peak",
+  ) == printed(peak_heading, row)
 }
 
 test "a partial row's peak is a lower bound, from inside the row" with scenarios {
@@ -627,7 +659,8 @@ test "a partial row's peak is a lower bound, from inside the row" with scenarios
   row = """
     2027-01-02T00:01Z  2027-01-02T00:06Z        >=16         >=9  2027-01-02T00:01Z  partial, 3 of 5 minutes
     """
-  expect_peaks(sample, "2027-01-02T00:01Z 2027-01-02T00:06Z", row)
+  expect run_on(sample, "report stats 2027-01-02T00:01Z 2027-01-02T00:06Z --peak")
+    == printed(peak_heading, row)
 }
 
 test "a quiet minute has a peak of 0, and an outage has none" with scenarios {
@@ -640,7 +673,8 @@ test "a quiet minute has a peak of 0, and an outage has none" with scenarios {
     2027-01-02T00:05Z  2027-01-02T00:06Z           8           8  2027-01-02T00:05Z  complete
     """
   sample = with_minutes(10, [(0, 0), (1, 3), (2, 0), (5, 8)])
-  expect_peaks(sample, "2027-01-02 2027-01-02T00:06Z --by minute", rows)
+  expect run_on(sample, "report stats 2027-01-02 2027-01-02T00:06Z --by minute --peak")
+    == printed(peak_heading, rows)
 }
 
 // Its minute ring still has every minute.
@@ -656,7 +690,8 @@ test "each row has its own peak" with scenarios {
     2027-01-02T03:00Z  2027-01-02T04:00Z        >=23        >=14  2027-01-02T03:00Z  partial, 2 of 60 minutes, outside history
     2027-01-02T04:00Z  2027-01-02T05:00Z           -           -  -                  no data, outside history
     """
-  expect_peaks(scattered(), "2027-01-02 2027-01-02T05:00Z --by hour", rows)
+  expect run_on(scattered(), "report stats 2027-01-02 2027-01-02T05:00Z --by hour --peak")
+    == printed(peak_heading, rows)
 }
 
 test "a disputed row has a peak, and its problem is still reported" with scenarios {
@@ -696,7 +731,8 @@ test "an hour's lost minutes make the peak a lower bound, or leave none" with sc
     2027-01-02T01:00Z  2027-01-02T02:00Z        1023         >=7  2027-01-02T01:40Z  complete
     2027-01-02T02:00Z  2027-01-02T03:00Z         120           2  2027-01-02T02:00Z  complete
     """
-  expect_peaks(with_lost_spike(), "2027-01-02 2027-01-02T03:00Z --by hour", rows)
+  expect run_on(with_lost_spike(), "report stats 2027-01-02 2027-01-02T03:00Z --by hour --peak")
+    == printed(peak_heading, rows)
 }
 
 test "a day's lost minutes make the peak a lower bound, or leave none" with scenarios {
@@ -706,7 +742,8 @@ test "a day's lost minutes make the peak a lower bound, or leave none" with scen
     2027-01-02T00:00Z  2027-01-03T00:00Z        1440           -  -                  complete
     2027-01-03T00:00Z  2027-01-04T00:00Z        1440         >=1  2027-01-03T23:55Z  complete
     """
-  expect_peaks(sample, "2027-01-02 2027-01-04 --by day", rows)
+  expect run_on(sample, "report stats 2027-01-02 2027-01-04 --by day --peak")
+    == printed(peak_heading, rows)
 }
 
 test "in CSV, the peak's two fields come last" with scenarios {
@@ -783,7 +820,10 @@ test "a partial row that adds an hour has a lower bound in the table" with scena
     2027-01-02T00:00Z  2027-01-02T01:00Z       >=107         >=7  2027-01-02T00:06Z  partial, 4 of 60 minutes
     2027-01-02T01:00Z  2027-01-02T02:00Z        >=12         >=9  2027-01-02T01:01Z  partial, 2 of 60 minutes, outside history
     """
-  expect_peaks(with_lost_start(), "2027-01-02T00:00Z 2027-01-02T02:00Z --by hour", rows)
+  expect run_on(
+    with_lost_start(),
+    "report stats 2027-01-02T00:00Z 2027-01-02T02:00Z --by hour --peak",
+  ) == printed(peak_heading, rows)
 }
 
 // Only the day still counts the first two minutes.
@@ -806,10 +846,20 @@ test "a day's row is disputed if one of its hours disagrees" with scenarios {
   var sample = Sample(1440, 24, 365)
   sample.record(at(3, 0, 0), at(5, 22, 30), 5)
   sample.overwrite(:minute, at(4, 23, 10), 1, 1029)
-  expect statuses_of(sample, "2027-01-04 2027-01-05 --peak")
-    == ["    >=1029  2027-01-04T23:10Z  complete, disputed"]
-  expect statuses_of(sample, "2027-01-03 2027-01-05T22:30Z --by day")
-    == ["complete", "complete, disputed", "complete"]
+  problem =
+    "hour 2027-01-04T23:00Z counts 300 in 60 minutes, " + "but finer rings count 1324 in 60 minutes"
+  row = """
+    2027-01-04T00:00Z  2027-01-05T00:00Z        7200      >=1029  2027-01-04T23:10Z  complete, disputed
+    """
+  expect run_on(sample, "report stats 2027-01-04 2027-01-05 --peak")
+    == printed(peak_heading, row, [problem])
+  rows = """
+    2027-01-03T00:00Z  2027-01-04T00:00Z        7200  complete
+    2027-01-04T00:00Z  2027-01-05T00:00Z        7200  complete, disputed
+    2027-01-05T00:00Z  2027-01-05T22:30Z        6750  complete
+    """
+  expect run_on(sample, "report stats 2027-01-03 2027-01-05T22:30Z --by day")
+    == printed(report_heading, rows, [problem])
 }
 
 test "a wrong hour disputes a report's row, but not the timeline's day" with scenarios {
