@@ -1,26 +1,29 @@
 // These tests run the real main, and the real C reader, on a simulated machine.
 import codec
-import server/scenarios { CommandResult, run_command, start_command, write_file }
+import server/scenarios { CommandResult, run_command, start_command }
 import ./fixtures { History, Run, Sample, at }
 import ./legacy { Legacy }
 import ./model { Age, Fault, Faults, Kind, Model }
 
-fn with_file(sample: Sample, scene: fn()) {
-  scenarios.run(main, autostart: false, files: [("stats", sample.image)], scene)
-}
-
 // Runs a command on a machine whose file `stats` is the sample.
 fn run_on(sample: Sample, command: Str) -> CommandResult {
   var outcome = CommandResult {}
-  with_file(sample, () => { outcome = run_command(command) })
+  scenarios.run(main, autostart: false, files: [("stats", sample.image)], () => {
+    outcome = run_command(command)
+  })
+
   outcome
 }
 
 const timeline_heading = "FROM               UNTIL              RING      REQUESTS  STATUS"
+const ring_heading = "FROM                 REQUESTS  STATUS"
 const report_heading = "FROM               UNTIL                REQUESTS  STATUS"
 
 const peak_heading =
   "FROM               UNTIL                REQUESTS        PEAK  AT                 STATUS"
+
+const csv_heading = "from,until,requests,counted_minutes,minutes,status,marks"
+const csv_peak_heading = "from,until,requests,counted_minutes,minutes,status,marks,peak,peak_at"
 
 // The outcome of a command that prints these rows and reports these problems.
 fn printed(heading: Str, rows: Str, problems: [Text] = []) -> CommandResult {
@@ -54,8 +57,7 @@ fn eventful() -> Sample {
 }
 
 test "the timeline tells outages from quiet periods" with scenarios {
-  stdout = """
-    FROM               UNTIL              RING      REQUESTS  STATUS
+  rows = """
     2027-01-02T00:00Z  2027-01-03T00:00Z  day           2880  complete
     2027-01-03T00:00Z  2027-01-04T00:00Z  day         >=1440  partial, 720 of 1440 minutes
     2027-01-04T00:00Z  2027-01-05T00:00Z  -                -  no data
@@ -65,11 +67,8 @@ test "the timeline tells outages from quiet periods" with scenarios {
     2027-01-05T03:00Z  2027-01-05T03:01Z  minute           5  complete
     2027-01-05T03:01Z  2027-01-05T03:02Z  -                -  no data
     2027-01-05T03:02Z  2027-01-05T03:03Z  minute           0  complete
-
     """
-  with_file(eventful(), () => {
-    expect run_command("timeline stats") == CommandResult { stdout }
-  })
+  expect run_on(eventful(), "timeline stats") == printed(timeline_heading, rows)
 }
 
 // The other tests make their files with today's updater, which could change along with the reader.
@@ -84,18 +83,15 @@ test "a file that rstat wrote earlier is still read" with scenarios {
     "00e13a6b010000002800000000000000",  // Two days
     "80323c6b030000002500000000000000",
   ]
-  stdout = """
-    FROM               UNTIL              RING      REQUESTS  STATUS
+  rows = """
     2027-01-04T00:00Z  2027-01-05T00:00Z  day           >=40  partial, 1 of 1440 minutes
     2027-01-05T00:00Z  2027-01-05T01:00Z  hour          >=25  partial, 1 of 60 minutes
     2027-01-05T01:00Z  2027-01-05T01:01Z  minute          12  complete
     2027-01-05T01:01Z  2027-01-05T01:02Z  -                -  no data
     2027-01-05T01:02Z  2027-01-05T01:03Z  minute           0  complete
-
     """
-  with_file(Sample { image: codec.from_hex(hex.join("")) else panic("it's hex") }, () => {
-    expect run_command("timeline stats") == CommandResult { stdout }
-  })
+  sample = Sample { image: codec.from_hex(hex.join("")) else panic("it's hex") }
+  expect run_on(sample, "timeline stats") == printed(timeline_heading, rows)
 }
 
 test "a file with a longer jump than the updater now takes is still read" with scenarios {
@@ -115,44 +111,37 @@ test "an outage of one minute makes its hour and its day partial" with scenarios
   var sample = Sample(1, 2, 3)
   sample.record(at(3, 0, 0), at(4, 23, 59), 1)
   sample.record(at(5, 0, 1), at(5, 1, 1), 1)
-  stdout = """
-    FROM               UNTIL              RING      REQUESTS  STATUS
+  rows = """
     2027-01-03T00:00Z  2027-01-04T00:00Z  day           1440  complete
     2027-01-04T00:00Z  2027-01-05T00:00Z  day         >=1439  partial, 1439 of 1440 minutes
     2027-01-05T00:00Z  2027-01-05T01:00Z  hour          >=59  partial, 59 of 60 minutes
     2027-01-05T01:00Z  2027-01-05T01:01Z  minute           1  complete
-
     """
-  with_file(sample, () => {
-    expect run_command("timeline stats") == CommandResult { stdout }
-    expect run_command("ring stats day").stdout.lines()[2]
-      == "2027-01-04T00:00Z      >=1439  partial, 1439 of 1440 minutes"
-    expect run_command("ring stats hour").stdout.lines()[1]
-      == "2027-01-05T00:00Z        >=59  partial, 59 of 60 minutes"
-  })
+  expect run_on(sample, "timeline stats") == printed(timeline_heading, rows)
+  expect run_on(sample, "ring stats day").stdout.lines()[2]
+    == "2027-01-04T00:00Z      >=1439  partial, 1439 of 1440 minutes"
+  expect run_on(sample, "ring stats hour").stdout.lines()[1]
+    == "2027-01-05T00:00Z        >=59  partial, 59 of 60 minutes"
 }
 
 test "a disagreement is reported, and only its rows are disputed" with scenarios {
   var sample = eventful()
   sample.overwrite(:hour, at(5, 3, 0), 2, 6)
-  with_file(sample, () => {
-    outcome = run_command("timeline stats")
-    expect outcome.exit_code == 1
-    expect outcome.stderr
-      == "rollstat: hour 2027-01-05T03:00Z counts 6 in 2 minutes, but finer rings count 5 in 2 minutes\n"
-    expect outcome.stdout.lines().filter(line => line.contains("disputed")) == [
-      "2027-01-05T03:00Z  2027-01-05T03:01Z  minute           5  complete, disputed",
-      "2027-01-05T03:01Z  2027-01-05T03:02Z  -                -  no data, disputed",
-      "2027-01-05T03:02Z  2027-01-05T03:03Z  minute           0  complete, disputed",
-    ]
-  })
+  outcome = run_on(sample, "timeline stats")
+  expect outcome.exit_code == 1
+  expect outcome.stderr
+    == "rollstat: hour 2027-01-05T03:00Z counts 6 in 2 minutes, but finer rings count 5 in 2 minutes\n"
+  expect outcome.stdout.lines().filter(line => line.contains("disputed")) == [
+    "2027-01-05T03:00Z  2027-01-05T03:01Z  minute           5  complete, disputed",
+    "2027-01-05T03:01Z  2027-01-05T03:02Z  -                -  no data, disputed",
+    "2027-01-05T03:02Z  2027-01-05T03:03Z  minute           0  complete, disputed",
+  ]
 }
 
 test "every hour and minute of a day that disagrees is disputed" with scenarios {
   var sample = eventful()
   sample.overwrite(:day, at(5, 0, 0), 107, 306)
-  stdout = """
-    FROM               UNTIL              RING      REQUESTS  STATUS
+  rows = """
     2027-01-02T00:00Z  2027-01-03T00:00Z  day           2880  complete
     2027-01-03T00:00Z  2027-01-04T00:00Z  day         >=1440  partial, 720 of 1440 minutes
     2027-01-04T00:00Z  2027-01-05T00:00Z  -                -  no data
@@ -162,14 +151,11 @@ test "every hour and minute of a day that disagrees is disputed" with scenarios 
     2027-01-05T03:00Z  2027-01-05T03:01Z  minute           5  complete, disputed
     2027-01-05T03:01Z  2027-01-05T03:02Z  -                -  no data, disputed
     2027-01-05T03:02Z  2027-01-05T03:03Z  minute           0  complete, disputed
-
     """
-  stderr = "rollstat: day 2027-01-05T00:00Z counts 306 in 107 minutes, "
-    + "but finer rings count 305 in 107 minutes\n"
-  with_file(sample, () => {
-    expect run_command("timeline stats") == CommandResult { exit_code: 1, stdout, stderr }
-    expect run_command("check stats").stdout.contains("totals that disagree between rings: 1\n")
-  })
+  problem =
+    "day 2027-01-05T00:00Z counts 306 in 107 minutes, " + "but finer rings count 305 in 107 minutes"
+  expect run_on(sample, "timeline stats") == printed(timeline_heading, rows, [problem])
+  expect run_on(sample, "check stats").stdout.contains("totals that disagree between rings: 1\n")
 }
 
 test "every command reports a difference from the old reader, in any ring" with scenarios {
@@ -185,52 +171,40 @@ test "every command reports a difference from the old reader, in any ring" with 
   _ = answers[Int(wrong_ring)].pop()
   for rows in answers { Legacy.read_ring.answer_next(rows) }
 
-  with_file(sample, () => {
-    outcome = run_command(command)
-    expect outcome.exit_code == 1
-    expect outcome.stderr == "rollstat: {slot}, but the old reader has no such row\n"
-    expect outcome.stdout.ends_with("differ from the old reader: 1\n") == (command == "check stats")
-  })
+  outcome = run_on(sample, command)
+  expect outcome.exit_code == 1
+  expect outcome.stderr == "rollstat: {slot}, but the old reader has no such row\n"
+  expect outcome.stdout.ends_with("differ from the old reader: 1\n") == (command == "check stats")
 }
 
 test "nothing is printed if the old reader can't be asked" with scenarios {
   sample = eventful()
   Legacy.read_ring.answer_next(glue.LibraryError { message: "out of order" })
-  with_file(sample, () => {
-    expect run_command("timeline stats") == CommandResult {
-      exit_code: 2,
-      stderr: "rollstat: the old reader failed: \"out of order\"\n",
-    }
-  })
+  expect run_on(sample, "timeline stats")
+    == CommandResult { exit_code: 2, stderr: "rollstat: the old reader failed: \"out of order\"\n" }
 }
 
 test "ring prints a total that disagrees as it's stored, and reports it" with scenarios {
   var sample = eventful()
   sample.overwrite(:hour, at(5, 3, 0), 2, 6)
-  with_file(sample, () => {
-    outcome = run_command("ring stats hour")
-    expect outcome.stdout.ends_with("2027-01-05T03:00Z         >=6  partial, 2 of 60 minutes\n")
-    expect outcome.exit_code == 1 and outcome.stderr.lines().size == 1
-  })
+  outcome = run_on(sample, "ring stats hour")
+  expect outcome.stdout.ends_with("2027-01-05T03:00Z         >=6  partial, 2 of 60 minutes\n")
+  expect outcome.exit_code == 1 and outcome.stderr.lines().size == 1
 }
 
 test "a ring's stale slots are named, and their counts are withheld" with scenarios {
-  stdout = """
-    FROM                 REQUESTS  STATUS
+  rows = """
     2027-01-04T22:00Z           -  stale, left from 2027-01-03T10:00Z
     2027-01-04T23:00Z           -  stale, left from 2027-01-03T11:00Z
     2027-01-05T00:00Z         >=0  partial, 45 of 60 minutes
     2027-01-05T01:00Z           -  stale, left from 2027-01-03T07:00Z
     2027-01-05T02:00Z         300  complete
     2027-01-05T03:00Z         >=5  partial, 2 of 60 minutes
-
     """
-  with_file(eventful(), () => {
-    expect run_command("ring stats hour") == CommandResult { stdout }
-    expect run_command("ring stats day").stdout.lines()[1]
-      == "2027-01-01T00:00Z           -  unused"
-    expect run_command("ring stats week").exit_code == 2
-  })
+  expect run_on(eventful(), "ring stats hour") == printed(ring_heading, rows)
+  expect run_on(eventful(), "ring stats day").stdout.lines()[1]
+    == "2027-01-01T00:00Z           -  unused"
+  expect run_on(eventful(), "ring stats week").exit_code == 2
 }
 
 test "check counts each ring's slots, and outages don't fail it" with scenarios {
@@ -243,15 +217,11 @@ test "check counts each ring's slots, and outages don't fail it" with scenarios 
     live slots that differ from the old reader: 0
 
     """
-  with_file(eventful(), () => {
-    expect run_command("check stats") == CommandResult { stdout }
-  })
+  expect run_on(eventful(), "check stats") == CommandResult { stdout }
 }
 
 test "a new file has no last update" with scenarios {
-  with_file(Sample(1, 1, 1), () => {
-    expect run_command("check stats").stdout.starts_with("last update: never\n")
-  })
+  expect run_on(Sample(1, 1, 1), "check stats").stdout.starts_with("last update: never\n")
 }
 
 test "every command reports damage, and still prints what it can" with scenarios {
@@ -265,11 +235,9 @@ test "every command reports damage, and still prints what it can" with scenarios
     ("ring stats day", "2027-01-03T00:00Z           -  damaged"),
     ("check stats", "day slots: 2 live, 0 stale, 2 unused, 1 damaged"),
   )
-  with_file(sample, () => {
-    outcome = run_command(command)
-    expect outcome.exit_code == 1 and outcome.stdout.lines().has(line)
-    expect outcome.stderr == "rollstat: day 2027-01-03T00:00Z is damaged\n"
-  })
+  outcome = run_on(sample, command)
+  expect outcome.exit_code == 1 and outcome.stdout.lines().has(line)
+  expect outcome.stderr == "rollstat: day 2027-01-03T00:00Z is damaged\n"
 }
 
 test "every command reports a last update that only the header has" with scenarios {
@@ -278,12 +246,10 @@ test "every command reports a last update that only the header has" with scenari
   var sample = eventful()
   sample.set_last_update(time)
   command = each(every_command)
-  with_file(sample, () => {
-    outcome = run_command(command)
-    expect outcome.exit_code == 1
-    expect outcome.stderr
-      == "rollstat: the header's last update, {shown}, is missing from the minute ring\n"
-  })
+  outcome = run_on(sample, command)
+  expect outcome.exit_code == 1
+  expect outcome.stderr
+    == "rollstat: the header's last update, {shown}, is missing from the minute ring\n"
 }
 
 test "a header with any other time than the last update's is a problem" (
@@ -296,9 +262,7 @@ test "a header with any other time than the last update's is a problem" (
   time = if nearby is some(offset) { last + offset } else { Int(seconds) / 60 }
   var changed = sample
   changed.set_last_update(time)
-  with_file(changed, () => {
-    expect run_command("check stats").exit_code == if time == last { 0 } else { 1 }
-  })
+  expect run_on(changed, "check stats").exit_code == if time == last { 0 } else { 1 }
 }
 
 test "a file whose rings were wiped doesn't pass the check" with scenarios {
@@ -315,21 +279,17 @@ test "a file whose rings were wiped doesn't pass the check" with scenarios {
     """
   stderr =
     "rollstat: the header's last update, 2027-01-05T03:02Z, is missing from the minute ring\n"
-  with_file(sample, () => {
-    expect run_command("check stats") == CommandResult { exit_code: 1, stdout, stderr }
-  })
+  expect run_on(sample, "check stats") == CommandResult { exit_code: 1, stdout, stderr }
 }
 
 test "a day that's lost to one wiped hour doesn't read as an outage" with scenarios {
   var sample = Sample(60, 24, 365)
   sample.record(at(3, 0, 0), at(5, 23, 0), 5)
   sample.erase(:hour, at(4, 23, 0))
-  with_file(sample, () => {
-    outcome = run_command("timeline stats")
-    expect outcome.exit_code == 1
-    expect outcome.stdout.lines().filter(line => line.contains("no data"))
-      == ["2027-01-04T00:00Z  2027-01-05T00:00Z  -                -  no data, disputed"]
-  })
+  outcome = run_on(sample, "timeline stats")
+  expect outcome.exit_code == 1
+  expect outcome.stdout.lines().filter(line => line.contains("no data"))
+    == ["2027-01-04T00:00Z  2027-01-05T00:00Z  -                -  no data, disputed"]
 }
 
 test "a gap in a healthy file has no mark" with scenarios {
@@ -586,19 +546,15 @@ test "in CSV, a zero is a count, and a row with no counted minute has none" with
   sample.record(at(-36, 0, 0), at(-36, 0, 2), 20)
   sample.record_minute(at(-32, 0, 0), 25)
   sample.record_minute(at(-30, 0, 0), 0)
-  stdout = """
-    from,until,requests,counted_minutes,minutes,status,marks
+  rows = """
     2026-11-25T00:00Z,2026-12-01T00:00Z,65,3,8640,partial,
     2026-12-01T00:00Z,2027-01-01T00:00Z,0,1,44640,partial,outside history
     2027-01-01T00:00Z,2027-01-08T00:00Z,,0,10080,no data,outside history
-
     """
-  with_file(sample, () => {
-    expect run_command("report stats 2026-11-25 2027-01-08 --by month --csv")
-      == CommandResult { stdout }
-    expect run_command("report stats 2026-12-01 2026-12-01T00:01Z --csv").stdout.lines()[1]
-      == "2026-12-01T00:00Z,2026-12-01T00:01Z,0,1,1,complete,"
-  })
+  expect run_on(sample, "report stats 2026-11-25 2027-01-08 --by month --csv")
+    == printed(csv_heading, rows)
+  expect run_on(sample, "report stats 2026-12-01 2026-12-01T00:01Z --csv").stdout.lines()[1]
+    == "2026-12-01T00:00Z,2026-12-01T00:01Z,0,1,1,complete,"
 }
 
 test "in CSV, marks are joined by semicolons, and problems are still reported" with scenarios {
@@ -609,23 +565,21 @@ test "in CSV, marks are joined by semicolons, and problems are still reported" w
 
   sample.damage(:hour, at(-8, 2, 0))
   sample.overwrite(:day, at(-8, 0, 0), 2, 18)
-  stdout = """
-    from,until,requests,counted_minutes,minutes,status,marks
+  rows = """
     2026-12-23T00:00Z,2026-12-23T01:00Z,5,1,60,partial,disputed
     2026-12-23T01:00Z,2026-12-23T02:00Z,4,1,60,partial,disputed
     2026-12-23T02:00Z,2026-12-23T03:00Z,,0,60,no data,damaged;disputed
     2026-12-23T03:00Z,2026-12-23T04:00Z,,0,60,no data,disputed
     2026-12-23T04:00Z,2026-12-23T05:00Z,,0,60,no data,disputed
     2026-12-23T05:00Z,2026-12-23T06:00Z,9,1,60,partial,outside history;disputed
-
     """
-  stderr = "rollstat: hour 2026-12-23T02:00Z is damaged\n"
-    + "rollstat: day 2026-12-23T00:00Z counts 18 in 2 minutes, "
-    + "but finer rings count 18 in 3 minutes, with 60 more unknown\n"
-  with_file(sample, () => {
-    expect run_command("report stats 2026-12-23T00:00Z 2026-12-23T06:00Z --by hour --csv")
-      == CommandResult { exit_code: 1, stdout, stderr }
-  })
+  problems: List<Text> = [
+    "hour 2026-12-23T02:00Z is damaged",
+    "day 2026-12-23T00:00Z counts 18 in 2 minutes, "
+      + "but finer rings count 18 in 3 minutes, with 60 more unknown",
+  ]
+  expect run_on(sample, "report stats 2026-12-23T00:00Z 2026-12-23T06:00Z --by hour --csv")
+    == printed(csv_heading, rows, problems)
 }
 
 // Records each count in its minute, counted from the start of the 2nd.
@@ -697,18 +651,13 @@ test "each row has its own peak" with scenarios {
 test "a disputed row has a peak, and its problem is still reported" with scenarios {
   var sample = with_minutes(70, [(0, 6), (1, 11), (60, 4)])
   sample.overwrite(:hour, at(2, 0, 0), 2, 99)
-  stdout = """
-    {peak_heading}
+  rows = """
     2027-01-02T00:00Z  2027-01-02T01:00Z        >=17        >=11  2027-01-02T00:01Z  partial, 2 of 60 minutes, disputed
     2027-01-02T01:00Z  2027-01-02T01:01Z           4           4  2027-01-02T01:00Z  complete
-
     """
-  stderr = "rollstat: hour 2027-01-02T00:00Z counts 99 in 2 minutes, "
-    + "but finer rings count 17 in 2 minutes\n"
-  with_file(sample, () => {
-    expect run_command("report stats 2027-01-02 2027-01-02T01:01Z --by hour --peak")
-      == CommandResult { exit_code: 1, stdout, stderr }
-  })
+  problem = "hour 2027-01-02T00:00Z counts 99 in 2 minutes, but finer rings count 17 in 2 minutes"
+  expect run_on(sample, "report stats 2027-01-02 2027-01-02T01:01Z --by hour --peak")
+    == printed(peak_heading, rows, [problem])
 }
 
 // The minute ring starts at 01:30, so it has lost the spike at 01:10.
@@ -747,19 +696,15 @@ test "a day's lost minutes make the peak a lower bound, or leave none" with scen
 }
 
 test "in CSV, the peak's two fields come last" with scenarios {
-  stdout = """
-    from,until,requests,counted_minutes,minutes,status,marks,peak,peak_at
+  rows = """
     2027-01-02T00:00Z,2027-01-02T01:00Z,31,3,60,partial,,20,2027-01-02T00:01Z
     2027-01-02T01:00Z,2027-01-02T02:00Z,,0,60,no data,,,
     2027-01-02T02:00Z,2027-01-02T03:00Z,0,2,60,partial,,0,2027-01-02T02:00Z
     2027-01-02T03:00Z,2027-01-02T04:00Z,23,2,60,partial,outside history,14,2027-01-02T03:00Z
     2027-01-02T04:00Z,2027-01-02T05:00Z,,0,60,no data,outside history,,
-
     """
-  with_file(scattered(), () => {
-    expect run_command("report stats 2027-01-02 2027-01-02T05:00Z --by hour --peak --csv")
-      == CommandResult { stdout }
-  })
+  expect run_on(scattered(), "report stats 2027-01-02 2027-01-02T05:00Z --by hour --peak --csv")
+    == printed(csv_peak_heading, rows)
 }
 
 test "in CSV, a peak is only given in a row that adds minutes alone" with scenarios {
@@ -771,10 +716,8 @@ test "in CSV, a peak is only given in a row that adds minutes alone" with scenar
     ("2027-01-02T00:59Z 2027-01-02T02:00Z", "1023,60,61,partial,too coarse,,"),
     ("2027-01-02T01:29Z 2027-01-02T02:00Z", "65,30,31,partial,too coarse,7,2027-01-02T01:40Z"),
   )
-  with_file(with_lost_spike(), () => {
-    expect run_command("report stats {span} --csv --peak").stdout.lines()[1]
-      == "{span.replace(" ", ",")},{fields}"
-  })
+  expect run_on(with_lost_spike(), "report stats {span} --csv --peak").stdout.lines()[1]
+    == "{span.replace(" ", ",")},{fields}"
 }
 
 test "CSV gives no peak for a day whose spike the minute ring has lost" with scenarios {
@@ -782,10 +725,8 @@ test "CSV gives no peak for a day whose spike the minute ring has lost" with sce
   sample.record(at(3, 0, 0), at(5, 10, 0), 5)
   sample.record_minute(at(5, 10, 0), 9000)
   sample.record(at(5, 10, 1), at(5, 22, 30), 5)
-  with_file(sample, () => {
-    expect run_command("report stats 2027-01-05 2027-01-06 --peak --csv").stdout.lines()[1]
-      == "2027-01-05T00:00Z,2027-01-06T00:00Z,15745,1350,1440,partial,outside history,,"
-  })
+  expect run_on(sample, "report stats 2027-01-05 2027-01-06 --peak --csv").stdout.lines()[1]
+    == "2027-01-05T00:00Z,2027-01-06T00:00Z,15745,1350,1440,partial,outside history,,"
 }
 
 // The minute ring has lost the first two minutes, so only their hour counts them.
@@ -809,10 +750,8 @@ test "a partial row that adds an hour has no peak in CSV" with scenarios {
       "2027-01-02T00:01Z,2027-01-02T01:02Z,25,4,61,partial,too coarse,9,2027-01-02T01:01Z",
     ),
   )
-  stdout = "from,until,requests,counted_minutes,minutes,status,marks,peak,peak_at\n{rows}\n"
-  with_file(with_lost_start(), () => {
-    expect run_command("report stats {arguments} --peak --csv") == CommandResult { stdout }
-  })
+  expect run_on(with_lost_start(), "report stats {arguments} --peak --csv")
+    == printed(csv_peak_heading, rows)
 }
 
 test "a partial row that adds an hour has a lower bound in the table" with scenarios {
@@ -836,10 +775,9 @@ fn with_lost_hour() -> Sample {
 }
 
 test "a partial row that adds a day has no peak in CSV" with scenarios {
-  with_file(with_lost_hour(), () => {
-    expect run_command("report stats 2027-01-02 2027-01-03 --peak --csv").stdout.lines()[1]
-      == "2027-01-02T00:00Z,2027-01-03T00:00Z,111,4,1440,partial,outside history,,"
-  })
+  expect run_on(with_lost_hour(), "report stats 2027-01-02 2027-01-03 --peak --csv").stdout
+      .lines()[1]
+    == "2027-01-02T00:00Z,2027-01-03T00:00Z,111,4,1440,partial,outside history,,"
 }
 
 test "a day's row is disputed if one of its hours disagrees" with scenarios {
@@ -865,45 +803,29 @@ test "a day's row is disputed if one of its hours disagrees" with scenarios {
 test "a wrong hour disputes a report's row, but not the timeline's day" with scenarios {
   var sample = with_lost_hour()
   sample.overwrite(:minute, at(2, 3, 1), 1, 70)
-  (command, stdout) = each(
-    (
-      "report stats 2027-01-02 2027-01-03 --peak",
-      """
-        {peak_heading}
-        2027-01-02T00:00Z  2027-01-03T00:00Z       >=111        >=70  2027-01-02T03:01Z  partial, 4 of 1440 minutes, outside history, disputed
+  problem = "hour 2027-01-02T03:00Z counts 11 in 2 minutes, but finer rings count 75 in 2 minutes"
 
-        """,
-    ),
-    (
-      "report stats 2027-01-01 2027-01-04 --by day --csv",
-      """
-        from,until,requests,counted_minutes,minutes,status,marks
-        2027-01-01T00:00Z,2027-01-02T00:00Z,,0,1440,no data,outside history
-        2027-01-02T00:00Z,2027-01-03T00:00Z,111,4,1440,partial,outside history;disputed
-        2027-01-03T00:00Z,2027-01-04T00:00Z,,0,1440,no data,outside history
+  report_row = """
+    2027-01-02T00:00Z  2027-01-03T00:00Z       >=111        >=70  2027-01-02T03:01Z  partial, 4 of 1440 minutes, outside history, disputed
+    """
+  expect run_on(sample, "report stats 2027-01-02 2027-01-03 --peak")
+    == printed(peak_heading, report_row, [problem])
 
-        """,
-    ),
-    (
-      "timeline stats",
-      """
-        FROM               UNTIL              RING      REQUESTS  STATUS
-        2027-01-02T00:00Z  2027-01-03T00:00Z  day          >=111  partial, 4 of 1440 minutes
+  csv_rows = """
+    2027-01-01T00:00Z,2027-01-02T00:00Z,,0,1440,no data,outside history
+    2027-01-02T00:00Z,2027-01-03T00:00Z,111,4,1440,partial,outside history;disputed
+    2027-01-03T00:00Z,2027-01-04T00:00Z,,0,1440,no data,outside history
+    """
+  expect run_on(sample, "report stats 2027-01-01 2027-01-04 --by day --csv")
+    == printed(csv_heading, csv_rows, [problem])
 
-        """,
-    ),
-  )
-  stderr = "rollstat: hour 2027-01-02T03:00Z counts 11 in 2 minutes, "
-    + "but finer rings count 75 in 2 minutes\n"
-  with_file(sample, () => {
-    expect run_command(command) == CommandResult { exit_code: 1, stdout, stderr }
-  })
+  day = "2027-01-02T00:00Z  2027-01-03T00:00Z  day          >=111  partial, 4 of 1440 minutes"
+  expect run_on(sample, "timeline stats") == printed(timeline_heading, day, [problem])
 }
 
 test "the report's help names --peak" with scenarios {
-  with_file(eventful(), () => {
-    expect run_command("report --help").stdout.contains("--peak     add each row's busiest minute")
-  })
+  expect run_on(eventful(), "report --help").stdout
+    .contains("--peak     add each row's busiest minute")
 }
 
 test "a wrong span is refused, whatever the file" with scenarios {
@@ -918,37 +840,32 @@ test "a wrong span is refused, whatever the file" with scenarios {
       "too many rows: a report can have at most 100,000",
     ),
   )
-  with_file(eventful(), () => {
-    expect run_command("report {each("stats", "missing")} {arguments}{each("", " --peak")}")
-      == CommandResult { exit_code: 2, stderr: "rollstat: {reason}\n" }
-  })
+  expect run_on(eventful(), "report {each("stats", "missing")} {arguments}{each("", " --peak")}")
+    == CommandResult { exit_code: 2, stderr: "rollstat: {reason}\n" }
 }
 
 test "an unknown step is refused" with scenarios {
-  with_file(eventful(), () => {
-    outcome = run_command("report stats 2027-01-01 2027-02-01 --by week")
-    expect outcome.exit_code == 2 and outcome.stdout == ""
-    expect outcome.stderr.contains("--by has to be one of minute")
-  })
+  outcome = run_on(eventful(), "report stats 2027-01-01 2027-02-01 --by week")
+  expect outcome.exit_code == 2 and outcome.stdout == ""
+  expect outcome.stderr.contains("--by has to be one of minute")
 }
 
 test "a file that can't be read gives no output" with scenarios {
-  sample = eventful()
-  with_file(sample, () => {
-    write_file("text", "hello")
-    write_file("short", sample.image[..100])
-    (name, message) = each(
-      ("missing", "\"missing\": no such file or folder"),
-      ("text", "not a statistics file"),
-      ("short", "the file's size doesn't match its header"),
-    )
-    expect run_command("timeline {name}")
-      == CommandResult { exit_code: 2, stderr: "rollstat: {message}\n" }
-  })
+  (sample, name, message) = each(
+    (eventful(), "missing", "\"missing\": no such file or folder"),
+    (Sample { image: copy "hello".bytes }, "stats", "not a statistics file"),
+    (
+      Sample { image: copy eventful().image[..100] },
+      "stats",
+      "the file's size doesn't match its header",
+    ),
+  )
+  expect run_on(sample, "timeline {name}")
+    == CommandResult { exit_code: 2, stderr: "rollstat: {message}\n" }
 }
 
 test "a reader that goes away ends the tool with 141" with scenarios {
-  with_file(eventful(), () => {
+  scenarios.run(main, autostart: false, files: [("stats", eventful().image)], () => {
     process = start_command("timeline stats")
     process.close_output()
     expect process.wait_for_exit(1m) == 141
@@ -957,12 +874,10 @@ test "a reader that goes away ends the tool with 141" with scenarios {
 
 fn expect_output_of(expected: Model) {
   (rows, problems) = expected.output()
-  with_file(expected.sample, () => {
-    outcome = run_command("timeline stats")
-    expect outcome.stdout.lines()[1..].map(line => line.words().list().join(" ")) == rows
-    expect outcome.stderr == problems.map(line => "{line}\n").join("")
-    expect outcome.exit_code == if problems.is_empty() { 0 } else { 1 }
-  })
+  outcome = run_on(expected.sample, "timeline stats")
+  expect outcome.stdout.lines()[1..].map(line => line.words().list().join(" ")) == rows
+  expect outcome.stderr == problems.map(line => "{line}\n").join("")
+  expect outcome.exit_code == if problems.is_empty() { 0 } else { 1 }
 }
 
 test "whatever the faults, the timeline and the problems match the model" (
@@ -1033,24 +948,28 @@ fn Edge.time(self, last: Int) -> Int {
 }
 
 // Returns the lines after the heading, and the rest of the outcome.
-fn run_report(start: Int, end: Int, step: Step?, flags: Str) -> (List<Text>, CommandResult) {
+fn run_report(
+  sample: Sample,
+  start: Int,
+  end: Int,
+  step: Step?,
+  flags: Str,
+) -> (List<Text>, CommandResult) {
   option = if step is some(unit) { " --by {unit.name}" } else { "" }
-  outcome = run_command("report stats {model.date(start)} {model.date(end)}{flags}{option}")
+  outcome = run_on(sample, "report stats {model.date(start)} {model.date(end)}{flags}{option}")
   (outcome.stdout.lines()[1..].map(line => copy line), outcome)
 }
 
 fn expect_report_of(expected: Model, start: Int, end: Int, step: Step?) {
   (rows, problems) = expected.report(start, end, step)
-  with_file(expected.sample, () => {
-    (lines, outcome) = run_report(start, end, step, " --csv")
-    expect lines == rows.map(row => row.fields)
-    expect outcome.stderr == problems.map(line => "{line}\n").join("")
-    expect outcome.exit_code == if problems.is_empty() { 0 } else { 1 }
+  (lines, outcome) = run_report(expected.sample, start, end, step, " --csv")
+  expect lines == rows.map(row => row.fields)
+  expect outcome.stderr == problems.map(line => "{line}\n").join("")
+  expect outcome.exit_code == if problems.is_empty() { 0 } else { 1 }
 
-    (longer_lines, with_peak) = run_report(start, end, step, " --csv --peak")
-    expect longer_lines == rows.map(row => row.fields + row.peak_fields)
-    expect with_peak.stderr == outcome.stderr and with_peak.exit_code == outcome.exit_code
-  })
+  (longer_lines, with_peak) = run_report(expected.sample, start, end, step, " --csv --peak")
+  expect longer_lines == rows.map(row => row.fields + row.peak_fields)
+  expect with_peak.stderr == outcome.stderr and with_peak.exit_code == outcome.exit_code
 }
 
 test "whatever the faults, a report matches the model" (
@@ -1081,25 +1000,22 @@ test "on a healthy file, no row has too many requests, and an unmarked row is ex
   times = edges.map(edge => edge.time(last)).sorted()
   if times[0] == times[1] { return }
 
-  with_file(sample, () => {
-    var start = times[0]
-    for line in run_report(times[0], times[1], step, " --csv").0 {
-      [_, _, requests, counted, minutes, _, marks] = line.split(',').list() else panic("7 columns")
-      length = minutes.to_int() else panic("every row has a length")
-      recorded =
-        List.filled_by(length, offset => start + offset).filter_map(time => counts.get(time))
-      expect requests.is_empty() == (counted == "0")
-      if requests.to_int() is some(sum) { expect sum <= recorded.sum() }
-      if marks.is_empty() {
-        expect counted == "{recorded.size}"
-        expect recorded.is_empty() or requests == "{recorded.sum()}"
-      }
-
-      start += length
+  var start = times[0]
+  for line in run_report(sample, times[0], times[1], step, " --csv").0 {
+    [_, _, requests, counted, minutes, _, marks] = line.split(',').list() else panic("7 columns")
+    length = minutes.to_int() else panic("every row has a length")
+    recorded = List.filled_by(length, offset => start + offset).filter_map(time => counts.get(time))
+    expect requests.is_empty() == (counted == "0")
+    if requests.to_int() is some(sum) { expect sum <= recorded.sum() }
+    if marks.is_empty() {
+      expect counted == "{recorded.size}"
+      expect recorded.is_empty() or requests == "{recorded.sum()}"
     }
 
-    expect start == times[1]
-  })
+    start += length
+  }
+
+  expect start == times[1]
 }
 
 test "on a healthy file, a peak was really recorded, and a bare one is the row's worst minute" (
@@ -1112,29 +1028,27 @@ test "on a healthy file, a peak was really recorded, and a bare one is the row's
   times = edges.map(edge => edge.time(last)).sorted()
   if times[0] == times[1] { return }
 
-  with_file(sample, () => {
-    plain = run_report(times[0], times[1], step, "").0
-    lines = run_report(times[0], times[1], step, " --peak").0
-    expect lines.size == plain.size
+  plain = run_report(sample, times[0], times[1], step, "").0
+  lines = run_report(sample, times[0], times[1], step, " --peak").0
+  expect lines.size == plain.size
 
-    for index, line in lines {
-      [from, until, requests, peak, peak_at, ..] = line.words().list() else panic("6 columns")
-      expect line.replace("  {peak.pad_start(10)}  {peak_at.pad_end(17)}  ", "  ") == plain[index]
-      if peak == "-" { continue }
+  for index, line in lines {
+    [from, until, requests, peak, peak_at, ..] = line.words().list() else panic("6 columns")
+    expect line.replace("  {peak.pad_start(10)}  {peak_at.pad_end(17)}  ", "  ") == plain[index]
+    if peak == "-" { continue }
 
-      row = Span.parse(from, until)
-      busiest = Span.parse(peak_at, until).start
-      count = counts.get(busiest) else panic("the busiest minute wasn't recorded")
-      expect row.start <= busiest and peak.trim_prefix(">=") == "{count}"
-      expect requests.trim_prefix(">=").to_int() is some(sum) and count <= sum
-      if peak.starts_with(">=") { continue }
+    row = Span.parse(from, until)
+    busiest = Span.parse(peak_at, until).start
+    count = counts.get(busiest) else panic("the busiest minute wasn't recorded")
+    expect row.start <= busiest and peak.trim_prefix(">=") == "{count}"
+    expect requests.trim_prefix(">=").to_int() is some(sum) and count <= sum
+    if peak.starts_with(">=") { continue }
 
-      for minute in row.start..row.end {
-        expect counts.get(minute) is some(other)
-          and (other < count or (other == count and minute >= busiest))
-      }
+    for minute in row.start..row.end {
+      expect counts.get(minute) is some(other)
+        and (other < count or (other == count and minute >= busiest))
     }
-  })
+  }
 }
 
 // The first 12 bytes say what kind and size of file it is, and stats_file.tests covers those.
