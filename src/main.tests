@@ -34,6 +34,11 @@ fn printed(heading: Str, rows: Str, problems: [Text] = []) -> CommandResult {
   }
 }
 
+// The lines that follow the heading.
+fn rows_of(outcome: CommandResult) -> List<Text> {
+  outcome.stdout.lines()[1..].map(line => copy line)
+}
+
 fn missing_update(time: Str) -> Text {
   "the header's last update, {time}, is missing from the minute ring"
 }
@@ -118,9 +123,9 @@ test "an outage of one minute makes its hour and its day partial" with scenarios
     2027-01-05T01:00Z  2027-01-05T01:01Z  minute           1  complete
     """
   expect run_on(sample, "timeline stats") == printed(timeline_heading, rows)
-  expect run_on(sample, "ring stats day").stdout.lines()[2]
+  expect rows_of(run_on(sample, "ring stats day"))[1]
     == "2027-01-04T00:00Z      >=1439  partial, 1439 of 1440 minutes"
-  expect run_on(sample, "ring stats hour").stdout.lines()[1]
+  expect rows_of(run_on(sample, "ring stats hour"))[0]
     == "2027-01-05T00:00Z        >=59  partial, 59 of 60 minutes"
 }
 
@@ -202,8 +207,7 @@ test "a ring's stale slots are named, and their counts are withheld" with scenar
     2027-01-05T03:00Z         >=5  partial, 2 of 60 minutes
     """
   expect run_on(eventful(), "ring stats hour") == printed(ring_heading, rows)
-  expect run_on(eventful(), "ring stats day").stdout.lines()[1]
-    == "2027-01-01T00:00Z           -  unused"
+  expect rows_of(run_on(eventful(), "ring stats day"))[0] == "2027-01-01T00:00Z           -  unused"
   expect run_on(eventful(), "ring stats week").exit_code == 2
 }
 
@@ -553,7 +557,7 @@ test "in CSV, a zero is a count, and a row with no counted minute has none" with
     """
   expect run_on(sample, "report stats 2026-11-25 2027-01-08 --by month --csv")
     == printed(csv_heading, rows)
-  expect run_on(sample, "report stats 2026-12-01 2026-12-01T00:01Z --csv").stdout.lines()[1]
+  expect rows_of(run_on(sample, "report stats 2026-12-01 2026-12-01T00:01Z --csv"))[0]
     == "2026-12-01T00:00Z,2026-12-01T00:01Z,0,1,1,complete,"
 }
 
@@ -583,7 +587,7 @@ test "in CSV, marks are joined by semicolons, and problems are still reported" w
 }
 
 // Records each count in its minute, counted from the start of the 2nd.
-fn with_minutes(minute_slots: u16, counts: [(Int, u32)]) -> Sample {
+fn sample_of_minutes(minute_slots: u16, counts: [(Int, u32)]) -> Sample {
   var sample = Sample(minute_slots, 6, 2)
   for (minute, requests) in counts { sample.record_minute(at(2, 0, minute), requests) }
   sample
@@ -594,7 +598,7 @@ test "a complete row's peak is bare, and the earliest minute wins a tie" with sc
     ([u32(12), 40, 7], "        59          40  2027-01-02T00:01Z"),
     ([u32(30), 8, 30], "        68          30  2027-01-02T00:00Z"),
   )
-  sample = with_minutes(10, [(0, counts[0]), (1, counts[1]), (2, counts[2])])
+  sample = sample_of_minutes(10, [(0, counts[0]), (1, counts[1]), (2, counts[2])])
   row = "2027-01-02T00:00Z  2027-01-02T00:03Z  {columns}  complete"
   expect run_on(sample, "report stats 2027-01-02 2027-01-02T00:03Z --peak")
     == printed(peak_heading, row)
@@ -603,13 +607,13 @@ test "a complete row's peak is bare, and the earliest minute wins a tie" with sc
 test "a peak of ten digits fills its column" with scenarios {
   row = "2027-01-02T00:00Z  2027-01-02T00:02Z  1999967248  1999967232  2027-01-02T00:00Z  complete"
   expect run_on(
-    with_minutes(10, [(0, 1_999_967_232), (1, 16)]),
+    sample_of_minutes(10, [(0, 1_999_967_232), (1, 16)]),
     "report stats 2027-01-02 2027-01-02T00:02Z --peak",
   ) == printed(peak_heading, row)
 }
 
 test "a partial row's peak is a lower bound, from inside the row" with scenarios {
-  sample = with_minutes(10, [(0, 50), (1, 9), (2, 4), (5, 3), (6, 45)])
+  sample = sample_of_minutes(10, [(0, 50), (1, 9), (2, 4), (5, 3), (6, 45)])
   row = """
     2027-01-02T00:01Z  2027-01-02T00:06Z        >=16         >=9  2027-01-02T00:01Z  partial, 3 of 5 minutes
     """
@@ -626,14 +630,14 @@ test "a quiet minute has a peak of 0, and an outage has none" with scenarios {
     2027-01-02T00:04Z  2027-01-02T00:05Z           -           -  -                  no data
     2027-01-02T00:05Z  2027-01-02T00:06Z           8           8  2027-01-02T00:05Z  complete
     """
-  sample = with_minutes(10, [(0, 0), (1, 3), (2, 0), (5, 8)])
+  sample = sample_of_minutes(10, [(0, 0), (1, 3), (2, 0), (5, 8)])
   expect run_on(sample, "report stats 2027-01-02 2027-01-02T00:06Z --by minute --peak")
     == printed(peak_heading, rows)
 }
 
 // Its minute ring still has every minute.
-fn scattered() -> Sample {
-  with_minutes(260, [(0, 5), (1, 20), (5, 6), (120, 0), (121, 0), (180, 14), (181, 9)])
+fn scattered_sample() -> Sample {
+  sample_of_minutes(260, [(0, 5), (1, 20), (5, 6), (120, 0), (121, 0), (180, 14), (181, 9)])
 }
 
 test "each row has its own peak" with scenarios {
@@ -644,12 +648,12 @@ test "each row has its own peak" with scenarios {
     2027-01-02T03:00Z  2027-01-02T04:00Z        >=23        >=14  2027-01-02T03:00Z  partial, 2 of 60 minutes, outside history
     2027-01-02T04:00Z  2027-01-02T05:00Z           -           -  -                  no data, outside history
     """
-  expect run_on(scattered(), "report stats 2027-01-02 2027-01-02T05:00Z --by hour --peak")
+  expect run_on(scattered_sample(), "report stats 2027-01-02 2027-01-02T05:00Z --by hour --peak")
     == printed(peak_heading, rows)
 }
 
 test "a disputed row has a peak, and its problem is still reported" with scenarios {
-  var sample = with_minutes(70, [(0, 6), (1, 11), (60, 4)])
+  var sample = sample_of_minutes(70, [(0, 6), (1, 11), (60, 4)])
   sample.overwrite(:hour, at(2, 0, 0), 2, 99)
   rows = """
     2027-01-02T00:00Z  2027-01-02T01:00Z        >=17        >=11  2027-01-02T00:01Z  partial, 2 of 60 minutes, disputed
@@ -661,7 +665,7 @@ test "a disputed row has a peak, and its problem is still reported" with scenari
 }
 
 // The minute ring starts at 01:30, so it has lost the spike at 01:10.
-fn with_lost_spike() -> Sample {
+fn lost_spike_sample() -> Sample {
   var sample = Sample(90, 6, 2)
   for minute in 0..180 {
     sample.record_minute(at(2, 0, minute), match minute {
@@ -680,7 +684,7 @@ test "an hour's lost minutes make the peak a lower bound, or leave none" with sc
     2027-01-02T01:00Z  2027-01-02T02:00Z        1023         >=7  2027-01-02T01:40Z  complete
     2027-01-02T02:00Z  2027-01-02T03:00Z         120           2  2027-01-02T02:00Z  complete
     """
-  expect run_on(with_lost_spike(), "report stats 2027-01-02 2027-01-02T03:00Z --by hour --peak")
+  expect run_on(lost_spike_sample(), "report stats 2027-01-02 2027-01-02T03:00Z --by hour --peak")
     == printed(peak_heading, rows)
 }
 
@@ -703,8 +707,10 @@ test "in CSV, the peak's two fields come last" with scenarios {
     2027-01-02T03:00Z,2027-01-02T04:00Z,23,2,60,partial,outside history,14,2027-01-02T03:00Z
     2027-01-02T04:00Z,2027-01-02T05:00Z,,0,60,no data,outside history,,
     """
-  expect run_on(scattered(), "report stats 2027-01-02 2027-01-02T05:00Z --by hour --peak --csv")
-    == printed(csv_peak_heading, rows)
+  expect run_on(
+    scattered_sample(),
+    "report stats 2027-01-02 2027-01-02T05:00Z --by hour --peak --csv",
+  ) == printed(csv_peak_heading, rows)
 }
 
 test "in CSV, a peak is only given in a row that adds minutes alone" with scenarios {
@@ -716,7 +722,7 @@ test "in CSV, a peak is only given in a row that adds minutes alone" with scenar
     ("2027-01-02T00:59Z 2027-01-02T02:00Z", "1023,60,61,partial,too coarse,,"),
     ("2027-01-02T01:29Z 2027-01-02T02:00Z", "65,30,31,partial,too coarse,7,2027-01-02T01:40Z"),
   )
-  expect run_on(with_lost_spike(), "report stats {span} --csv --peak").stdout.lines()[1]
+  expect rows_of(run_on(lost_spike_sample(), "report stats {span} --csv --peak"))[0]
     == "{span.replace(" ", ",")},{fields}"
 }
 
@@ -725,13 +731,13 @@ test "CSV gives no peak for a day whose spike the minute ring has lost" with sce
   sample.record(at(3, 0, 0), at(5, 10, 0), 5)
   sample.record_minute(at(5, 10, 0), 9000)
   sample.record(at(5, 10, 1), at(5, 22, 30), 5)
-  expect run_on(sample, "report stats 2027-01-05 2027-01-06 --peak --csv").stdout.lines()[1]
+  expect rows_of(run_on(sample, "report stats 2027-01-05 2027-01-06 --peak --csv"))[0]
     == "2027-01-05T00:00Z,2027-01-06T00:00Z,15745,1350,1440,partial,outside history,,"
 }
 
 // The minute ring has lost the first two minutes, so only their hour counts them.
-fn with_lost_start() -> Sample {
-  with_minutes(60, [(0, 90), (1, 4), (5, 6), (6, 7), (60, 3), (61, 9)])
+fn lost_start_sample() -> Sample {
+  sample_of_minutes(60, [(0, 90), (1, 4), (5, 6), (6, 7), (60, 3), (61, 9)])
 }
 
 test "a partial row that adds an hour has no peak in CSV" with scenarios {
@@ -750,7 +756,7 @@ test "a partial row that adds an hour has no peak in CSV" with scenarios {
       "2027-01-02T00:01Z,2027-01-02T01:02Z,25,4,61,partial,too coarse,9,2027-01-02T01:01Z",
     ),
   )
-  expect run_on(with_lost_start(), "report stats {arguments} --peak --csv")
+  expect run_on(lost_start_sample(), "report stats {arguments} --peak --csv")
     == printed(csv_peak_heading, rows)
 }
 
@@ -760,13 +766,13 @@ test "a partial row that adds an hour has a lower bound in the table" with scena
     2027-01-02T01:00Z  2027-01-02T02:00Z        >=12         >=9  2027-01-02T01:01Z  partial, 2 of 60 minutes, outside history
     """
   expect run_on(
-    with_lost_start(),
+    lost_start_sample(),
     "report stats 2027-01-02T00:00Z 2027-01-02T02:00Z --by hour --peak",
   ) == printed(peak_heading, rows)
 }
 
 // Only the day still counts the first two minutes.
-fn with_lost_hour() -> Sample {
+fn lost_hour_sample() -> Sample {
   var sample = Sample(3, 2, 4)
   sample.record(at(2, 0, 0), at(2, 0, 2), 50)
   sample.record_minute(at(2, 3, 0), 5)
@@ -775,8 +781,7 @@ fn with_lost_hour() -> Sample {
 }
 
 test "a partial row that adds a day has no peak in CSV" with scenarios {
-  expect run_on(with_lost_hour(), "report stats 2027-01-02 2027-01-03 --peak --csv").stdout
-      .lines()[1]
+  expect rows_of(run_on(lost_hour_sample(), "report stats 2027-01-02 2027-01-03 --peak --csv"))[0]
     == "2027-01-02T00:00Z,2027-01-03T00:00Z,111,4,1440,partial,outside history,,"
 }
 
@@ -801,7 +806,7 @@ test "a day's row is disputed if one of its hours disagrees" with scenarios {
 }
 
 test "a wrong hour disputes a report's row, but not the timeline's day" with scenarios {
-  var sample = with_lost_hour()
+  var sample = lost_hour_sample()
   sample.overwrite(:minute, at(2, 3, 1), 1, 70)
   problem = "hour 2027-01-02T03:00Z counts 11 in 2 minutes, but finer rings count 75 in 2 minutes"
 
@@ -872,10 +877,10 @@ test "a reader that goes away ends the tool with 141" with scenarios {
   })
 }
 
-fn expect_output_of(expected: Model) {
+fn expect_timeline_of(expected: Model) {
   (rows, problems) = expected.output()
   outcome = run_on(expected.sample, "timeline stats")
-  expect outcome.stdout.lines()[1..].map(line => line.words().list().join(" ")) == rows
+  expect rows_of(outcome).map(line => line.words().list().join(" ")) == rows
   expect outcome.stderr == problems.map(line => "{line}\n").join("")
   expect outcome.exit_code == if problems.is_empty() { 0 } else { 1 }
 }
@@ -884,7 +889,7 @@ test "whatever the faults, the timeline and the problems match the model" (
   history: History,
   faults: Faults,
 ) with scenarios {
-  expect_output_of(Model.of(history, faults) else return)
+  expect_timeline_of(Model.of(history, faults) else return)
 }
 
 // Generated faults seldom fall in one period, so this tries each pair of them in the same day.
@@ -911,7 +916,7 @@ fn each_meeting_of_faults() -> Model {
 }
 
 test "two faults that meet match the model" with scenarios {
-  expect_output_of(each_meeting_of_faults())
+  expect_timeline_of(each_meeting_of_faults())
 }
 
 // The last gap is the only one that all three kinds of problem can mark.
@@ -934,8 +939,12 @@ test "faults in an outage that comes just before the last update match the model
     Fault { ring: :day, age: 0, kind: each(:erased, :damaged, :lost_minute) },
   ]
   expected = Model.of(history, faults) else panic("the history has updates")
-  expect_output_of(expected)
-  expect_report_of(expected, at(0, 0, 0), at(0, 2, 34), each(Step.minute, Step.hour))
+  expect_timeline_of(expected)
+  expect_report_of(
+    expected,
+    Span { start: at(0, 0, 0), end: at(0, 2, 34) },
+    each(Step.minute, Step.hour),
+  )
 }
 
 // The start of a minute, hour or day. It's near the last update, where the faults are, or just
@@ -947,29 +956,27 @@ fn Edge.time(self, last: Int) -> Int {
   (last / @ring.minutes + 2 - age) * @ring.minutes
 }
 
-// Returns the lines after the heading, and the rest of the outcome.
-fn run_report(
-  sample: Sample,
-  start: Int,
-  end: Int,
-  step: Step?,
-  flags: Str,
-) -> (List<Text>, CommandResult) {
-  option = if step is some(unit) { " --by {unit.name}" } else { "" }
-  outcome = run_on(sample, "report stats {model.date(start)} {model.date(end)}{flags}{option}")
-  (outcome.stdout.lines()[1..].map(line => copy line), outcome)
+// Returns none if the two edges are at the same time.
+fn span_between(edges: [Edge; 2], last: Int) -> Span? {
+  times = edges.map(edge => edge.time(last)).sorted()
+  if times[0] < times[1] { Span { start: times[0], end: times[1] } } else { none }
 }
 
-fn expect_report_of(expected: Model, start: Int, end: Int, step: Step?) {
-  (rows, problems) = expected.report(start, end, step)
-  (lines, outcome) = run_report(expected.sample, start, end, step, " --csv")
-  expect lines == rows.map(row => row.fields)
-  expect outcome.stderr == problems.map(line => "{line}\n").join("")
-  expect outcome.exit_code == if problems.is_empty() { 0 } else { 1 }
+fn report_command(span: Span, step: Step?) -> Text {
+  option = if step is some(unit) { " --by {unit.name}" } else { "" }
+  "report stats {model.date(span.start)} {model.date(span.end)}{option}"
+}
 
-  (longer_lines, with_peak) = run_report(expected.sample, start, end, step, " --csv --peak")
-  expect longer_lines == rows.map(row => row.fields + row.peak_fields)
-  expect with_peak.stderr == outcome.stderr and with_peak.exit_code == outcome.exit_code
+fn expect_report_of(expected: Model, span: Span, step: Step?) {
+  (rows, problems) = expected.report(span.start, span.end, step)
+  plain = run_on(expected.sample, "{report_command(span, step)} --csv")
+  expect rows_of(plain) == rows.map(row => row.fields)
+  expect plain.stderr == problems.map(line => "{line}\n").join("")
+  expect plain.exit_code == if problems.is_empty() { 0 } else { 1 }
+
+  with_peak = run_on(expected.sample, "{report_command(span, step)} --csv --peak")
+  expect rows_of(with_peak) == rows.map(row => row.fields + row.peak_fields)
+  expect with_peak.stderr == plain.stderr and with_peak.exit_code == plain.exit_code
 }
 
 test "whatever the faults, a report matches the model" (
@@ -979,15 +986,22 @@ test "whatever the faults, a report matches the model" (
   step: Step?,
 ) with scenarios {
   expected = Model.of(history, faults) else return
-  times = edges.map(edge => edge.time(expected.last)).sorted()
-  if times[0] < times[1] { expect_report_of(expected, times[0], times[1], step) }
+  if span_between(edges, expected.last) is some(span) { expect_report_of(expected, span, step) }
 }
 
 test "a report of two faults that meet matches the model" with scenarios {
   expected = each_meeting_of_faults()
-  expect_report_of(expected, at(0, 0, 0), at(1, 0, 0), none)
-  expect_report_of(expected, at(0, 1, 30), at(0, 5, 7), :hour)
-  expect_report_of(expected, at(0, 2, 30), at(0, 5, 9), :minute)
+  expect_report_of(expected, Span { start: at(0, 0, 0), end: at(1, 0, 0) }, none)
+  expect_report_of(expected, Span { start: at(0, 1, 30), end: at(0, 5, 7) }, :hour)
+  expect_report_of(expected, Span { start: at(0, 2, 30), end: at(0, 5, 9) }, :minute)
+}
+
+// Returns a file with no faults, what was really recorded in it, and a span to report. Returns none
+// if nothing was recorded, or the span is empty.
+fn healthy_case(history: History, edges: [Edge; 2]) -> (Sample, Map<Int, Int>, Span)? {
+  (sample, counts) = history.play()
+  span = try span_between(edges, try counts.keys().last())
+  (sample, counts, span)
 }
 
 test "on a healthy file, no row has too many requests, and an unmarked row is exact" (
@@ -995,13 +1009,9 @@ test "on a healthy file, no row has too many requests, and an unmarked row is ex
   edges: [Edge; 2],
   step: Step?,
 ) with scenarios {
-  (sample, counts) = history.play()
-  last = counts.keys().last() else return
-  times = edges.map(edge => edge.time(last)).sorted()
-  if times[0] == times[1] { return }
-
-  var start = times[0]
-  for line in run_report(sample, times[0], times[1], step, " --csv").0 {
+  (sample, counts, span) = healthy_case(history, edges) else return
+  var start = span.start
+  for line in rows_of(run_on(sample, "{report_command(span, step)} --csv")) {
     [_, _, requests, counted, minutes, _, marks] = line.split(',').list() else panic("7 columns")
     length = minutes.to_int() else panic("every row has a length")
     recorded = List.filled_by(length, offset => start + offset).filter_map(time => counts.get(time))
@@ -1015,7 +1025,7 @@ test "on a healthy file, no row has too many requests, and an unmarked row is ex
     start += length
   }
 
-  expect start == times[1]
+  expect start == span.end
 }
 
 test "on a healthy file, a peak was really recorded, and a bare one is the row's worst minute" (
@@ -1023,13 +1033,9 @@ test "on a healthy file, a peak was really recorded, and a bare one is the row's
   edges: [Edge; 2],
   step: Step?,
 ) with scenarios {
-  (sample, counts) = history.play()
-  last = counts.keys().last() else return
-  times = edges.map(edge => edge.time(last)).sorted()
-  if times[0] == times[1] { return }
-
-  plain = run_report(sample, times[0], times[1], step, "").0
-  lines = run_report(sample, times[0], times[1], step, " --peak").0
+  (sample, counts, span) = healthy_case(history, edges) else return
+  plain = rows_of(run_on(sample, report_command(span, step)))
+  lines = rows_of(run_on(sample, "{report_command(span, step)} --peak"))
   expect lines.size == plain.size
 
   for index, line in lines {
