@@ -1,12 +1,15 @@
-// These tests run the real main, and the real C reader, on a simulated machine.
-import codec
+// Runs the real main, and the real C reader, on a simulated machine. The tests in end_to_end/ use
+// these helpers, with a file for each topic.
 import server/scenarios { CommandResult, run_command, start_command }
 import ./fixtures { History, Run, Sample, at }
-import ./legacy { Legacy }
 import ./model { Age, Fault, Faults, Kind, Model }
+import ./end_to_end/samples {
+  eventful, lost_hour_sample, lost_spike_sample, lost_start_sample, sample_of_minutes,
+  scattered_sample,
+}
 
 // Runs a command on a machine whose file `stats` is the sample.
-fn run_on(sample: Sample, command: Str) -> CommandResult {
+pub fn run_on(sample: Sample, command: Str) -> CommandResult {
   var outcome = CommandResult {}
   scenarios.run(main, autostart: false, files: [("stats", sample.image)], () => {
     outcome = run_command(command)
@@ -15,18 +18,18 @@ fn run_on(sample: Sample, command: Str) -> CommandResult {
   outcome
 }
 
-const timeline_heading = "FROM               UNTIL              RING      REQUESTS  STATUS"
-const ring_heading = "FROM                 REQUESTS  STATUS"
-const report_heading = "FROM               UNTIL                REQUESTS  STATUS"
+pub const timeline_heading = "FROM               UNTIL              RING      REQUESTS  STATUS"
+pub const ring_heading = "FROM                 REQUESTS  STATUS"
+pub const report_heading = "FROM               UNTIL                REQUESTS  STATUS"
 
-const peak_heading =
+pub const peak_heading =
   "FROM               UNTIL                REQUESTS        PEAK  AT                 STATUS"
 
-const csv_heading = "from,until,requests,counted_minutes,minutes,status,marks"
-const csv_peak_heading = "from,until,requests,counted_minutes,minutes,status,marks,peak,peak_at"
+pub const csv_heading = "from,until,requests,counted_minutes,minutes,status,marks"
+pub const csv_peak_heading = "from,until,requests,counted_minutes,minutes,status,marks,peak,peak_at"
 
 // The outcome of a command that prints these rows and reports these problems.
-fn printed(heading: Str, rows: Str, problems: [Text] = []) -> CommandResult {
+pub fn printed(heading: Str, rows: Str, problems: [Text] = []) -> CommandResult {
   CommandResult {
     exit_code: if problems.is_empty() { 0 } else { 1 },
     stdout: "{heading}\n{rows}\n",
@@ -35,98 +38,13 @@ fn printed(heading: Str, rows: Str, problems: [Text] = []) -> CommandResult {
 }
 
 // The lines that follow the heading.
-fn rows_of(outcome: CommandResult) -> List<Text> {
+pub fn rows_of(outcome: CommandResult) -> List<Text> {
   outcome.stdout.lines()[1..].map(line => copy line)
 }
 
-fn missing_update(time: Str) -> Text {
+// The problem that's reported if the last update is missing.
+pub fn missing_update(time: Str) -> Text {
   "the header's last update, {time}, is missing from the minute ring"
-}
-
-// The report's span is nowhere near the faults that the tests make.
-const every_command: List<Text> = [
-  "timeline stats",
-  "ring stats day",
-  "check stats",
-  "report stats 2020-01-01 2020-01-02",
-]
-
-// Has an outage of more than a day, one of more than an hour, and one of a minute.
-fn eventful() -> Sample {
-  var sample = Sample(5, 6, 5)
-  sample.record(at(2, 0, 0), at(3, 12, 0), 2)
-  sample.record(at(5, 0, 0), at(5, 0, 45), 0)
-  sample.record(at(5, 2, 0), at(5, 3, 1), 5)
-  sample.record(at(5, 3, 2), at(5, 3, 3), 0)
-  sample
-}
-
-test "the timeline tells outages from quiet periods" with scenarios {
-  rows = """
-    2027-01-02T00:00Z  2027-01-03T00:00Z  day           2880  complete
-    2027-01-03T00:00Z  2027-01-04T00:00Z  day         >=1440  partial, 720 of 1440 minutes
-    2027-01-04T00:00Z  2027-01-05T00:00Z  -                -  no data
-    2027-01-05T00:00Z  2027-01-05T01:00Z  hour           >=0  partial, 45 of 60 minutes
-    2027-01-05T01:00Z  2027-01-05T02:00Z  -                -  no data
-    2027-01-05T02:00Z  2027-01-05T03:00Z  hour           300  complete
-    2027-01-05T03:00Z  2027-01-05T03:01Z  minute           5  complete
-    2027-01-05T03:01Z  2027-01-05T03:02Z  -                -  no data
-    2027-01-05T03:02Z  2027-01-05T03:03Z  minute           0  complete
-    """
-  expect run_on(eventful(), "timeline stats") == printed(timeline_heading, rows)
-}
-
-// The other tests make their files with today's updater, which could change along with the reader.
-test "a file that rstat wrote earlier is still read" with scenarios {
-  hex = [
-    "5253544154310300020002000d413c6b",  // The header
-    "90403c6b010000000c00000000000000",  // Three minutes
-    "00000000000000000000000000000000",
-    "08413c6b010000000000000000000000",
-    "80323c6b010000001900000000000000",  // Two hours
-    "90403c6b020000000c00000000000000",
-    "00e13a6b010000002800000000000000",  // Two days
-    "80323c6b030000002500000000000000",
-  ]
-  rows = """
-    2027-01-04T00:00Z  2027-01-05T00:00Z  day           >=40  partial, 1 of 1440 minutes
-    2027-01-05T00:00Z  2027-01-05T01:00Z  hour          >=25  partial, 1 of 60 minutes
-    2027-01-05T01:00Z  2027-01-05T01:01Z  minute          12  complete
-    2027-01-05T01:01Z  2027-01-05T01:02Z  -                -  no data
-    2027-01-05T01:02Z  2027-01-05T01:03Z  minute           0  complete
-    """
-  sample = Sample { image: codec.from_hex(hex.join("")) else panic("it's hex") }
-  expect run_on(sample, "timeline stats") == printed(timeline_heading, rows)
-}
-
-test "a file with a longer jump than the updater now takes is still read" with scenarios {
-  hex = [
-    "525354415431010001000200f0563371",  // The header
-    "c8563371010000000500000000000000",  // A minute
-    "004c3371010000000500000000000000",  // An hour
-    "00e13a6b010000002800000000000000",  // A day in 2027, and one in 2030
-    "80db3271010000000500000000000000",
-  ]
-  sample = Sample { image: codec.from_hex(hex.join("")) else panic("it's hex") }
-  row = "2030-03-08T08:46Z  2030-03-08T08:47Z  minute           5  complete"
-  expect run_on(sample, "timeline stats") == printed(timeline_heading, row)
-}
-
-test "an outage of one minute makes its hour and its day partial" with scenarios {
-  var sample = Sample(1, 2, 3)
-  sample.record(at(3, 0, 0), at(4, 23, 59), 1)
-  sample.record(at(5, 0, 1), at(5, 1, 1), 1)
-  rows = """
-    2027-01-03T00:00Z  2027-01-04T00:00Z  day           1440  complete
-    2027-01-04T00:00Z  2027-01-05T00:00Z  day         >=1439  partial, 1439 of 1440 minutes
-    2027-01-05T00:00Z  2027-01-05T01:00Z  hour          >=59  partial, 59 of 60 minutes
-    2027-01-05T01:00Z  2027-01-05T01:01Z  minute           1  complete
-    """
-  expect run_on(sample, "timeline stats") == printed(timeline_heading, rows)
-  expect rows_of(run_on(sample, "ring stats day"))[1]
-    == "2027-01-04T00:00Z      >=1439  partial, 1439 of 1440 minutes"
-  expect rows_of(run_on(sample, "ring stats hour"))[0]
-    == "2027-01-05T00:00Z        >=59  partial, 59 of 60 minutes"
 }
 
 test "a disagreement is reported, and only its rows are disputed" with scenarios {
@@ -163,129 +81,6 @@ test "every hour and minute of a day that disagrees is disputed" with scenarios 
   expect run_on(sample, "check stats").stdout.contains("totals that disagree between rings: 1\n")
 }
 
-test "every command reports a difference from the old reader, in any ring" with scenarios {
-  sample = eventful()
-  command = each(every_command)
-  (wrong_ring, slot) = each(
-    (Resolution.minute, "minute 2027-01-05T03:02Z counts 0 in 1 minute"),
-    (Resolution.hour, "hour 2027-01-05T03:00Z counts 5 in 2 minutes"),
-    (Resolution.day, "day 2027-01-05T00:00Z counts 305 in 107 minutes"),
-  )
-
-  var answers = Resolution.all.map(ring => Legacy.read_ring(sample.image, ring))
-  _ = answers[Int(wrong_ring)].pop()
-  for rows in answers { Legacy.read_ring.answer_next(rows) }
-
-  outcome = run_on(sample, command)
-  expect outcome.exit_code == 1
-  expect outcome.stderr == "rollstat: {slot}, but the old reader has no such row\n"
-  expect outcome.stdout.ends_with("differ from the old reader: 1\n") == (command == "check stats")
-}
-
-test "nothing is printed if the old reader can't be asked" with scenarios {
-  sample = eventful()
-  Legacy.read_ring.answer_next(glue.LibraryError { message: "out of order" })
-  expect run_on(sample, "timeline stats")
-    == CommandResult { exit_code: 2, stderr: "rollstat: the old reader failed: \"out of order\"\n" }
-}
-
-test "ring prints a total that disagrees as it's stored, and reports it" with scenarios {
-  var sample = eventful()
-  sample.overwrite(:hour, at(5, 3, 0), 2, 6)
-  outcome = run_on(sample, "ring stats hour")
-  expect outcome.stdout.ends_with("2027-01-05T03:00Z         >=6  partial, 2 of 60 minutes\n")
-  expect outcome.exit_code == 1 and outcome.stderr.lines().size == 1
-}
-
-test "a ring's stale slots are named, and their counts are withheld" with scenarios {
-  rows = """
-    2027-01-04T22:00Z           -  stale, left from 2027-01-03T10:00Z
-    2027-01-04T23:00Z           -  stale, left from 2027-01-03T11:00Z
-    2027-01-05T00:00Z         >=0  partial, 45 of 60 minutes
-    2027-01-05T01:00Z           -  stale, left from 2027-01-03T07:00Z
-    2027-01-05T02:00Z         300  complete
-    2027-01-05T03:00Z         >=5  partial, 2 of 60 minutes
-    """
-  expect run_on(eventful(), "ring stats hour") == printed(ring_heading, rows)
-  expect rows_of(run_on(eventful(), "ring stats day"))[0] == "2027-01-01T00:00Z           -  unused"
-  expect run_on(eventful(), "ring stats week").exit_code == 2
-}
-
-test "check counts each ring's slots, and outages don't fail it" with scenarios {
-  stdout = """
-    last update: 2027-01-05T03:02Z
-    minute slots: 4 live, 1 stale, 0 unused, 0 damaged
-    hour slots: 3 live, 3 stale, 0 unused, 0 damaged
-    day slots: 3 live, 0 stale, 2 unused, 0 damaged
-    totals that disagree between rings: 0
-    live slots that differ from the old reader: 0
-
-    """
-  expect run_on(eventful(), "check stats") == CommandResult { stdout }
-}
-
-test "a new file has no last update" with scenarios {
-  expect run_on(Sample(1, 1, 1), "check stats").stdout.starts_with("last update: never\n")
-}
-
-test "every command reports damage, and still prints what it can" with scenarios {
-  var sample = eventful()
-  sample.damage(:day, at(3, 0, 0))
-  (command, line) = each(
-    (
-      "timeline stats",
-      "2027-01-03T00:00Z  2027-01-04T00:00Z  -                -  no data, damaged",
-    ),
-    ("ring stats day", "2027-01-03T00:00Z           -  damaged"),
-    ("check stats", "day slots: 2 live, 0 stale, 2 unused, 1 damaged"),
-  )
-  outcome = run_on(sample, command)
-  expect outcome.exit_code == 1 and outcome.stdout.lines().has(line)
-  expect outcome.stderr == "rollstat: day 2027-01-03T00:00Z is damaged\n"
-}
-
-test "every command reports a last update that only the header has" with scenarios {
-  // The first is an update that stopped partway, and the second makes every slot look stale.
-  (time, shown) = each((at(5, 3, 3), "2027-01-05T03:03Z"), (at(31, 0, 0), "2027-01-31T00:00Z"))
-  var sample = eventful()
-  sample.set_last_update(time)
-  command = each(every_command)
-  outcome = run_on(sample, command)
-  expect outcome.exit_code == 1
-  expect outcome.stderr
-    == "rollstat: the header's last update, {shown}, is missing from the minute ring\n"
-}
-
-test "a header with any other time than the last update's is a problem" (
-  history: History,
-  seconds: u32,
-  nearby: i8?,
-) with scenarios {
-  (sample, counts) = history.play()
-  last = counts.keys().last() else return
-  time = if nearby is some(offset) { last + offset } else { Int(seconds) / 60 }
-  var changed = sample
-  changed.set_last_update(time)
-  expect run_on(changed, "check stats").exit_code == if time == last { 0 } else { 1 }
-}
-
-test "a file whose rings were wiped doesn't pass the check" with scenarios {
-  var sample = Sample(5, 6, 5)
-  sample.set_last_update(at(5, 3, 2))
-  stdout = """
-    last update: 2027-01-05T03:02Z, missing from the minute ring
-    minute slots: 0 live, 0 stale, 5 unused, 0 damaged
-    hour slots: 0 live, 0 stale, 6 unused, 0 damaged
-    day slots: 0 live, 0 stale, 5 unused, 0 damaged
-    totals that disagree between rings: 0
-    live slots that differ from the old reader: 0
-
-    """
-  stderr =
-    "rollstat: the header's last update, 2027-01-05T03:02Z, is missing from the minute ring\n"
-  expect run_on(sample, "check stats") == CommandResult { exit_code: 1, stdout, stderr }
-}
-
 test "a day that's lost to one wiped hour doesn't read as an outage" with scenarios {
   var sample = Sample(60, 24, 365)
   sample.record(at(3, 0, 0), at(5, 23, 0), 5)
@@ -294,22 +89,6 @@ test "a day that's lost to one wiped hour doesn't read as an outage" with scenar
   expect outcome.exit_code == 1
   expect outcome.stdout.lines().filter(line => line.contains("no data"))
     == ["2027-01-04T00:00Z  2027-01-05T00:00Z  -                -  no data, disputed"]
-}
-
-test "a gap in a healthy file has no mark" with scenarios {
-  var sample = Sample(8, 2, 1)
-  for (minute, requests) in [(0, 5), (1, 0), (5, 7), (6, 9)] {
-    sample.record_minute(at(2, 0, minute), u32(requests))
-  }
-
-  rows = """
-    2027-01-02T00:00Z  2027-01-02T00:01Z  minute           5  complete
-    2027-01-02T00:01Z  2027-01-02T00:02Z  minute           0  complete
-    2027-01-02T00:02Z  2027-01-02T00:05Z  -                -  no data
-    2027-01-02T00:05Z  2027-01-02T00:06Z  minute           7  complete
-    2027-01-02T00:06Z  2027-01-02T00:07Z  minute           9  complete
-    """
-  expect run_on(sample, "timeline stats") == printed(timeline_heading, rows)
 }
 
 test "a damaged day splits the outage around it" with scenarios {
@@ -586,13 +365,6 @@ test "in CSV, marks are joined by semicolons, and problems are still reported" w
     == printed(csv_heading, rows, problems)
 }
 
-// Records each count in its minute, counted from the start of the 2nd.
-fn sample_of_minutes(minute_slots: u16, counts: [(Int, u32)]) -> Sample {
-  var sample = Sample(minute_slots, 6, 2)
-  for (minute, requests) in counts { sample.record_minute(at(2, 0, minute), requests) }
-  sample
-}
-
 test "a complete row's peak is bare, and the earliest minute wins a tie" with scenarios {
   (counts, columns) = each(
     ([u32(12), 40, 7], "        59          40  2027-01-02T00:01Z"),
@@ -635,11 +407,6 @@ test "a quiet minute has a peak of 0, and an outage has none" with scenarios {
     == printed(peak_heading, rows)
 }
 
-// Its minute ring still has every minute.
-fn scattered_sample() -> Sample {
-  sample_of_minutes(260, [(0, 5), (1, 20), (5, 6), (120, 0), (121, 0), (180, 14), (181, 9)])
-}
-
 test "each row has its own peak" with scenarios {
   rows = """
     2027-01-02T00:00Z  2027-01-02T01:00Z        >=31        >=20  2027-01-02T00:01Z  partial, 3 of 60 minutes
@@ -662,20 +429,6 @@ test "a disputed row has a peak, and its problem is still reported" with scenari
   problem = "hour 2027-01-02T00:00Z counts 99 in 2 minutes, but finer rings count 17 in 2 minutes"
   expect run_on(sample, "report stats 2027-01-02 2027-01-02T01:01Z --by hour --peak")
     == printed(peak_heading, rows, [problem])
-}
-
-// The minute ring starts at 01:30, so it has lost the spike at 01:10.
-fn lost_spike_sample() -> Sample {
-  var sample = Sample(90, 6, 2)
-  for minute in 0..180 {
-    sample.record_minute(at(2, 0, minute), match minute {
-      70 => 900
-      100 => 7
-      else => 2
-    })
-  }
-
-  sample
 }
 
 test "an hour's lost minutes make the peak a lower bound, or leave none" with scenarios {
@@ -735,11 +488,6 @@ test "CSV gives no peak for a day whose spike the minute ring has lost" with sce
     == "2027-01-05T00:00Z,2027-01-06T00:00Z,15745,1350,1440,partial,outside history,,"
 }
 
-// The minute ring has lost the first two minutes, so only their hour counts them.
-fn lost_start_sample() -> Sample {
-  sample_of_minutes(60, [(0, 90), (1, 4), (5, 6), (6, 7), (60, 3), (61, 9)])
-}
-
 test "a partial row that adds an hour has no peak in CSV" with scenarios {
   (arguments, rows) = each(
     (
@@ -769,15 +517,6 @@ test "a partial row that adds an hour has a lower bound in the table" with scena
     lost_start_sample(),
     "report stats 2027-01-02T00:00Z 2027-01-02T02:00Z --by hour --peak",
   ) == printed(peak_heading, rows)
-}
-
-// Only the day still counts the first two minutes.
-fn lost_hour_sample() -> Sample {
-  var sample = Sample(3, 2, 4)
-  sample.record(at(2, 0, 0), at(2, 0, 2), 50)
-  sample.record_minute(at(2, 3, 0), 5)
-  sample.record_minute(at(2, 3, 1), 6)
-  sample
 }
 
 test "a partial row that adds a day has no peak in CSV" with scenarios {
@@ -853,20 +592,6 @@ test "an unknown step is refused" with scenarios {
   outcome = run_on(eventful(), "report stats 2027-01-01 2027-02-01 --by week")
   expect outcome.exit_code == 2 and outcome.stdout == ""
   expect outcome.stderr.contains("--by has to be one of minute")
-}
-
-test "a file that can't be read gives no output" with scenarios {
-  (sample, name, message) = each(
-    (eventful(), "missing", "\"missing\": no such file or folder"),
-    (Sample { image: copy "hello".bytes }, "stats", "not a statistics file"),
-    (
-      Sample { image: copy eventful().image[..100] },
-      "stats",
-      "the file's size doesn't match its header",
-    ),
-  )
-  expect run_on(sample, "timeline {name}")
-    == CommandResult { exit_code: 2, stderr: "rollstat: {message}\n" }
 }
 
 test "a reader that goes away ends the tool with 141" with scenarios {
