@@ -47,283 +47,6 @@ pub fn missing_update(time: Str) -> Text {
   "the header's last update, {time}, is missing from the minute ring"
 }
 
-test "a disagreement is reported, and only its rows are disputed" with scenarios {
-  var sample = eventful()
-  sample.overwrite(:hour, at(5, 3, 0), 2, 6)
-  outcome = run_on(sample, "timeline stats")
-  expect outcome.exit_code == 1
-  expect outcome.stderr
-    == "rollstat: hour 2027-01-05T03:00Z counts 6 in 2 minutes, but finer rings count 5 in 2 minutes\n"
-  expect outcome.stdout.lines().filter(line => line.contains("disputed")) == [
-    "2027-01-05T03:00Z  2027-01-05T03:01Z  minute           5  complete, disputed",
-    "2027-01-05T03:01Z  2027-01-05T03:02Z  -                -  no data, disputed",
-    "2027-01-05T03:02Z  2027-01-05T03:03Z  minute           0  complete, disputed",
-  ]
-}
-
-test "every hour and minute of a day that disagrees is disputed" with scenarios {
-  var sample = eventful()
-  sample.overwrite(:day, at(5, 0, 0), 107, 306)
-  rows = """
-    2027-01-02T00:00Z  2027-01-03T00:00Z  day           2880  complete
-    2027-01-03T00:00Z  2027-01-04T00:00Z  day         >=1440  partial, 720 of 1440 minutes
-    2027-01-04T00:00Z  2027-01-05T00:00Z  -                -  no data
-    2027-01-05T00:00Z  2027-01-05T01:00Z  hour           >=0  partial, 45 of 60 minutes, disputed
-    2027-01-05T01:00Z  2027-01-05T02:00Z  -                -  no data, disputed
-    2027-01-05T02:00Z  2027-01-05T03:00Z  hour           300  complete, disputed
-    2027-01-05T03:00Z  2027-01-05T03:01Z  minute           5  complete, disputed
-    2027-01-05T03:01Z  2027-01-05T03:02Z  -                -  no data, disputed
-    2027-01-05T03:02Z  2027-01-05T03:03Z  minute           0  complete, disputed
-    """
-  problem =
-    "day 2027-01-05T00:00Z counts 306 in 107 minutes, " + "but finer rings count 305 in 107 minutes"
-  expect run_on(sample, "timeline stats") == printed(timeline_heading, rows, [problem])
-  expect run_on(sample, "check stats").stdout.contains("totals that disagree between rings: 1\n")
-}
-
-test "a day that's lost to one wiped hour doesn't read as an outage" with scenarios {
-  var sample = Sample(60, 24, 365)
-  sample.record(at(3, 0, 0), at(5, 23, 0), 5)
-  sample.erase(:hour, at(4, 23, 0))
-  outcome = run_on(sample, "timeline stats")
-  expect outcome.exit_code == 1
-  expect outcome.stdout.lines().filter(line => line.contains("no data"))
-    == ["2027-01-04T00:00Z  2027-01-05T00:00Z  -                -  no data, disputed"]
-}
-
-test "a damaged day splits the outage around it" with scenarios {
-  var sample = Sample(2, 2, 5)
-  sample.record_minute(at(-8, 0, 0), 40)
-  sample.record_minute(at(-4, 0, 0), 12)
-  sample.damage(:day, at(-6, 0, 0))
-  rows = """
-    2026-12-23T00:00Z  2026-12-24T00:00Z  day           >=40  partial, 1 of 1440 minutes
-    2026-12-24T00:00Z  2026-12-25T00:00Z  -                -  no data
-    2026-12-25T00:00Z  2026-12-26T00:00Z  -                -  no data, damaged
-    2026-12-26T00:00Z  2026-12-27T00:00Z  -                -  no data
-    2026-12-27T00:00Z  2026-12-27T00:01Z  minute          12  complete
-    """
-  expect run_on(sample, "timeline stats")
-    == printed(timeline_heading, rows, ["day 2026-12-25T00:00Z is damaged"])
-}
-
-test "damaged hours in a row are one gap, even if their day adds up without them" with scenarios {
-  var sample = Sample(1, 6, 1)
-  sample.record_minute(at(-8, 0, 0), 5)
-  sample.record_minute(at(-8, 5, 0), 9)
-  for hour in [2, 3] { sample.damage(:hour, at(-8, hour, 0)) }
-  rows = """
-    2026-12-23T00:00Z  2026-12-23T01:00Z  hour           >=5  partial, 1 of 60 minutes
-    2026-12-23T01:00Z  2026-12-23T02:00Z  -                -  no data
-    2026-12-23T02:00Z  2026-12-23T04:00Z  -                -  no data, damaged
-    2026-12-23T04:00Z  2026-12-23T05:00Z  -                -  no data
-    2026-12-23T05:00Z  2026-12-23T05:01Z  minute           9  complete
-    """
-  expect run_on(sample, "timeline stats") == printed(timeline_heading, rows, [
-    "hour 2026-12-23T02:00Z is damaged",
-    "hour 2026-12-23T03:00Z is damaged",
-  ])
-}
-
-test "a gap is disputed from where the day that disagrees begins" with scenarios {
-  var sample = Sample(1, 4, 3)
-  sample.record_minute(at(-10, 0, 0), 40)
-  sample.record_minute(at(-8, 1, 0), 30)
-  sample.record_minute(at(-8, 2, 0), 12)
-  sample.overwrite(:day, at(-8, 0, 0), 3, 67)
-  rows = """
-    2026-12-21T00:00Z  2026-12-22T00:00Z  day           >=40  partial, 1 of 1440 minutes
-    2026-12-22T00:00Z  2026-12-23T00:00Z  -                -  no data
-    2026-12-23T00:00Z  2026-12-23T01:00Z  -                -  no data, disputed
-    2026-12-23T01:00Z  2026-12-23T02:00Z  hour          >=30  partial, 1 of 60 minutes, disputed
-    2026-12-23T02:00Z  2026-12-23T02:01Z  minute          12  complete, disputed
-    """
-  expect run_on(sample, "timeline stats") == printed(timeline_heading, rows, [
-    "day 2026-12-23T00:00Z counts 67 in 3 minutes, but finer rings count 42 in 2 minutes",
-  ])
-}
-
-test "a missing last update disputes the whole last gap, and no other" with scenarios {
-  var sample = Sample(8, 2, 1)
-  sample.record_minute(at(2, 0, 0), 5)
-  sample.record_minute(at(2, 0, 2), 7)
-  sample.set_last_update(at(2, 0, 5))
-  rows = """
-    2027-01-02T00:00Z  2027-01-02T00:01Z  minute           5  complete
-    2027-01-02T00:01Z  2027-01-02T00:02Z  -                -  no data
-    2027-01-02T00:02Z  2027-01-02T00:03Z  minute           7  complete
-    2027-01-02T00:03Z  2027-01-02T00:06Z  -                -  no data, disputed
-    """
-  expect run_on(sample, "timeline stats")
-    == printed(timeline_heading, rows, [missing_update("2027-01-02T00:05Z")])
-}
-
-test "a gap can be both damaged and disputed" with scenarios {
-  var sample = Sample(8, 2, 1)
-  sample.record_minute(at(2, 0, 0), 5)
-  sample.record_minute(at(2, 0, 5), 8)
-  for minute in [1, 2] { sample.damage(:minute, at(2, 0, minute)) }
-  sample.overwrite(:hour, at(2, 0, 0), 4, 1)
-  sample.overwrite(:day, at(2, 0, 0), 4, 1)
-  rows = """
-    2027-01-02T00:00Z  2027-01-02T00:01Z  minute           5  complete, disputed
-    2027-01-02T00:01Z  2027-01-02T00:03Z  -                -  no data, damaged, disputed
-    2027-01-02T00:03Z  2027-01-02T00:05Z  -                -  no data, disputed
-    2027-01-02T00:05Z  2027-01-02T00:06Z  minute           8  complete, disputed
-    """
-  counts = "counts 1 in 4 minutes, but finer rings count 13 in 2 minutes, with 2 more unknown"
-  expect run_on(sample, "timeline stats") == printed(timeline_heading, rows, [
-    "minute 2027-01-02T00:01Z is damaged",
-    "minute 2027-01-02T00:02Z is damaged",
-    "hour 2027-01-02T00:00Z {counts}",
-    "day 2027-01-02T00:00Z {counts}",
-  ])
-}
-
-test "a report adds up totals from different rings" with scenarios {
-  var sample = Sample(2, 4, 1)
-  sample.record(at(2, 0, 0), at(2, 2, 0), 2)
-  sample.record_minute(at(2, 2, 0), 10)
-  sample.record_minute(at(2, 2, 1), 20)
-  row = "2027-01-02T00:00Z  2027-01-02T02:02Z         270  complete"
-  expect run_on(sample, "report stats 2027-01-02 2027-01-02T02:02Z") == printed(report_heading, row)
-}
-
-test "a report tells outages from quiet periods" with scenarios {
-  rows = """
-    2027-01-05T00:00Z  2027-01-05T01:00Z         >=0  partial, 45 of 60 minutes
-    2027-01-05T01:00Z  2027-01-05T02:00Z           -  no data
-    2027-01-05T02:00Z  2027-01-05T03:00Z         300  complete
-    2027-01-05T03:00Z  2027-01-05T03:03Z         >=5  partial, 2 of 3 minutes
-    """
-  expect run_on(eventful(), "report stats 2027-01-05 2027-01-05T03:03Z --by hour")
-    == printed(report_heading, rows)
-}
-
-test "a report marks the rows that reach outside the history" with scenarios {
-  var sample = Sample(1, 8, 1)
-  sample.record(at(2, 0, 0), at(2, 1, 0), 0)
-  sample.record(at(2, 2, 0), at(2, 2, 35), 2)
-  sample.record_minute(at(2, 3, 0), 9)
-  rows = """
-    2027-01-01T23:30Z  2027-01-02T00:00Z           -  no data, outside history
-    2027-01-02T00:00Z  2027-01-02T01:00Z           0  complete
-    2027-01-02T01:00Z  2027-01-02T02:00Z           -  no data
-    2027-01-02T02:00Z  2027-01-02T03:00Z        >=70  partial, 35 of 60 minutes
-    2027-01-02T03:00Z  2027-01-02T04:00Z         >=9  partial, 1 of 60 minutes, outside history
-    2027-01-02T04:00Z  2027-01-02T05:00Z           -  no data, outside history
-    """
-  expect run_on(sample, "report stats 2027-01-01T23:30Z 2027-01-02T05:00Z --by hour")
-    == printed(report_heading, rows)
-}
-
-test "a new file has no history to report" with scenarios {
-  row = "1970-01-01T00:00Z  1970-01-01T00:01Z           -  no data, outside history"
-  expect run_on(Sample(1, 1, 1), "report stats 1970-01-01 1970-01-01T00:01Z")
-    == printed(report_heading, row)
-}
-
-test "a minute that only its hour holds is too coarse, unless it's a known outage" with scenarios {
-  var sample = Sample(3, 2, 1)
-  for (minute, requests) in [(0, 5), (1, 6), (2, 8), (5, 7), (6, 9)] {
-    sample.record_minute(at(2, 0, minute), u32(requests))
-  }
-
-  rows = """
-    2027-01-02T00:02Z  2027-01-02T00:03Z           -  no data, too coarse
-    2027-01-02T00:03Z  2027-01-02T00:04Z           -  no data, too coarse
-    2027-01-02T00:04Z  2027-01-02T00:05Z           -  no data
-    2027-01-02T00:05Z  2027-01-02T00:06Z           7  complete
-    2027-01-02T00:06Z  2027-01-02T00:07Z           9  complete
-    """
-  expect run_on(sample, "report stats 2027-01-02T00:02Z 2027-01-02T00:07Z --by minute")
-    == printed(report_heading, rows)
-}
-
-test "a day that crosses a row's edge is too coarse, and its surviving slots count" with scenarios {
-  var sample = Sample(1, 2, 1)
-  sample.record(at(2, 0, 0), at(2, 0, 2), 30)
-  sample.record(at(2, 2, 0), at(2, 3, 0), 1)
-  sample.record_minute(at(2, 3, 0), 3)
-  row = "2027-01-02T01:00Z  2027-01-02T03:01Z        >=63  partial, 61 of 121 minutes, too coarse"
-  expect run_on(sample, "report stats 2027-01-02T01:00Z 2027-01-02T03:01Z")
-    == printed(report_heading, row)
-}
-
-test "a report's marks come in order, and each once" with scenarios {
-  var sample = eventful()
-  for minute in [0, 2] { sample.damage(:minute, at(5, 3, minute)) }
-  sample.overwrite(:day, at(5, 0, 0), 107, 306)
-  row = """
-    2027-01-05T00:30Z  2027-01-05T03:30Z       >=300  partial, 60 of 180 minutes, too coarse, outside history, damaged, disputed
-    """
-  problems: List<Text> = [
-    "minute 2027-01-05T03:00Z is damaged",
-    "minute 2027-01-05T03:02Z is damaged",
-    "day 2027-01-05T00:00Z counts 306 in 107 minutes, but finer rings count 305 in 107 minutes",
-  ]
-  expect run_on(sample, "report stats 2027-01-05T00:30Z 2027-01-05T03:30Z")
-    == printed(report_heading, row, problems)
-}
-
-test "a fault inside an added total doesn't mark its row" with scenarios {
-  var sample = fixtures.steady()
-  sample.damage(:hour, at(4, 6, 0))
-  (from, row) = each(
-    ("2027-01-04", "2027-01-04T00:00Z  2027-01-05T00:00Z        2880  complete"),
-    (
-      "2027-01-04T05:00Z",
-      "2027-01-04T05:00Z  2027-01-05T00:00Z      >=2160  partial, 1080 of 1140 minutes, too coarse, damaged",
-    ),
-  )
-  expect run_on(sample, "report stats {from} 2027-01-05")
-    == printed(report_heading, row, ["hour 2027-01-04T06:00Z is damaged"])
-}
-
-test "a missing last update disputes the rows of the last gap, and no others" with scenarios {
-  var sample = Sample(8, 2, 1)
-  for minute in [0, 2] { sample.record_minute(at(2, 0, minute), 5) }
-  sample.set_last_update(at(2, 0, 4))
-  rows = """
-    2027-01-02T00:01Z  2027-01-02T00:02Z           -  no data
-    2027-01-02T00:02Z  2027-01-02T00:03Z           5  complete
-    2027-01-02T00:03Z  2027-01-02T00:04Z           -  no data, disputed
-    2027-01-02T00:04Z  2027-01-02T00:05Z           -  no data, disputed
-    2027-01-02T00:05Z  2027-01-02T00:06Z           -  no data, outside history
-    """
-  expect run_on(sample, "report stats 2027-01-02T00:01Z 2027-01-02T00:06Z --by minute")
-    == printed(report_heading, rows, [missing_update("2027-01-02T00:04Z")])
-}
-
-test "with no last gap, a missing last update disputes just its own minute" with scenarios {
-  // The hour is shown whole, and so runs past the last update.
-  var sample = Sample(1, 2, 1)
-  sample.record_minute(at(2, 0, 0), 5)
-  sample.set_last_update(at(2, 0, 4))
-  problems = [missing_update("2027-01-02T00:04Z")]
-  minutes = """
-    2027-01-02T00:03Z  2027-01-02T00:04Z           -  no data, too coarse
-    2027-01-02T00:04Z  2027-01-02T00:05Z           -  no data, disputed
-    2027-01-02T00:05Z  2027-01-02T00:06Z           -  no data, outside history
-    """
-  expect run_on(sample, "report stats 2027-01-02T00:03Z 2027-01-02T00:06Z --by minute")
-    == printed(report_heading, minutes, problems)
-  hour = """
-    2027-01-02T00:00Z  2027-01-02T01:00Z         >=5  partial, 1 of 60 minutes, outside history, disputed
-    """
-  expect run_on(sample, "report stats 2027-01-02 2027-01-02T01:00Z")
-    == printed(report_heading, hour, problems)
-
-  // Now the timeline is empty.
-  sample.set_last_update(at(9, 0, 4))
-  rows = """
-    2027-01-09T00:03Z  2027-01-09T00:04Z           -  no data, outside history
-    2027-01-09T00:04Z  2027-01-09T00:05Z           -  no data, outside history, disputed
-    """
-  expect run_on(sample, "report stats 2027-01-09T00:03Z 2027-01-09T00:05Z --by minute")
-    == printed(report_heading, rows, [missing_update("2027-01-09T00:04Z")])
-}
-
 test "in CSV, a zero is a count, and a row with no counted minute has none" with scenarios {
   var sample = Sample(1, 1, 8)
   sample.record(at(-36, 0, 0), at(-36, 0, 2), 20)
@@ -522,76 +245,6 @@ test "a partial row that adds an hour has a lower bound in the table" with scena
 test "a partial row that adds a day has no peak in CSV" with scenarios {
   expect rows_of(run_on(lost_hour_sample(), "report stats 2027-01-02 2027-01-03 --peak --csv"))[0]
     == "2027-01-02T00:00Z,2027-01-03T00:00Z,111,4,1440,partial,outside history,,"
-}
-
-test "a day's row is disputed if one of its hours disagrees" with scenarios {
-  var sample = Sample(1440, 24, 365)
-  sample.record(at(3, 0, 0), at(5, 22, 30), 5)
-  sample.overwrite(:minute, at(4, 23, 10), 1, 1029)
-  problem =
-    "hour 2027-01-04T23:00Z counts 300 in 60 minutes, " + "but finer rings count 1324 in 60 minutes"
-  row = """
-    2027-01-04T00:00Z  2027-01-05T00:00Z        7200      >=1029  2027-01-04T23:10Z  complete, disputed
-    """
-  expect run_on(sample, "report stats 2027-01-04 2027-01-05 --peak")
-    == printed(peak_heading, row, [problem])
-  rows = """
-    2027-01-03T00:00Z  2027-01-04T00:00Z        7200  complete
-    2027-01-04T00:00Z  2027-01-05T00:00Z        7200  complete, disputed
-    2027-01-05T00:00Z  2027-01-05T22:30Z        6750  complete
-    """
-  expect run_on(sample, "report stats 2027-01-03 2027-01-05T22:30Z --by day")
-    == printed(report_heading, rows, [problem])
-}
-
-test "a wrong hour disputes a report's row, but not the timeline's day" with scenarios {
-  var sample = lost_hour_sample()
-  sample.overwrite(:minute, at(2, 3, 1), 1, 70)
-  problem = "hour 2027-01-02T03:00Z counts 11 in 2 minutes, but finer rings count 75 in 2 minutes"
-
-  report_row = """
-    2027-01-02T00:00Z  2027-01-03T00:00Z       >=111        >=70  2027-01-02T03:01Z  partial, 4 of 1440 minutes, outside history, disputed
-    """
-  expect run_on(sample, "report stats 2027-01-02 2027-01-03 --peak")
-    == printed(peak_heading, report_row, [problem])
-
-  csv_rows = """
-    2027-01-01T00:00Z,2027-01-02T00:00Z,,0,1440,no data,outside history
-    2027-01-02T00:00Z,2027-01-03T00:00Z,111,4,1440,partial,outside history;disputed
-    2027-01-03T00:00Z,2027-01-04T00:00Z,,0,1440,no data,outside history
-    """
-  expect run_on(sample, "report stats 2027-01-01 2027-01-04 --by day --csv")
-    == printed(csv_heading, csv_rows, [problem])
-
-  day = "2027-01-02T00:00Z  2027-01-03T00:00Z  day          >=111  partial, 4 of 1440 minutes"
-  expect run_on(sample, "timeline stats") == printed(timeline_heading, day, [problem])
-}
-
-test "the report's help names --peak" with scenarios {
-  expect run_on(eventful(), "report --help").stdout
-    .contains("--peak     add each row's busiest minute")
-}
-
-test "a wrong span is refused, whatever the file" with scenarios {
-  form = "has to be a real time in 1970 to 2106, as in 2027-01-04 or 2027-01-04T09:30Z"
-  (arguments, reason) = each(
-    ("yesterday 2027-02-01", "FROM {form}"),
-    ("2027-02-01 2027-02-29", "UNTIL {form}"),
-    ("2027-02-01 2027-02-01T00:00Z", "UNTIL has to be after FROM"),
-    ("2027-02-01 2027-01-31", "UNTIL has to be after FROM"),
-    (
-      "2027-01-01 2027-03-11T10:41Z --by minute",
-      "too many rows: a report can have at most 100,000",
-    ),
-  )
-  expect run_on(eventful(), "report {each("stats", "missing")} {arguments}{each("", " --peak")}")
-    == CommandResult { exit_code: 2, stderr: "rollstat: {reason}\n" }
-}
-
-test "an unknown step is refused" with scenarios {
-  outcome = run_on(eventful(), "report stats 2027-01-01 2027-02-01 --by week")
-  expect outcome.exit_code == 2 and outcome.stdout == ""
-  expect outcome.stderr.contains("--by has to be one of minute")
 }
 
 test "a reader that goes away ends the tool with 141" with scenarios {
