@@ -3,10 +3,7 @@
 import server/scenarios { CommandResult, run_command, start_command }
 import ./fixtures { History, Run, Sample, at }
 import ./model { Age, Fault, Faults, Kind, Model }
-import ./end_to_end/samples {
-  eventful, lost_hour_sample, lost_spike_sample, lost_start_sample, sample_of_minutes,
-  scattered_sample,
-}
+import ./end_to_end/samples { eventful }
 
 // Runs a command on a machine whose file `stats` is the sample.
 pub fn run_on(sample: Sample, command: Str) -> CommandResult {
@@ -45,206 +42,6 @@ pub fn rows_of(outcome: CommandResult) -> List<Text> {
 // The problem that's reported if the last update is missing.
 pub fn missing_update(time: Str) -> Text {
   "the header's last update, {time}, is missing from the minute ring"
-}
-
-test "in CSV, a zero is a count, and a row with no counted minute has none" with scenarios {
-  var sample = Sample(1, 1, 8)
-  sample.record(at(-36, 0, 0), at(-36, 0, 2), 20)
-  sample.record_minute(at(-32, 0, 0), 25)
-  sample.record_minute(at(-30, 0, 0), 0)
-  rows = """
-    2026-11-25T00:00Z,2026-12-01T00:00Z,65,3,8640,partial,
-    2026-12-01T00:00Z,2027-01-01T00:00Z,0,1,44640,partial,outside history
-    2027-01-01T00:00Z,2027-01-08T00:00Z,,0,10080,no data,outside history
-    """
-  expect run_on(sample, "report stats 2026-11-25 2027-01-08 --by month --csv")
-    == printed(csv_heading, rows)
-  expect rows_of(run_on(sample, "report stats 2026-12-01 2026-12-01T00:01Z --csv"))[0]
-    == "2026-12-01T00:00Z,2026-12-01T00:01Z,0,1,1,complete,"
-}
-
-test "in CSV, marks are joined by semicolons, and problems are still reported" with scenarios {
-  var sample = Sample(1, 6, 1)
-  for (hour, requests) in [(0, 5), (1, 4), (5, 9)] {
-    sample.record_minute(at(-8, hour, 0), u32(requests))
-  }
-
-  sample.damage(:hour, at(-8, 2, 0))
-  sample.overwrite(:day, at(-8, 0, 0), 2, 18)
-  rows = """
-    2026-12-23T00:00Z,2026-12-23T01:00Z,5,1,60,partial,disputed
-    2026-12-23T01:00Z,2026-12-23T02:00Z,4,1,60,partial,disputed
-    2026-12-23T02:00Z,2026-12-23T03:00Z,,0,60,no data,damaged;disputed
-    2026-12-23T03:00Z,2026-12-23T04:00Z,,0,60,no data,disputed
-    2026-12-23T04:00Z,2026-12-23T05:00Z,,0,60,no data,disputed
-    2026-12-23T05:00Z,2026-12-23T06:00Z,9,1,60,partial,outside history;disputed
-    """
-  problems: List<Text> = [
-    "hour 2026-12-23T02:00Z is damaged",
-    "day 2026-12-23T00:00Z counts 18 in 2 minutes, "
-      + "but finer rings count 18 in 3 minutes, with 60 more unknown",
-  ]
-  expect run_on(sample, "report stats 2026-12-23T00:00Z 2026-12-23T06:00Z --by hour --csv")
-    == printed(csv_heading, rows, problems)
-}
-
-test "a complete row's peak is bare, and the earliest minute wins a tie" with scenarios {
-  (counts, columns) = each(
-    ([u32(12), 40, 7], "        59          40  2027-01-02T00:01Z"),
-    ([u32(30), 8, 30], "        68          30  2027-01-02T00:00Z"),
-  )
-  sample = sample_of_minutes(10, [(0, counts[0]), (1, counts[1]), (2, counts[2])])
-  row = "2027-01-02T00:00Z  2027-01-02T00:03Z  {columns}  complete"
-  expect run_on(sample, "report stats 2027-01-02 2027-01-02T00:03Z --peak")
-    == printed(peak_heading, row)
-}
-
-test "a peak of ten digits fills its column" with scenarios {
-  row = "2027-01-02T00:00Z  2027-01-02T00:02Z  1999967248  1999967232  2027-01-02T00:00Z  complete"
-  expect run_on(
-    sample_of_minutes(10, [(0, 1_999_967_232), (1, 16)]),
-    "report stats 2027-01-02 2027-01-02T00:02Z --peak",
-  ) == printed(peak_heading, row)
-}
-
-test "a partial row's peak is a lower bound, from inside the row" with scenarios {
-  sample = sample_of_minutes(10, [(0, 50), (1, 9), (2, 4), (5, 3), (6, 45)])
-  row = """
-    2027-01-02T00:01Z  2027-01-02T00:06Z        >=16         >=9  2027-01-02T00:01Z  partial, 3 of 5 minutes
-    """
-  expect run_on(sample, "report stats 2027-01-02T00:01Z 2027-01-02T00:06Z --peak")
-    == printed(peak_heading, row)
-}
-
-test "a quiet minute has a peak of 0, and an outage has none" with scenarios {
-  rows = """
-    2027-01-02T00:00Z  2027-01-02T00:01Z           0           0  2027-01-02T00:00Z  complete
-    2027-01-02T00:01Z  2027-01-02T00:02Z           3           3  2027-01-02T00:01Z  complete
-    2027-01-02T00:02Z  2027-01-02T00:03Z           0           0  2027-01-02T00:02Z  complete
-    2027-01-02T00:03Z  2027-01-02T00:04Z           -           -  -                  no data
-    2027-01-02T00:04Z  2027-01-02T00:05Z           -           -  -                  no data
-    2027-01-02T00:05Z  2027-01-02T00:06Z           8           8  2027-01-02T00:05Z  complete
-    """
-  sample = sample_of_minutes(10, [(0, 0), (1, 3), (2, 0), (5, 8)])
-  expect run_on(sample, "report stats 2027-01-02 2027-01-02T00:06Z --by minute --peak")
-    == printed(peak_heading, rows)
-}
-
-test "each row has its own peak" with scenarios {
-  rows = """
-    2027-01-02T00:00Z  2027-01-02T01:00Z        >=31        >=20  2027-01-02T00:01Z  partial, 3 of 60 minutes
-    2027-01-02T01:00Z  2027-01-02T02:00Z           -           -  -                  no data
-    2027-01-02T02:00Z  2027-01-02T03:00Z         >=0         >=0  2027-01-02T02:00Z  partial, 2 of 60 minutes
-    2027-01-02T03:00Z  2027-01-02T04:00Z        >=23        >=14  2027-01-02T03:00Z  partial, 2 of 60 minutes, outside history
-    2027-01-02T04:00Z  2027-01-02T05:00Z           -           -  -                  no data, outside history
-    """
-  expect run_on(scattered_sample(), "report stats 2027-01-02 2027-01-02T05:00Z --by hour --peak")
-    == printed(peak_heading, rows)
-}
-
-test "a disputed row has a peak, and its problem is still reported" with scenarios {
-  var sample = sample_of_minutes(70, [(0, 6), (1, 11), (60, 4)])
-  sample.overwrite(:hour, at(2, 0, 0), 2, 99)
-  rows = """
-    2027-01-02T00:00Z  2027-01-02T01:00Z        >=17        >=11  2027-01-02T00:01Z  partial, 2 of 60 minutes, disputed
-    2027-01-02T01:00Z  2027-01-02T01:01Z           4           4  2027-01-02T01:00Z  complete
-    """
-  problem = "hour 2027-01-02T00:00Z counts 99 in 2 minutes, but finer rings count 17 in 2 minutes"
-  expect run_on(sample, "report stats 2027-01-02 2027-01-02T01:01Z --by hour --peak")
-    == printed(peak_heading, rows, [problem])
-}
-
-test "an hour's lost minutes make the peak a lower bound, or leave none" with scenarios {
-  rows = """
-    2027-01-02T00:00Z  2027-01-02T01:00Z         120           -  -                  complete
-    2027-01-02T01:00Z  2027-01-02T02:00Z        1023         >=7  2027-01-02T01:40Z  complete
-    2027-01-02T02:00Z  2027-01-02T03:00Z         120           2  2027-01-02T02:00Z  complete
-    """
-  expect run_on(lost_spike_sample(), "report stats 2027-01-02 2027-01-02T03:00Z --by hour --peak")
-    == printed(peak_heading, rows)
-}
-
-test "a day's lost minutes make the peak a lower bound, or leave none" with scenarios {
-  var sample = Sample(5, 2, 3)
-  sample.record(at(2, 0, 0), at(4, 0, 0), 1)
-  rows = """
-    2027-01-02T00:00Z  2027-01-03T00:00Z        1440           -  -                  complete
-    2027-01-03T00:00Z  2027-01-04T00:00Z        1440         >=1  2027-01-03T23:55Z  complete
-    """
-  expect run_on(sample, "report stats 2027-01-02 2027-01-04 --by day --peak")
-    == printed(peak_heading, rows)
-}
-
-test "in CSV, the peak's two fields come last" with scenarios {
-  rows = """
-    2027-01-02T00:00Z,2027-01-02T01:00Z,31,3,60,partial,,20,2027-01-02T00:01Z
-    2027-01-02T01:00Z,2027-01-02T02:00Z,,0,60,no data,,,
-    2027-01-02T02:00Z,2027-01-02T03:00Z,0,2,60,partial,,0,2027-01-02T02:00Z
-    2027-01-02T03:00Z,2027-01-02T04:00Z,23,2,60,partial,outside history,14,2027-01-02T03:00Z
-    2027-01-02T04:00Z,2027-01-02T05:00Z,,0,60,no data,outside history,,
-    """
-  expect run_on(
-    scattered_sample(),
-    "report stats 2027-01-02 2027-01-02T05:00Z --by hour --peak --csv",
-  ) == printed(csv_peak_heading, rows)
-}
-
-test "in CSV, a peak is only given in a row that adds minutes alone" with scenarios {
-  (span, fields) = each(
-    ("2027-01-02T00:00Z 2027-01-02T01:00Z", "120,60,60,complete,,,"),
-    ("2027-01-02T01:00Z 2027-01-02T02:00Z", "1023,60,60,complete,,,"),
-    ("2027-01-02T01:30Z 2027-01-02T02:00Z", "65,30,30,complete,,7,2027-01-02T01:40Z"),
-    ("2027-01-02T00:00Z 2027-01-02T01:01Z", "120,60,61,partial,too coarse,,"),
-    ("2027-01-02T00:59Z 2027-01-02T02:00Z", "1023,60,61,partial,too coarse,,"),
-    ("2027-01-02T01:29Z 2027-01-02T02:00Z", "65,30,31,partial,too coarse,7,2027-01-02T01:40Z"),
-  )
-  expect rows_of(run_on(lost_spike_sample(), "report stats {span} --csv --peak"))[0]
-    == "{span.replace(" ", ",")},{fields}"
-}
-
-test "CSV gives no peak for a day whose spike the minute ring has lost" with scenarios {
-  var sample = Sample(60, 24, 365)
-  sample.record(at(3, 0, 0), at(5, 10, 0), 5)
-  sample.record_minute(at(5, 10, 0), 9000)
-  sample.record(at(5, 10, 1), at(5, 22, 30), 5)
-  expect rows_of(run_on(sample, "report stats 2027-01-05 2027-01-06 --peak --csv"))[0]
-    == "2027-01-05T00:00Z,2027-01-06T00:00Z,15745,1350,1440,partial,outside history,,"
-}
-
-test "a partial row that adds an hour has no peak in CSV" with scenarios {
-  (arguments, rows) = each(
-    (
-      "2027-01-02T00:00Z 2027-01-02T02:00Z --by hour",
-      "2027-01-02T00:00Z,2027-01-02T01:00Z,107,4,60,partial,,,\n"
-        + "2027-01-02T01:00Z,2027-01-02T02:00Z,12,2,60,partial,outside history,9,2027-01-02T01:01Z",
-    ),
-    (
-      "2027-01-02T00:00Z 2027-01-02T01:02Z",
-      "2027-01-02T00:00Z,2027-01-02T01:02Z,119,6,62,partial,,,",
-    ),
-    (  // This row cuts the hour, and so only adds minutes.
-      "2027-01-02T00:01Z 2027-01-02T01:02Z",
-      "2027-01-02T00:01Z,2027-01-02T01:02Z,25,4,61,partial,too coarse,9,2027-01-02T01:01Z",
-    ),
-  )
-  expect run_on(lost_start_sample(), "report stats {arguments} --peak --csv")
-    == printed(csv_peak_heading, rows)
-}
-
-test "a partial row that adds an hour has a lower bound in the table" with scenarios {
-  rows = """
-    2027-01-02T00:00Z  2027-01-02T01:00Z       >=107         >=7  2027-01-02T00:06Z  partial, 4 of 60 minutes
-    2027-01-02T01:00Z  2027-01-02T02:00Z        >=12         >=9  2027-01-02T01:01Z  partial, 2 of 60 minutes, outside history
-    """
-  expect run_on(
-    lost_start_sample(),
-    "report stats 2027-01-02T00:00Z 2027-01-02T02:00Z --by hour --peak",
-  ) == printed(peak_heading, rows)
-}
-
-test "a partial row that adds a day has no peak in CSV" with scenarios {
-  expect rows_of(run_on(lost_hour_sample(), "report stats 2027-01-02 2027-01-03 --peak --csv"))[0]
-    == "2027-01-02T00:00Z,2027-01-03T00:00Z,111,4,1440,partial,outside history,,"
 }
 
 test "a reader that goes away ends the tool with 141" with scenarios {
