@@ -1,7 +1,7 @@
 // What --peak adds to a report's table.
 import server/scenarios
 import /src/fixtures { Sample, at }
-import /src/main { peak_heading, printed, run_on }
+import /src/main { missing_update, peak_heading, printed, run_on }
 import ./samples { lost_spike_sample, lost_start_sample, sample_of_minutes, scattered_sample }
 
 test "a complete row's peak is bare, and the earliest minute wins a tie" with scenarios {
@@ -68,6 +68,24 @@ test "a disputed row has a peak, and its problem is still reported" with scenari
   problem = "hour 2027-01-02T00:00Z counts 99 in 2 minutes, but finer rings count 17 in 2 minutes"
   expect run_on(sample, "report stats 2027-01-02 2027-01-02T01:01Z --by hour --peak")
     == printed(peak_heading, rows, [problem])
+}
+
+test "the rows of a missing last update have no peak" with scenarios {
+  var sample = Sample(8, 2, 1)
+  sample.record_minute(at(2, 0, 0), 5)
+  sample.record_minute(at(2, 0, 2), 7)
+  sample.set_last_update(at(2, 0, 5))
+  rows = """
+    2027-01-02T00:00Z  2027-01-02T00:01Z           5           5  2027-01-02T00:00Z  complete
+    2027-01-02T00:01Z  2027-01-02T00:02Z           -           -  -                  no data
+    2027-01-02T00:02Z  2027-01-02T00:03Z           7           7  2027-01-02T00:02Z  complete
+    2027-01-02T00:03Z  2027-01-02T00:04Z           -           -  -                  no data, disputed
+    2027-01-02T00:04Z  2027-01-02T00:05Z           -           -  -                  no data, disputed
+    2027-01-02T00:05Z  2027-01-02T00:06Z           -           -  -                  no data, disputed
+    2027-01-02T00:06Z  2027-01-02T00:07Z           -           -  -                  no data, outside history
+    """
+  expect run_on(sample, "report stats 2027-01-02T00:00Z 2027-01-02T00:07Z --by minute --peak")
+    == printed(peak_heading, rows, [missing_update("2027-01-02T00:05Z")])
 }
 
 test "an hour's lost minutes make the peak a lower bound, or leave none" with scenarios {

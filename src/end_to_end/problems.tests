@@ -70,14 +70,12 @@ test "nothing is printed if the old reader can't be asked" with scenarios {
 }
 
 test "a file that can't be read gives no output" with scenarios {
+  wrong_size = "the file's size doesn't match its header"
   (sample, name, message) = each(
     (eventful(), "missing", "\"missing\": no such file or folder"),
     (Sample { image: copy "hello".bytes }, "stats", "not a statistics file"),
-    (
-      Sample { image: copy eventful().image[..100] },
-      "stats",
-      "the file's size doesn't match its header",
-    ),
+    (Sample { image: copy eventful().image[..100] }, "stats", wrong_size),
+    (Sample { image: copy Sample(3, 2, 1).image[..111] }, "stats", wrong_size),  // One byte short
   )
   expect run_on(sample, "timeline {name}")
     == CommandResult { exit_code: 2, stderr: "rollstat: {message}\n" }

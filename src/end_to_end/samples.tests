@@ -11,6 +11,33 @@ pub fn eventful() -> Sample {
   sample
 }
 
+// An outage of four days leaves a stale slot in the hour ring and in the day ring.
+pub fn lapped_sample() -> Sample {
+  var sample = Sample(3, 2, 3)
+  sample.record_minute(at(-8, 0, 0), 40)
+  sample.record(at(-4, 1, 0), at(-4, 1, 2), 13)
+  sample.record_minute(at(-4, 3, 0), 3)
+  sample.record_minute(at(-4, 3, 1), 0)
+  sample
+}
+
+// One of its hours is damaged, and another disagrees.
+pub fn wrong_hours_sample() -> Sample {
+  var sample = Sample(70, 4, 1)
+  for (minute, requests) in [(0, 5), (1, 6), (180, 7), (181, 9)] {
+    sample.record_minute(at(2, 0, minute), u32(requests))
+  }
+
+  sample.overwrite(:hour, at(2, 1, 0), 61, 4)
+  sample.overwrite(:hour, at(2, 3, 0), 2, 20)
+  sample
+}
+
+pub const wrong_hours_problems: List<Text> = [
+  "hour 2027-01-02T01:00Z is damaged",
+  "hour 2027-01-02T03:00Z counts 20 in 2 minutes, but finer rings count 16 in 2 minutes",
+]
+
 // Records each count in its minute, counted from the start of the 2nd.
 pub fn sample_of_minutes(minute_slots: u16, counts: [(Int, u32)]) -> Sample {
   var sample = Sample(minute_slots, 6, 2)
