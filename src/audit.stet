@@ -1,6 +1,6 @@
 // Collects all that's wrong with a file, including any live slot that the old reader reads
 // differently.
-import ./agreement
+import ./claims/agreement
 import ./legacy { Legacy, OldRow }
 import ./periods { Period, Resolution }
 import ./reconcile { Disagreement }

@@ -1,6 +1,6 @@
 // Finds the busiest minute of a report's row. Only the minute ring can say which that is, since an
 // hour or a day is never divided.
-import ./agreement { slot_at }
+import ./claims/agreement { slot_at }
 import ./periods { Period }
 import ./spans { Span }
 import ./stats_file { StatsFile }

@@ -1,6 +1,6 @@
 // Compares each total with what the finer rings say about its period. They may have overwritten
 // part of that period, so the test is whether the rest could make up the difference.
-import ./agreement { Known, disagrees, known_below }
+import ./claims/agreement { Known, disagrees, known_below }
 import ./periods { Number, Period, Resolution }
 import ./slots { Tally }
 import ./stats_file { StatsFile }

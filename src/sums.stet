@@ -1,5 +1,5 @@
 // Works out the rows of a report: each one's number, and the marks that say why to doubt it.
-import ./agreement { disagrees }
+import ./claims/agreement { disagrees }
 import ./audit { Audit }
 import ./cover { Cover, Total, is_uncovered }
 import ./marks { Marker }

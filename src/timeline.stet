@@ -1,5 +1,5 @@
 // Stitches the three rings into one history.
-import ./agreement { disagrees, known_below }
+import ./claims/agreement { disagrees, known_below }
 import ./audit { Audit }
 import ./marks { Marker, Marks }
 import ./periods { Number, Period, Resolution }

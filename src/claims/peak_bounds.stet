@@ -2,15 +2,15 @@
 // that's shown as exact hides no busier minute. This is only for claims.
 import ./agreement { known_of_hours, known_of_minutes }
 import ./alarms { Counts, is_truthful }
-import ./audit { Audit }
-import ./cover { Cover, Total }
-import ./peaks { count_at }
-import ./periods { Period }
-import ./report { format_csv_peak, has_exact_peak }
-import ./spans { Span }
-import ./stats_file { StatsFile }
-import ./sums { Sum }
-import ./timeline { is_needed }
+import ../audit { Audit }
+import ../cover { Cover, Total }
+import ../peaks { count_at }
+import ../periods { Period }
+import ../report { format_csv_peak, has_exact_peak }
+import ../spans { Span }
+import ../stats_file { StatsFile }
+import ../sums { Sum }
+import ../timeline { is_needed }
 
 part proofs/peak_bounds
 

@@ -3,8 +3,8 @@
 import ./agreement {
   Known, disagrees, known_of_hour, known_of_hours, known_of_minute, known_of_minutes,
 }
-import ./periods { Period, Resolution }
-import ./stats_file { StatsFile }
+import ../periods { Period, Resolution }
+import ../stats_file { StatsFile }
 
 part proofs/alarms
 

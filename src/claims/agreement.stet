@@ -1,8 +1,8 @@
-// When a total disagrees with the finer rings, in the words of NOTES.md. This is only for claims.
+// When a total disagrees with the finer rings, as NOTES.md says under Problems.
 // reconcile.stet is proved to follow it, so the two mustn't share any code.
-import ./periods { Number, Period, Resolution }
-import ./slots { Slot }
-import ./stats_file { StatsFile }
+import ../periods { Number, Period, Resolution }
+import ../slots { Slot }
+import ../stats_file { StatsFile }
 
 // The minutes that are known to have been recorded, their requests, and the minutes that may or may
 // not have been.

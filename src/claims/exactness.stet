@@ -2,13 +2,13 @@
 // row can be compared with what really happened. This is only for claims.
 import ./agreement { known_of_hours, known_of_minutes, slot_at }
 import ./alarms { Counts, is_truthful, minutes_between, requests_between }
-import ./audit { Audit }
-import ./cover { Cover, Total }
-import ./periods { Period }
-import ./spans { Span }
-import ./stats_file { StatsFile }
-import ./sums { Mark, Sum }
-import ./timeline { Row, is_needed }
+import ../audit { Audit }
+import ../cover { Cover, Total }
+import ../periods { Period }
+import ../spans { Span }
+import ../stats_file { StatsFile }
+import ../sums { Mark, Sum }
+import ../timeline { Row, is_needed }
 
 part proofs/exactness
 
