@@ -1,46 +1,11 @@
 // Checks the rule in agreement.stet against what users need of it, in terms that don't come from
-// it: a wrong total raises an alarm, and a right one doesn't. This is only for claims.
-import ./agreement {
-  Known, disagrees, known_of_hour, known_of_hours, known_of_minute, known_of_minutes,
-}
+// it: a wrong total raises an alarm, and a right one doesn't.
+import ./agreement { Known, disagrees, known_of_hour, known_of_minutes }
+import ./truth { Counts, allows_the_truth, is_truthful, tells_the_truth }
 import ../periods { Period, Resolution }
 import ../stats_file { StatsFile }
 
 part proofs/alarms
-
-// What really happened: the count of each minute that was recorded.
-pub type Counts = Map<Int, u32>
-
-pub spec fn minutes_between(counts: Counts, start: Int, end: Int) -> Int {
-  decreases end - start
-
-  if end <= start { return 0 }
-  minutes_between(counts, start, end - 1) + if counts.has(end - 1) { 1 } else { 0 }
-}
-
-pub spec fn requests_between(counts: Counts, start: Int, end: Int) -> Int {
-  decreases end - start
-
-  if end <= start { return 0 }
-  requests_between(counts, start, end - 1) + (counts.get(end - 1) else 0)
-}
-
-spec fn tells_the_truth(file: StatsFile, period: Period, counts: Counts) -> Bool {
-  minutes = minutes_between(counts, period.start(), period.end())
-  requests = requests_between(counts, period.start(), period.end())
-  match file.slot(period) {
-    some(:live(total)) => total.minutes == minutes and total.requests == requests
-    some(:stale(_)) | some(:unused) => minutes == 0
-    some(:damaged) | none => true
-  }
-}
-
-// The header is right, and so is each slot of this ring that isn't damaged.
-pub spec fn is_truthful(file: StatsFile, ring: Resolution, counts: Counts) -> Bool {
-  (every time, _ in counts { time < file.end() }) and every period: Period {
-    if period.resolution == ring { tells_the_truth(file, period, counts) }
-  }
-}
 
 spec fn finer_rings_are_truthful(file: StatsFile, period: Period, counts: Counts) -> Bool {
   is_truthful(file, :minute, counts)

@@ -1,7 +1,8 @@
 // Checks a report's rules against what users need of it, in terms that don't come from them: a
-// row can be compared with what really happened. This is only for claims.
+// row can be compared with what really happened.
 import ./agreement { known_of_hours, known_of_minutes, slot_at }
-import ./alarms { Counts, is_truthful, minutes_between, requests_between }
+import ./alarms
+import ./truth { Counts, is_healthy, minutes_between, requests_between }
 import ../audit { Audit }
 import ../cover { Cover, Total }
 import ../periods { Period }
@@ -11,13 +12,6 @@ import ../sums { Mark, Sum }
 import ../timeline { Row, is_needed }
 
 part proofs/exactness
-
-// The header is right, and so is every slot that isn't damaged.
-spec fn is_healthy(file: StatsFile, counts: Counts) -> Bool {
-  is_truthful(file, :minute, counts)
-    and is_truthful(file, :hour, counts)
-    and is_truthful(file, :day, counts)
-}
 
 // It has no more requests than were recorded, and if it has no marks, exactly what was.
 spec fn is_true_to(sum: Sum, counts: Counts) -> Bool {

@@ -1,7 +1,7 @@
 // Checks a report's peaks against what users need of them: a peak fits in its row's total, and one
-// that's shown as exact hides no busier minute. This is only for claims.
+// that's shown as exact hides no busier minute.
 import ./agreement { known_of_hours, known_of_minutes }
-import ./alarms { Counts, is_truthful }
+import ./truth { Counts, is_truthful }
 import ../audit { Audit }
 import ../cover { Cover, Total }
 import ../peaks { count_at }

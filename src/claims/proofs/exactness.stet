@@ -2,26 +2,14 @@
 // which hold every recorded minute add up to the truth.
 part of exactness
 
-proof fn a_recorded_minute_counts(counts: Counts, start: Int, end: Int) {
-  decreases end - start
-  claim minutes_between(counts, start, end) >= 0 and requests_between(counts, start, end) >= 0
-  claim if every time in start..end { not counts.has(time) } {
-    minutes_between(counts, start, end) == 0 and requests_between(counts, start, end) == 0
-  } else {
-    minutes_between(counts, start, end) > 0
-  }
-
-  if start < end { a_recorded_minute_counts(counts, start, end - 1) }
-}
-
 proof fn minutes_miss_a_lost_one(file: StatsFile, counts: Counts, lost: Int, first: Int, end: Int) {
   require is_healthy(file, counts) and counts.has(lost) and first <= lost < end
   require slot_at(file, :minute, lost) is none
   decreases end - first
   claim known_of_minutes(file, first, end).minutes < minutes_between(counts, first, end)
 
-  alarms.minutes_allow_the_truth(file, counts, first, end - 1)
-  alarms.minute_allows_the_truth(file, counts, end - 1)
+  truth.minutes_allow_the_truth(file, counts, first, end - 1)
+  truth.minute_allows_the_truth(file, counts, end - 1)
   if lost < end - 1 { minutes_miss_a_lost_one(file, counts, lost, first, end - 1) }
 }
 
@@ -37,9 +25,9 @@ proof fn hours_miss_a_lost_minute(
   decreases end - first
   claim known_of_hours(file, first, end).minutes < minutes_between(counts, first * 60, end * 60)
 
-  alarms.hours_allow_the_truth(file, counts, first, end - 1)
-  alarms.hour_allows_the_truth(file, counts, end - 1)
-  alarms.counts_add_up(counts, first * 60, (end - 1) * 60, end * 60)
+  truth.hours_allow_the_truth(file, counts, first, end - 1)
+  truth.hour_allows_the_truth(file, counts, end - 1)
+  truth.counts_add_up(counts, first * 60, (end - 1) * 60, end * 60)
   if lost < (end - 1) * 60 {
     hours_miss_a_lost_minute(file, counts, lost, first, end - 1)
   } else {
@@ -52,7 +40,7 @@ proof fn a_recorded_minute_is_no_outage(file: StatsFile, counts: Counts, time: I
   claim not sums.is_in_outage(file, time)
 
   prove every period: Period { not (period.has(time) and file.is_missed(period)) } by {
-    a_recorded_minute_counts(counts, period.start(), period.end())
+    truth.a_recorded_minute_counts(counts, period.start(), period.end())
   }
 }
 
@@ -105,9 +93,9 @@ proof fn totals_add_up(counts: Counts, totals: [Total], start: Int, end: Int) {
   if totals.last() is some(last) {
     (from, until) = (last.period.start(), last.period.end())
     totals_add_up(counts, totals[..totals.size - 1], start, from)
-    alarms.counts_add_up(counts, start, from, until)
-    alarms.counts_add_up(counts, start, until, end)
-    a_recorded_minute_counts(counts, until, end)
+    truth.counts_add_up(counts, start, from, until)
+    truth.counts_add_up(counts, start, until, end)
+    truth.a_recorded_minute_counts(counts, until, end)
   }
 }
 
