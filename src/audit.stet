@@ -29,28 +29,19 @@ spec fn matches(ring: [(Period, Slot)], old_rows: [OldRow]) -> Bool {
 
 // It has exactly the file's damage, its disagreements and its missing update.
 pub spec fn Audit.is_of(self, file: StatsFile) -> Bool {
-  (@missing_update is not none) == (file.was_updated() and file.is_missed(file.newest(:minute)))
-    and every period: Period {
-      @damaged.has(period) == (file.slot(period) == Slot.damaged)
-        and agreement.disagrees(file, period)
-          == any found in @disagreements { found.period == period }
-    }
+  (@missing_update is not none) == file.is_update_missing() and every period: Period {
+    @damaged.has(period) == (file.slot(period) == Slot.damaged)
+      and agreement.disagrees(file, period)
+        == any found in @disagreements { found.period == period }
+  }
 }
 
 // `image` is the bytes that `file` was parsed from, so both readers see the same update.
 pub fn Audit.of(file: StatsFile, image: [u8]) -> Audit {
-  // It has all the damage and all the disagreements, and no others.
-  claim if succeeds {
-    result.disagreements == reconcile.disagreements(file) and every period: Period {
-      result.damaged.has(period) == (file.slot(period) == Slot.damaged)
-    }
-  }
+  claim if succeeds { result.is_of(file) }
 
-  // The last update is reported exactly when the minute ring shows an outage in its place.
-  claim if succeeds {
-    (result.missing_update is not none)
-      == (file.was_updated() and file.is_missed(file.newest(:minute)))
-  }
+  // Each disagreement keeps the numbers that it was found with.
+  claim if succeeds { result.disagreements == reconcile.disagreements(file) }
 
   // The old reader reads each ring of the same bytes, and no difference is dropped or made up.
   claim before Legacy.read_ring(bytes, _) { bytes == image }

@@ -171,6 +171,11 @@ pub spec fn StatsFile.is_missed(self, period: Period) -> Bool {
   @slot(period) is some(:stale(_)) | some(:unused)
 }
 
+// The minute ring shows an outage in place of the header's last update.
+pub spec fn StatsFile.is_update_missing(self) -> Bool {
+  @was_updated() and @is_missed(@newest(:minute))
+}
+
 // The updater records a minute whenever it sets the header's time, so that minute can't be an
 // outage. Returns it if it looks like one.
 pub fn StatsFile.missing_update(self) -> Period? {

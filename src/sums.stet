@@ -75,9 +75,8 @@ spec fn has_minute_in_doubt(file: StatsFile, history: [Row], span: Span) -> Bool
 }
 
 pub spec fn Mark.is_due(self, file: StatsFile, history: [Row], span: Span) -> Bool {
-  is_update_missing = file.was_updated() and file.is_missed(file.newest(:minute))
   (any time in span.start..span.end { @is_due_at(file, history, span, time) })
-    or (self == :disputed and is_update_missing and has_minute_in_doubt(file, history, span))
+    or (self == :disputed and file.is_update_missing() and has_minute_in_doubt(file, history, span))
 }
 
 pub spec fn Sum.adds_up(self, totals: [Total]) -> Bool {
@@ -86,8 +85,8 @@ pub spec fn Sum.adds_up(self, totals: [Total]) -> Bool {
 }
 
 pub spec fn Sum.has_due_number(self, file: StatsFile) -> Bool {
-  any chosen: Cover {
-    cover.are_totals_of(chosen.totals, file, @span) and @adds_up(chosen.totals)
+  any totals: [Total] {
+    cover.are_totals_of(totals, file, @span) and @adds_up(totals)
   }
 }
 

@@ -4,7 +4,7 @@ import ./agreement { known_of_hours, known_of_minutes, slot_at }
 import ./alarms
 import ./truth { Counts, is_healthy, minutes_between, requests_between }
 import ../audit { Audit }
-import ../cover { Cover, Total }
+import ../cover { Total }
 import ../periods { Period }
 import ../spans { Span }
 import ../stats_file { StatsFile }
@@ -37,12 +37,12 @@ pub proof fn a_healthy_report_is_true(
   if timeline.assemble(file, findings) returns history
       and sums.add_up(file, findings, rows) returns added {
     prove every sum in added { is_true_to(sum, counts) } by {
-      prove every chosen: Cover {
-        if cover.are_totals_of(chosen.totals, file, sum.span) and sum.adds_up(chosen.totals) {
+      prove every totals: [Total] {
+        if cover.are_totals_of(totals, file, sum.span) and sum.adds_up(totals) {
           is_true_to(sum, counts)
         }
       } by {
-        a_row_is_true(file, counts, history, chosen.totals, sum)
+        a_row_is_true(file, counts, history, totals, sum)
       }
     }
   }

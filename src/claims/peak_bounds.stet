@@ -3,7 +3,7 @@
 import ./agreement { known_of_hours, known_of_minutes }
 import ./truth { Counts, is_truthful }
 import ../audit { Audit }
-import ../cover { Cover, Total }
+import ../cover { Total }
 import ../peaks { count_at }
 import ../periods { Period }
 import ../report { format_csv_peak, has_exact_peak }
@@ -40,12 +40,12 @@ pub proof fn every_peak_is_sound(file: StatsFile, findings: Audit, rows: [Span])
 
   if sums.add_up(file, findings, rows) returns added {
     prove every sum in added { has_sound_peak(sum, file) } by {
-      prove every chosen: Cover {
-        if cover.are_totals_of(chosen.totals, file, sum.span) and sum.adds_up(chosen.totals) {
+      prove every totals: [Total] {
+        if cover.are_totals_of(totals, file, sum.span) and sum.adds_up(totals) {
           has_sound_peak(sum, file)
         }
       } by {
-        a_peak_is_sound(file, chosen.totals, sum)
+        a_peak_is_sound(file, totals, sum)
       }
     }
   }
