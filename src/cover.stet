@@ -1,11 +1,9 @@
 // Chooses the totals that a report adds up for one of its rows.
-import ./periods { Period, Resolution }
-import ./slots { Slot, Tally }
+import ./periods { Period }
+import ./slots { Slot }
 import ./spans { Span }
 import ./stats_file { StatsFile }
-import ./timeline
-
-pub data Total { period: Period, tally: Tally }
+import ./totals { Total, is_needed }
 
 pub data Cover {
   totals: List<Total>,
@@ -14,7 +12,7 @@ pub data Cover {
 
 // It lies wholly inside the span, and the timeline would show it, by itself or in a coarser total.
 pub spec fn fits(file: StatsFile, span: Span, period: Period) -> Bool {
-  span.start <= period.start() and period.end() <= span.end and timeline.is_needed(file, period)
+  span.start <= period.start() and period.end() <= span.end and is_needed(file, period)
 }
 
 // No coarser total takes its place.
@@ -88,11 +86,7 @@ pub fn Cover.of(file: StatsFile, span: Span) -> Cover {
 
     invariant stand_for_uncovered(uncovered, file, span, time)
 
-    next = total_within(file, time, span.end, :day)
-      else total_within(file, time, span.end, :hour)
-      else total_within(file, time, span.end, :minute)
-
-    if next is some(total) {
+    if Total.starting_at(file, time, limit: span.end) is some(total) {
       totals.push(total)
       time = total.period.end()
     } else {
@@ -102,13 +96,6 @@ pub fn Cover.of(file: StatsFile, span: Span) -> Cover {
   }
 
   Cover { totals, uncovered }
-}
-
-// Returns the total that starts at `start`, if it's needed and is over by `end`.
-fn total_within(file: StatsFile, start: Int, end: Int, resolution: Resolution) -> Total? {
-  period = Period.containing(resolution, start)
-  if period.start() != start or period.end() > end { return none }
-  Total { period, tally: try timeline.needed_total(file, period) }
 }
 
 // A span can be a century long. Where the minute ring has no slot in an hour, nothing in the file

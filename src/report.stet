@@ -7,6 +7,7 @@ import ./slots { Slot, Tally }
 import ./stats_file { StatsFile }
 import ./sums { Sum }
 import ./timeline { Row }
+import ./totals { Total }
 
 const no_value = "-"
 
@@ -106,7 +107,7 @@ fn format_row(row: Row, is_in_dispute: Bool) -> Text {
   // A gap has no number, and a total that misses even one minute is only a lower bound.
   claim match row {
     :gap(_, _, marks) => ends_with_columns(result, "-", gap_status_column(marks))
-    :total(period, total) => ends_with_columns(
+    :total(Total { period, tally: total }) => ends_with_columns(
       result,
       requests_column(period, total),
       status_column(period, total) + if is_in_dispute { ", disputed".bytes } else { [] },
@@ -121,7 +122,7 @@ fn format_row(row: Row, is_in_dispute: Bool) -> Text {
       if marks.is_disputed { status.add(", disputed") }
       timeline_line(from, until, no_value, no_value, status)
     }
-    :total(period, total) => {
+    :total(Total { period, tally: total }) => {
       var status = format_coverage(period, total)
       if is_in_dispute { status.add(", disputed") }
       timeline_line(from, until, period.resolution.name, format_requests(period, total), status)
@@ -133,7 +134,10 @@ pub fn timeline_table(rows: [Row], disagreements: [Disagreement]) -> Text {
   // Each row has one line. A total's is marked exactly when it's inside a total that disagrees.
   claim result
     == timeline_line("FROM", "UNTIL", "RING", "REQUESTS", "STATUS").bytes + rows.flat_map(
-      row => format_row(row, row is :total(period, _) and is_disputed(period, disagreements)).bytes
+      row => format_row(
+        row,
+        row is :total(Total { period, .. }) and is_disputed(period, disagreements),
+      ).bytes
     )
 
   disputed = Set.of(disagreements.map(found => found.period))
@@ -143,7 +147,9 @@ pub fn timeline_table(rows: [Row], disagreements: [Disagreement]) -> Text {
 
   var text = timeline_line("FROM", "UNTIL", "RING", "REQUESTS", "STATUS")
   for row in rows {
-    text.add(format_row(row, row is :total(period, _) and is_inside_any(period, disputed)))
+    text.add(
+      format_row(row, row is :total(Total { period, .. }) and is_inside_any(period, disputed))
+    )
   }
 
   text

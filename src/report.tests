@@ -34,7 +34,11 @@ test "each kind of problem has a line" {
 }
 
 test "a day that stands in for a wrong hour isn't disputed, even if that's its first" {
-  day = Row.total(Period { resolution: :day, number: 1 }, Tally { minutes: 1440, requests: 9 })
+  day = Row.total(Total {
+    period: Period { resolution: :day, number: 1 },
+    tally: Tally { minutes: 1440, requests: 9 },
+  })
+
   wrong_hour = Disagreement {
     period: Period { resolution: :hour, number: each(24, 25) },
     total: Tally { minutes: 60, requests: 0 },

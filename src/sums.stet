@@ -1,7 +1,7 @@
 // Works out the rows of a report: each one's number, and the marks that say why to doubt it.
 import ./claims/agreement { disagrees }
 import ./audit { Audit }
-import ./cover { Cover, Total, is_uncovered }
+import ./cover { Cover, is_uncovered }
 import ./marks { Marker }
 import ./peaks { Peak }
 import ./periods { Period, Resolution }
@@ -9,6 +9,7 @@ import ./slots { Slot }
 import ./spans { Span }
 import ./stats_file { StatsFile }
 import ./timeline { Row }
+import ./totals { Total }
 
 part proofs/sums
 
@@ -31,12 +32,12 @@ pub data Sum {
 }
 
 spec fn is_in_a_total(history: [Row], time: Int) -> Bool {
-  any row in history { row is :total(period, _) and period.has(time) }
+  any row in history { row is :total(total) and total.period.has(time) }
 }
 
 spec fn is_in_last_gap(history: [Row], time: Int) -> Bool {
   history.size > 0 and every row in history {
-    if row is :total(period, _) { period.end() <= time }
+    if row is :total(total) { total.period.end() <= time }
   }
 }
 
@@ -104,7 +105,7 @@ pub spec fn Sum.has_due_peak(self, file: StatsFile) -> Bool {
 // The timeline, arranged so that no row has to search it.
 type Outline { history: List<Row>, totals: Set<Period>, last_total_end: Int? }
   claim every period: Period {
-    @totals.has(period) == any row in @history { row is :total(shown, _) and shown == period }
+    @totals.has(period) == any row in @history { row is :total(total) and total.period == period }
   }
   claim every time: Int {
     is_in_last_gap(@history, time) == (@last_total_end is some(end) and end <= time)
@@ -112,10 +113,10 @@ type Outline { history: List<Row>, totals: Set<Period>, last_total_end: Int? }
 
 fn Outline.of(take history: List<Row>) -> Outline {
   proved require timeline.has_no_overlap(history)
-  proved require if history.size > 0 { history[0] is :total(_, _) }
+  proved require if history.size > 0 { history[0] is :total(_) }
   claim result.history == old history
 
-  totals = history.filter_map(row => if row is :total(period, _) { period } else { none })
+  totals = history.filter_map(row => if row is :total(total) { total.period } else { none })
   Outline { totals: Set.of(totals), last_total_end: totals.last()?.end(), history }
 }
 

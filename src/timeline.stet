@@ -1,25 +1,24 @@
 // Stitches the three rings into one history.
-import ./claims/agreement { disagrees, known_below }
 import ./audit { Audit }
 import ./marks { Marker, Marks }
 import ./periods { Number, Period, Resolution }
-import ./reconcile
-import ./slots { Slot, Tally }
+import ./slots { Slot }
 import ./stats_file { StatsFile }
+import ./totals { Total, admits_any_outage, is_needed }
 
 // A total can only be given for a whole period, and a gap has no number at all.
-pub type Row = total(Period, Tally) | gap(start: Int, end: Int, marks: Marks)
+pub type Row = total(Total) | gap(start: Int, end: Int, marks: Marks)
 
 pub fn Row.start(self) -> Int {
   match self {
-    :total(period, _) => period.start()
+    :total(total) => total.period.start()
     :gap(start, _, _) => start
   }
 }
 
 pub fn Row.end(self) -> Int {
   match self {
-    :total(period, _) => period.end()
+    :total(total) => total.period.end()
     :gap(_, end, _) => end
   }
 }
@@ -27,57 +26,9 @@ pub fn Row.end(self) -> Int {
 // The claims about overlaps are worded in these terms, so a slip in one would change them too.
 pub proof fn a_row_spans_all_that_it_stands_for(row: Row) {
   claim match row {
-    :total(period, _) => row.start() == period.start() and row.end() == period.end()
+    :total(total) => row.start() == total.period.start() and row.end() == total.period.end()
     :gap(start, end, _) => row.start() == start and row.end() == end
   }
-}
-
-spec fn is_trusted(file: StatsFile, period: Period) -> Bool {
-  file.is_live(period) and not disagrees(file, period)
-}
-
-// It counted minutes that the finer rings have lost.
-pub spec fn is_needed(file: StatsFile, period: Period) -> Bool {
-  is_trusted(file, period)
-    and file.slot(period) is some(:live(total))
-    and total.minutes > known_below(file, period).minutes
-}
-
-pub proof fn a_live_minute_is_needed(file: StatsFile, period: Period) {
-  require period.resolution == :minute and file.is_live(period)
-  claim is_needed(file, period)
-}
-
-// No request is lost by showing the finer data in place of a total that isn't needed.
-pub proof fn finer_data_adds_up_to_what_it_replaces(file: StatsFile, period: Period) {
-  require is_trusted(file, period) and not is_needed(file, period)
-  claim file.slot(period) is some(:live(total))
-    and total.minutes == known_below(file, period).minutes
-    and total.requests == known_below(file, period).requests
-}
-
-spec fn admits_any_outage(file: StatsFile, period: Period, total: Tally) -> Bool {
-  total.minutes < period.resolution.minutes or reconcile.has_no_outage(file, period)
-}
-
-// Returns a period's total if it should be shown in place of anything finer. That's when the finer
-// rings don't contradict it, and have lost some of the minutes that it counted. It's inline because
-// the timeline asks this for each minute of a gap, and a century of them takes twice as long if
-// not.
-pub inline fn needed_total(file: StatsFile, period: Period) -> Tally? {
-  claim (result is not none) == is_needed(file, period)
-  claim if result is some(total) { file.slot(period) == Slot.live(total) }
-  claim if result is some(total) { admits_any_outage(file, period, total) }
-
-  some(:live(total)) = file.slot(period) else return none
-  finer = reconcile.finer_evidence(file, period)
-  if finer.agrees_with(total) and total.minutes > finer.minutes { total } else { none }
-}
-
-fn total_starting_at(file: StatsFile, time: Int, resolution: Resolution) -> Row? {
-  period = Period.containing(resolution, time)
-  if period.start() != time { return none }
-  Row.total(period, try needed_total(file, period))
 }
 
 pub spec fn has_no_overlap(rows: [Row]) -> Bool {
@@ -104,9 +55,7 @@ spec fn keeps_live_minutes(file: StatsFile, rows: [Row], until: Int) -> Bool {
 }
 
 pub spec fn is_inside_a_total(period: Period, rows: [Row]) -> Bool {
-  any row in rows {
-    row is :total(outer, _) and outer.start() <= period.start() and period.end() <= outer.end()
-  }
+  any row in rows { row is :total(total) and period.is_inside(total.period) }
 }
 
 spec fn keeps_needed_totals(file: StatsFile, rows: [Row], until: Int) -> Bool {
@@ -143,12 +92,12 @@ pub fn assemble(file: StatsFile, findings: Audit) -> List<Row> {
 
   // Nothing is invented: each total is the one in its own period's live slot.
   claim every row in result {
-    if row is :total(period, total) { file.slot(period) == Slot.live(total) }
+    if row is :total(total) { file.slot(total.period) == Slot.live(total.tally) }
   }
 
   // An outage is never passed off as traffic: a total that spans one admits to missing minutes.
   claim every row in result {
-    if row is :total(period, total) { admits_any_outage(file, period, total) }
+    if row is :total(total) { admits_any_outage(file, total) }
   }
 
   // Every live minute is inside the timeline, and not in a gap.
@@ -156,7 +105,7 @@ pub fn assemble(file: StatsFile, findings: Audit) -> List<Row> {
 
   // A total that disagrees is left out, and so is one that would hide finer data for no gain.
   claim every row in result {
-    if row is :total(period, _) { is_needed(file, period) }
+    if row is :total(total) { is_needed(file, total.period) }
   }
 
   // Every total that's needed is shown, by itself or as part of a coarser one that's needed too.
@@ -166,7 +115,7 @@ pub fn assemble(file: StatsFile, findings: Audit) -> List<Row> {
 
   // It starts with a total, and reaches the last update.
   claim if result.size > 0 {
-    result[0] is :total(_, _) and result[result.size - 1].end() >= file.end()
+    result[0] is :total(_) and result[result.size - 1].end() >= file.end()
   }
 
   // No outage is shown after that.
@@ -200,25 +149,19 @@ pub fn assemble(file: StatsFile, findings: Audit) -> List<Row> {
 
     // The prover can do without this one, but then takes several times as long.
     invariant every row in rows {
-      if row is :total(period, total) {
-        file.slot(period) == Slot.live(total)
-          and is_needed(file, period)
-          and admits_any_outage(file, period, total)
+      if row is :total(total) {
+        file.slot(total.period) == Slot.live(total.tally)
+          and is_needed(file, total.period)
+          and admits_any_outage(file, total)
       }
     }
 
-    invariant if rows.size > 0 {
-      rows[0] is :total(_, _) and rows[rows.size - 1] is :total(_, _)
-    }
+    invariant if rows.size > 0 { rows[0] is :total(_) and rows[rows.size - 1] is :total(_) }
 
-    next = total_starting_at(file, time, :day)
-      else total_starting_at(file, time, :hour)
-      else total_starting_at(file, time, :minute)
-
-    if next is some(row) {
+    if Total.starting_at(file, time, limit: none) is some(total) {
       add_gap_until(edit rows, time, marker, is_last: false)
-      rows.push(row)
-      time = row.end()
+      rows.push(:total(total))
+      time = total.period.end()
     } else {
       time += 1
     }
@@ -284,7 +227,7 @@ spec fn only_adds_gaps(
 fn add_gap_until(edit rows: List<Row>, end: Int, marker: Marker, is_last: Bool) {
   proved require has_no_overlap(rows) and is_unbroken(rows) and has_no_needless_split(rows)
   proved require if rows.size > 0 {
-    rows[rows.size - 1] is :total(_, _) and rows[rows.size - 1].end() <= end
+    rows[rows.size - 1] is :total(_) and rows[rows.size - 1].end() <= end
   }
 
   claim has_no_overlap(rows) and is_unbroken(rows) and has_no_needless_split(rows)

@@ -1,10 +1,12 @@
 import ./fixtures { History, Sample, at, steady }
+import ./slots { Tally }
 
 const unmarked = Marks {}
 const disputed = Marks { is_disputed: true }
 
 fn total(resolution: Resolution, start: Int, minutes: Int, requests: Int) -> Row {
-  :total(Period { resolution, number: start / resolution.minutes }, Tally { minutes, requests })
+  period = Period { resolution, number: start / resolution.minutes }
+  :total(Total { period, tally: Tally { minutes, requests } })
 }
 
 fn rows_of(sample: Sample) -> List<Row> {

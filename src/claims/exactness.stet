@@ -4,12 +4,13 @@ import ./agreement { known_of_hours, known_of_minutes, slot_at }
 import ./alarms
 import ./truth { Counts, is_healthy, minutes_between, requests_between }
 import ../audit { Audit }
-import ../cover { Total }
+import ../cover
 import ../periods { Period }
 import ../spans { Span }
 import ../stats_file { StatsFile }
 import ../sums { Mark, Sum }
-import ../timeline { Row, is_needed }
+import ../timeline { Row }
+import ../totals { Total, is_needed }
 
 part proofs/exactness
 

@@ -3,14 +3,14 @@
 import ./agreement { known_of_hours, known_of_minutes }
 import ./truth { Counts, is_truthful }
 import ../audit { Audit }
-import ../cover { Total }
+import ../cover
 import ../peaks { count_at }
 import ../periods { Period }
 import ../report { format_csv_peak, has_exact_peak }
 import ../spans { Span }
 import ../stats_file { StatsFile }
 import ../sums { Sum }
-import ../timeline { is_needed }
+import ../totals { Total, is_needed }
 
 part proofs/peak_bounds
 

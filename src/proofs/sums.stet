@@ -3,7 +3,7 @@ part of sums
 
 spec fn has_only_live_totals(file: StatsFile, history: [Row]) -> Bool {
   every row in history {
-    if row is :total(period, _) { file.is_live(period) }
+    if row is :total(total) { file.is_live(total.period) }
   }
 }
 
