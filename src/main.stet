@@ -5,8 +5,8 @@ import glue
 import io
 import system
 import ./audit { Audit }
+import ./output
 import ./periods { Resolution }
-import ./report
 import ./spans { Span, SpanError, Step }
 import ./stats_file { FormatError, StatsFile }
 import ./sums
@@ -68,18 +68,18 @@ fn run(command: Command) -> List<Text> {
   // Nothing is changed or dropped on its way out.
   claim if succeeds {
     any Audit.of(file, _) returned findings {
-      result == report.problems(findings) and match command {
+      result == output.problems(findings) and match command {
         :timeline(_) => io.printed()
-          == report.timeline_table(timeline.assemble(file, findings), findings.disagreements).bytes
-        :ring(_, resolution) => io.printed() == report.ring_table(file.ring(resolution)).bytes
-        :check(_) => io.printed() == report.summary(file, findings).bytes
+          == output.timeline_table(timeline.assemble(file, findings), findings.disagreements).bytes
+        :ring(_, resolution) => io.printed() == output.ring_table(file.ring(resolution)).bytes
+        :check(_) => io.printed() == output.summary(file, findings).bytes
         :report(request) => {
           added = sums.add_up(file, findings, command.rows())
           io.printed()
             == (if request.csv {
-              report.sums_csv(added, request.peak)
+              output.sums_csv(added, request.peak)
             } else {
-              report.sums_table(added, request.peak)
+              output.sums_table(added, request.peak)
             }).bytes
         }
       }
@@ -97,22 +97,22 @@ fn run(command: Command) -> List<Text> {
   findings = Audit.of(file, image)
   proof stats_file.a_wrong_last_update_shows(file)
 
-  output = match command {
-    :timeline(_) => report.timeline_table(timeline.assemble(file, findings), findings.disagreements)
-    :ring(_, resolution) => report.ring_table(file.ring(resolution))
-    :check(_) => report.summary(file, findings)
+  text = match command {
+    :timeline(_) => output.timeline_table(timeline.assemble(file, findings), findings.disagreements)
+    :ring(_, resolution) => output.ring_table(file.ring(resolution))
+    :check(_) => output.summary(file, findings)
     :report(request) => {
       added = sums.add_up(file, findings, rows)
       if request.csv {
-        report.sums_csv(added, request.peak)
+        output.sums_csv(added, request.peak)
       } else {
-        report.sums_table(added, request.peak)
+        output.sums_table(added, request.peak)
       }
     }
   }
 
-  io.with_stdout(add => add(output))
-  report.problems(findings)
+  io.with_stdout(add => add(text))
+  output.problems(findings)
 }
 
 // Returns the exit code.

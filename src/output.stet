@@ -1,6 +1,10 @@
 // The text that the command prints.
 import ./audit { Audit, Mismatch }
-import ./marks { Marks, is_inside_any }
+import ./claims/columns {
+  ends_with_columns, gap_status_column, has_exact_peak, is_disputed, requests_column, status_column,
+  sum_columns, sum_fields,
+}
+import ./marks { is_inside_any }
 import ./periods { Period, Resolution }
 import ./reconcile { Disagreement }
 import ./slots { Slot, Tally }
@@ -22,65 +26,6 @@ fn format_period(period: Period) -> Text {
 
 fn format_amount(requests: i128, minutes: Int) -> Text {
   "{requests} in {minutes.with_noun("minute", "minutes")}"
-}
-
-// The spec functions say what has to be printed, so they mustn't share any code with the printing.
-spec fn is_whole(period: Period, total: Tally) -> Bool {
-  total.minutes >= period.end() - period.start()
-}
-
-spec fn requests_column(period: Period, total: Tally) -> [u8] {
-  if is_whole(period, total) { "{total.requests}" } else { ">={total.requests}" }
-}
-
-spec fn status_column(period: Period, total: Tally) -> [u8] {
-  if is_whole(period, total) {
-    "complete"
-  } else {
-    "partial, {total.minutes} of {period.end() - period.start()} minutes"
-  }
-}
-
-spec fn gap_status_column(marks: Marks) -> [u8] {
-  match (marks.is_damaged, marks.is_disputed) {
-    (false, false) => "no data"
-    (true, false) => "no data, damaged"
-    (false, true) => "no data, disputed"
-    (true, true) => "no data, damaged, disputed"
-  }
-}
-
-spec fn is_disputed(period: Period, disagreements: [Disagreement]) -> Bool {
-  any found in disagreements {
-    outer = found.period
-    outer != period and outer.start() <= period.start() and period.end() <= outer.end()
-  }
-}
-
-// A report row's requests and status, before its marks.
-spec fn sum_columns(sum: Sum) -> ([u8], [u8]) {
-  length = sum.span.end - sum.span.start
-  if sum.minutes == 0 { return ("-", "no data") }
-  if sum.minutes >= length { return ("{sum.requests}", "complete") }
-  (">={sum.requests}", "partial, {sum.minutes} of {length} minutes")
-}
-
-// Its CSV fields from `requests` to `status`.
-spec fn sum_fields(sum: Sum) -> [u8] {
-  length = sum.span.end - sum.span.start
-  if sum.minutes == 0 { return ",0,{length},no data" }
-  if sum.minutes >= length { return "{sum.requests},{sum.minutes},{length},complete" }
-  "{sum.requests},{sum.minutes},{length},partial"
-}
-
-// A complete row's peak is only its worst minute if no hour or day stands in for some of them.
-pub spec fn has_exact_peak(sum: Sum) -> Bool {
-  sum.minutes >= sum.span.end - sum.span.start and not sum.has_lost_minutes
-}
-
-// Whether a line ends with these two columns.
-spec fn ends_with_columns(line: [u8], requests: [u8], status: [u8]) -> Bool {
-  line.ends_with(" ".bytes + requests + "  ".bytes + status + "\n".bytes)
 }
 
 fn is_partial(period: Period, total: Tally) -> Bool { total.minutes < period.resolution.minutes }
