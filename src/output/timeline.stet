@@ -1,0 +1,58 @@
+// The table that `timeline` prints.
+part of output
+
+pub fn timeline_table(rows: [Row], disagreements: [Disagreement]) -> Text {
+  // Each row has one line. A total's is marked exactly when it's inside a total that disagrees.
+  claim result
+    == timeline_line("FROM", "UNTIL", "RING", "REQUESTS", "STATUS").bytes + rows.flat_map(
+      row => format_row(
+        row,
+        row is :total(Total { period, .. }) and is_disputed(period, disagreements),
+      ).bytes
+    )
+
+  disputed = Set.of(disagreements.map(found => found.period))
+  prove every period: Period {
+    is_inside_any(period, disputed) == is_disputed(period, disagreements)
+  }
+
+  var text = timeline_line("FROM", "UNTIL", "RING", "REQUESTS", "STATUS")
+  for row in rows {
+    text.add(
+      format_row(row, row is :total(Total { period, .. }) and is_inside_any(period, disputed))
+    )
+  }
+
+  text
+}
+
+fn format_row(row: Row, is_in_dispute: Bool) -> Text {
+  // A gap has no number, and a total that misses even one minute is only a lower bound.
+  claim match row {
+    :gap(_, _, marks) => ends_with_columns(result, "-", gap_status_column(marks))
+    :total(Total { period, tally: total }) => ends_with_columns(
+      result,
+      requests_column(period, total),
+      status_column(period, total) + if is_in_dispute { ", disputed".bytes } else { [] },
+    )
+  }
+
+  (from, until) = (format_time(row.start()), format_time(row.end()))
+  match row {
+    :gap(_, _, marks) => {
+      var status = "no data"
+      if marks.is_damaged { status.add(", damaged") }
+      if marks.is_disputed { status.add(", disputed") }
+      timeline_line(from, until, no_value, no_value, status)
+    }
+    :total(Total { period, tally: total }) => {
+      var status = format_coverage(period, total)
+      if is_in_dispute { status.add(", disputed") }
+      timeline_line(from, until, period.resolution.name, format_requests(period, total), status)
+    }
+  }
+}
+
+fn timeline_line(from: Str, until: Str, ring: Str, requests: Str, status: Str) -> Text {
+  "{from.pad_end(17)}  {until.pad_end(17)}  {ring.pad_end(6)}  {requests.pad_start(10)}  {status}\n"
+}
