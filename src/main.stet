@@ -9,7 +9,7 @@ import ./output
 import ./periods { Resolution }
 import ./spans { Span, SpanError, Step }
 import ./stats_file { FormatError, StatsFile }
-import ./sums
+import ./report
 import ./timeline
 
 // Reads a file of minute, hour and day request totals.
@@ -41,8 +41,8 @@ fn Command.path(self) -> Path {
   }
 }
 
-// The rows that a report asks for. The other commands have none.
-fn Command.rows(self) -> List<Span> {
+// The span of each row that a report asks for. The other commands have none.
+fn Command.spans(self) -> List<Span> {
   :report(request) = self else return []
   Span.parse(request.from, request.until).rows(request.step)
 }
@@ -74,12 +74,12 @@ fn run(command: Command) -> List<Text> {
         :ring(_, resolution) => io.printed() == output.ring_table(file.ring(resolution)).bytes
         :check(_) => io.printed() == output.summary(file, findings).bytes
         :report(request) => {
-          added = sums.add_up(file, findings, command.rows())
+          rows = report.add_up(file, findings, command.spans())
           io.printed()
             == (if request.csv {
-              output.sums_csv(added, request.peak)
+              output.report_csv(rows, request.peak)
             } else {
-              output.sums_table(added, request.peak)
+              output.report_table(rows, request.peak)
             }).bytes
         }
       }
@@ -91,7 +91,7 @@ fn run(command: Command) -> List<Text> {
     every Audit.of(file, _) returned _ { file.has_true_last_update() }
   }
 
-  rows = command.rows()  // A wrong span is refused without waiting for the file.
+  spans = command.spans()  // A wrong span is refused without waiting for the file.
   image = read_image(command.path())
   file = StatsFile.parse(image)
   findings = Audit.of(file, image)
@@ -102,11 +102,11 @@ fn run(command: Command) -> List<Text> {
     :ring(_, resolution) => output.ring_table(file.ring(resolution))
     :check(_) => output.summary(file, findings)
     :report(request) => {
-      added = sums.add_up(file, findings, rows)
+      rows = report.add_up(file, findings, spans)
       if request.csv {
-        output.sums_csv(added, request.peak)
+        output.report_csv(rows, request.peak)
       } else {
-        output.sums_table(added, request.peak)
+        output.report_table(rows, request.peak)
       }
     }
   }

@@ -2,15 +2,15 @@
 import ./audit { Audit, Mismatch }
 import ./claims/columns {
   ends_with_columns, gap_status_column, has_exact_peak, is_disputed, requests_column, status_column,
-  sum_columns, sum_fields,
+  report_columns, csv_fields,
 }
 import ./marks { is_inside_any }
 import ./periods { Period, Resolution }
 import ./reconcile { Disagreement }
 import ./slots { Slot, Tally }
 import ./stats_file { StatsFile }
-import ./sums { Sum }
-import ./timeline { Row }
+import ./report { ReportRow }
+import ./timeline { TimelineRow }
 import ./totals { Total }
 
 part output/timeline, output/ring, output/check, output/report, output/csv, output/problems

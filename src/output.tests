@@ -34,7 +34,7 @@ test "each kind of problem has a line" {
 }
 
 test "a day that stands in for a wrong hour isn't disputed, even if that's its first" {
-  day = Row.total(Total {
+  day = TimelineRow.total(Total {
     period: Period { resolution: :day, number: 1 },
     tally: Tally { minutes: 1440, requests: 9 },
   })

@@ -7,16 +7,16 @@ import ./stats_file { StatsFile }
 import ./totals { Total, admits_any_outage, is_needed }
 
 // A total can only be given for a whole period, and a gap has no number at all.
-pub type Row = total(Total) | gap(start: Int, end: Int, marks: Marks)
+pub type TimelineRow = total(Total) | gap(start: Int, end: Int, marks: Marks)
 
-pub fn Row.start(self) -> Int {
+pub fn TimelineRow.start(self) -> Int {
   match self {
     :total(total) => total.period.start()
     :gap(start, _, _) => start
   }
 }
 
-pub fn Row.end(self) -> Int {
+pub fn TimelineRow.end(self) -> Int {
   match self {
     :total(total) => total.period.end()
     :gap(_, end, _) => end
@@ -24,25 +24,25 @@ pub fn Row.end(self) -> Int {
 }
 
 // The claims about overlaps are worded in these terms, so a slip in one would change them too.
-pub proof fn a_row_spans_all_that_it_stands_for(row: Row) {
+pub proof fn a_row_spans_all_that_it_stands_for(row: TimelineRow) {
   claim match row {
     :total(total) => row.start() == total.period.start() and row.end() == total.period.end()
     :gap(start, end, _) => row.start() == start and row.end() == end
   }
 }
 
-pub spec fn has_no_overlap(rows: [Row]) -> Bool {
+pub spec fn has_no_overlap(rows: [TimelineRow]) -> Bool {
   every later in 0..rows.size {
     rows[later].start() < rows[later].end()
       and every earlier in 0..later { rows[earlier].end() <= rows[later].start() }
   }
 }
 
-spec fn is_unbroken(rows: [Row]) -> Bool {
+spec fn is_unbroken(rows: [TimelineRow]) -> Bool {
   every index in 1..rows.size { rows[index - 1].end() == rows[index].start() }
 }
 
-spec fn keeps_live_minutes(file: StatsFile, rows: [Row], until: Int) -> Bool {
+spec fn keeps_live_minutes(file: StatsFile, rows: [TimelineRow], until: Int) -> Bool {
   every number: Number {
     if number < until and file.is_live(Period { resolution: :minute, number }) {
       rows.size > 0
@@ -54,18 +54,18 @@ spec fn keeps_live_minutes(file: StatsFile, rows: [Row], until: Int) -> Bool {
   }
 }
 
-pub spec fn is_inside_a_total(period: Period, rows: [Row]) -> Bool {
+pub spec fn is_inside_a_total(period: Period, rows: [TimelineRow]) -> Bool {
   any row in rows { row is :total(total) and period.is_inside(total.period) }
 }
 
-spec fn keeps_needed_totals(file: StatsFile, rows: [Row], until: Int) -> Bool {
+spec fn keeps_needed_totals(file: StatsFile, rows: [TimelineRow], until: Int) -> Bool {
   every period: Period {
     if period.start() < until and is_needed(file, period) { is_inside_a_total(period, rows) }
   }
 }
 
 // If it's a gap, it has the marks of every one of its minutes.
-spec fn Row.has_due_marks(self, findings: Audit, is_last: Bool) -> Bool {
+spec fn TimelineRow.has_due_marks(self, findings: Audit, is_last: Bool) -> Bool {
   if self is :gap(start, end, marks) {
     every time in start..end { marks.are_due(findings, time, is_last) }
   } else {
@@ -73,11 +73,11 @@ spec fn Row.has_due_marks(self, findings: Audit, is_last: Bool) -> Bool {
   }
 }
 
-spec fn has_no_total_from(rows: [Row], first: Int) -> Bool {
+spec fn has_no_total_from(rows: [TimelineRow], first: Int) -> Bool {
   every index, row in rows { index < first or row is :gap(_, _, _) }
 }
 
-spec fn has_no_needless_split(rows: [Row]) -> Bool {
+spec fn has_no_needless_split(rows: [TimelineRow]) -> Bool {
   every index in 1..rows.size {
     if rows[index - 1] is :gap(_, _, earlier) and rows[index] is :gap(_, _, later) {
       earlier != later
@@ -86,7 +86,7 @@ spec fn has_no_needless_split(rows: [Row]) -> Bool {
 }
 
 // Returns the rows from the oldest total that can be trusted to the last update.
-pub fn assemble(file: StatsFile, findings: Audit) -> List<Row> {
+pub fn assemble(file: StatsFile, findings: Audit) -> List<TimelineRow> {
   // No moment is covered twice, and none is skipped.
   claim has_no_overlap(result) and is_unbroken(result)
 
@@ -134,7 +134,7 @@ pub fn assemble(file: StatsFile, findings: Audit) -> List<Row> {
   claim terminates
 
   marker = Marker.of(findings)
-  var rows = List<Row>(), time = file.start()
+  var rows = List<TimelineRow>(), time = file.start()
   while time < file.end() {
     invariant has_no_overlap(rows) and is_unbroken(rows)
     invariant every row in rows { row.end() <= time }
@@ -207,8 +207,8 @@ pub proof fn only_a_problem_marks_a_gap(file: StatsFile, findings: Audit) {
 
 // The rows are those `before`, and then gaps that have their marks and end by `end`.
 spec fn only_adds_gaps(
-  rows: [Row],
-  before: [Row],
+  rows: [TimelineRow],
+  before: [TimelineRow],
   end: Int,
   findings: Audit,
   is_last: Bool,
@@ -224,7 +224,7 @@ spec fn only_adds_gaps(
 }
 
 // Adds a row for each stretch of the gap that has the same marks.
-fn add_gap_until(edit rows: List<Row>, end: Int, marker: Marker, is_last: Bool) {
+fn add_gap_until(edit rows: List<TimelineRow>, end: Int, marker: Marker, is_last: Bool) {
   proved require has_no_overlap(rows) and is_unbroken(rows) and has_no_needless_split(rows)
   proved require if rows.size > 0 {
     rows[rows.size - 1] is :total(_) and rows[rows.size - 1].end() <= end

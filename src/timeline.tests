@@ -4,17 +4,17 @@ import ./slots { Tally }
 const unmarked = Marks {}
 const disputed = Marks { is_disputed: true }
 
-fn total(resolution: Resolution, start: Int, minutes: Int, requests: Int) -> Row {
+fn total(resolution: Resolution, start: Int, minutes: Int, requests: Int) -> TimelineRow {
   period = Period { resolution, number: start / resolution.minutes }
   :total(Total { period, tally: Tally { minutes, requests } })
 }
 
-fn rows_of(sample: Sample) -> List<Row> {
+fn rows_of(sample: Sample) -> List<TimelineRow> {
   file = sample.file()
   assemble(file, Audit.of(file, sample.image))
 }
 
-fn rows_between(sample: Sample, start: Int, end: Int) -> List<Row> {
+fn rows_between(sample: Sample, start: Int, end: Int) -> List<TimelineRow> {
   rows_of(sample).filter(row => row.start() < end and start < row.end())
 }
 
@@ -28,8 +28,10 @@ test "a period that a finer ring holds only part of is shown whole" {
 test "an outage is a gap, and a quiet minute is a zero" {
   var sample = steady()
   sample.record(at(5, 10, 40), at(5, 10, 41), 0)
-  expect rows_between(sample, at(5, 10, 30), at(6, 0, 0))
-    == [Row.gap(at(5, 10, 30), at(5, 10, 40), unmarked), total(:minute, at(5, 10, 40), 1, 0)]
+  expect rows_between(sample, at(5, 10, 30), at(6, 0, 0)) == [
+    TimelineRow.gap(at(5, 10, 30), at(5, 10, 40), unmarked),
+    total(:minute, at(5, 10, 40), 1, 0),
+  ]
 }
 
 test "a file with no updates has no rows" { expect rows_of(Sample(3, 3, 3)).is_empty() }
@@ -44,9 +46,9 @@ test "a total that's contradicted doesn't cover up an outage" {
   var sample = steady()
   sample.erase(:minute, at(5, 8, 31))
   expect rows_between(sample, at(5, 8, 0), at(5, 8, 32)) == [
-    Row.gap(at(5, 8, 0), at(5, 8, 30), disputed),
+    TimelineRow.gap(at(5, 8, 0), at(5, 8, 30), disputed),
     total(:minute, at(5, 8, 30), 1, 2),
-    Row.gap(at(5, 8, 31), at(5, 8, 32), disputed),
+    TimelineRow.gap(at(5, 8, 31), at(5, 8, 32), disputed),
   ]
 }
 
@@ -57,7 +59,7 @@ test "an update that only reached the header ends the timeline with a gap" {
   sample.record(at(0, 0, 1), at(0, 0, 2), 9)
   torn = Sample { image: concat([sample.image[..16], before[16..]]) }
   expect rows_of(torn)
-    == [total(:minute, at(0, 0, 0), 1, 9), Row.gap(at(0, 0, 1), at(0, 0, 2), disputed)]
+    == [total(:minute, at(0, 0, 0), 1, 9), TimelineRow.gap(at(0, 0, 1), at(0, 0, 2), disputed)]
 }
 
 test "the first and last minutes that a file can hold are read" {
@@ -69,14 +71,14 @@ test "the first and last minutes that a file can hold are read" {
 
 // Works from what really happened, and never sees the file. A day or an hour is shown whole if its
 // ring still has it, and it has a recorded minute that no finer ring reaches.
-fn model(history: History, counts: Map<Int, Int>) -> List<Row> {
+fn model(history: History, counts: Map<Int, Int>) -> List<TimelineRow> {
   times = counts.keys()
   last = times.last() else return []
   minutes_from = last + 1 - history.minute_slots.minutes
   hours_from = (last / 60 + 1 - history.hour_slots) * 60
   days_from = (last / 1440 + 1 - history.day_slots) * 1440
 
-  var rows = List<Row>(), covered_until = 0
+  var rows = List<TimelineRow>(), covered_until = 0
   for time in times {
     if time < covered_until or time < min(minutes_from, min(hours_from, days_from)) { continue }
     (resolution, length) = if time >= minutes_from {

@@ -4,7 +4,7 @@ import ../marks { Marks }
 import ../periods { Period }
 import ../reconcile { Disagreement }
 import ../slots { Tally }
-import ../sums { Sum }
+import ../report { ReportRow }
 
 spec fn is_whole(period: Period, total: Tally) -> Bool {
   total.minutes >= period.end() - period.start()
@@ -39,24 +39,24 @@ pub spec fn is_disputed(period: Period, disagreements: [Disagreement]) -> Bool {
 }
 
 // A report row's requests and status, before its marks.
-pub spec fn sum_columns(sum: Sum) -> ([u8], [u8]) {
-  length = sum.span.end - sum.span.start
-  if sum.minutes == 0 { return ("-", "no data") }
-  if sum.minutes >= length { return ("{sum.requests}", "complete") }
-  (">={sum.requests}", "partial, {sum.minutes} of {length} minutes")
+pub spec fn report_columns(row: ReportRow) -> ([u8], [u8]) {
+  length = row.span.end - row.span.start
+  if row.minutes == 0 { return ("-", "no data") }
+  if row.minutes >= length { return ("{row.requests}", "complete") }
+  (">={row.requests}", "partial, {row.minutes} of {length} minutes")
 }
 
 // Its CSV fields from `requests` to `status`.
-pub spec fn sum_fields(sum: Sum) -> [u8] {
-  length = sum.span.end - sum.span.start
-  if sum.minutes == 0 { return ",0,{length},no data" }
-  if sum.minutes >= length { return "{sum.requests},{sum.minutes},{length},complete" }
-  "{sum.requests},{sum.minutes},{length},partial"
+pub spec fn csv_fields(row: ReportRow) -> [u8] {
+  length = row.span.end - row.span.start
+  if row.minutes == 0 { return ",0,{length},no data" }
+  if row.minutes >= length { return "{row.requests},{row.minutes},{length},complete" }
+  "{row.requests},{row.minutes},{length},partial"
 }
 
 // A complete row's peak is only its worst minute if no hour or day stands in for some of them.
-pub spec fn has_exact_peak(sum: Sum) -> Bool {
-  sum.minutes >= sum.span.end - sum.span.start and not sum.has_lost_minutes
+pub spec fn has_exact_peak(row: ReportRow) -> Bool {
+  row.minutes >= row.span.end - row.span.start and not row.adds_hour_or_day
 }
 
 // Whether a line ends with these two columns.

@@ -8,42 +8,42 @@ import ../cover
 import ../periods { Period }
 import ../spans { Span }
 import ../stats_file { StatsFile }
-import ../sums { Mark, Sum }
-import ../timeline { Row }
+import ../report { Mark, ReportRow }
+import ../timeline { TimelineRow }
 import ../totals { Total, is_needed }
 
 part proofs/exactness
 
 // It has no more requests than were recorded, and if it has no marks, exactly what was.
-spec fn is_true_to(sum: Sum, counts: Counts) -> Bool {
-  requests = requests_between(counts, sum.span.start, sum.span.end)
-  minutes = minutes_between(counts, sum.span.start, sum.span.end)
-  sum.requests <= requests
-    and (sum.marks.size > 0 or (sum.requests == requests and sum.minutes == minutes))
+spec fn is_true_to(row: ReportRow, counts: Counts) -> Bool {
+  requests = requests_between(counts, row.span.start, row.span.end)
+  minutes = minutes_between(counts, row.span.start, row.span.end)
+  row.requests <= requests
+    and (row.marks.size > 0 or (row.requests == requests and row.minutes == minutes))
 }
 
 // Whatever the outages, the rings' sizes and the rows' edges.
 pub proof fn a_healthy_report_is_true(
   file: StatsFile,
   findings: Audit,
-  rows: [Span],
+  spans: [Span],
   counts: Counts,
 ) {
   require is_healthy(file, counts) and findings.is_of(file)
   claim if timeline.assemble(file, findings) returns _
-      and sums.add_up(file, findings, rows) returns added {
-    every sum in added { is_true_to(sum, counts) }
+      and report.add_up(file, findings, spans) returns rows {
+    every row in rows { is_true_to(row, counts) }
   }
 
   if timeline.assemble(file, findings) returns history
-      and sums.add_up(file, findings, rows) returns added {
-    prove every sum in added { is_true_to(sum, counts) } by {
+      and report.add_up(file, findings, spans) returns rows {
+    prove every row in rows { is_true_to(row, counts) } by {
       prove every totals: [Total] {
-        if cover.are_totals_of(totals, file, sum.span) and sum.adds_up(totals) {
-          is_true_to(sum, counts)
+        if cover.are_totals_of(totals, file, row.span) and row.adds_up(totals) {
+          is_true_to(row, counts)
         }
       } by {
-        a_row_is_true(file, counts, history, totals, sum)
+        a_row_is_true(file, counts, history, totals, row)
       }
     }
   }

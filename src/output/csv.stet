@@ -1,56 +1,56 @@
 // The rows that `report --csv` prints.
 part of output
 
-pub fn sums_csv(rows: [Sum], with_peak: Bool) -> Text {
+pub fn report_csv(rows: [ReportRow], with_peak: Bool) -> Text {
   claim result
-    == csv_header(with_peak).bytes + rows.flat_map(sum => format_csv_row(sum, with_peak).bytes)
+    == csv_heading(with_peak).bytes + rows.flat_map(row => format_csv_row(row, with_peak).bytes)
 
-  var text = csv_header(with_peak)
-  for sum in rows { text.add(format_csv_row(sum, with_peak)) }
+  var text = csv_heading(with_peak)
+  for row in rows { text.add(format_csv_row(row, with_peak)) }
   text
 }
 
-fn csv_header(with_peak: Bool) -> Text {
+fn csv_heading(with_peak: Bool) -> Text {
   peak = if with_peak { ",peak,peak_at" } else { "" }
   "from,until,requests,counted_minutes,minutes,status,marks{peak}\n"
 }
 
 // No field can have a comma or a quote in it, so none is quoted.
-fn format_csv_row(sum: Sum, with_peak: Bool) -> Text {
+fn format_csv_row(row: ReportRow, with_peak: Bool) -> Text {
   // --peak puts its fields at the end, and changes nothing else.
   claim result
-    == "{format_time(sum.span.start)},{format_time(sum.span.end)},".bytes
-      + sum_fields(sum)
+    == "{format_time(row.span.start)},{format_time(row.span.end)},".bytes
+      + csv_fields(row)
       + ",".bytes
-      + format_csv_marks(sum).bytes
-      + (if with_peak { format_csv_peak(sum).bytes } else { [] })
+      + format_csv_marks(row).bytes
+      + (if with_peak { format_csv_peak(row).bytes } else { [] })
       + "\n".bytes
 
-  length = sum.span.minutes()
-  (requests, status) = if sum.minutes == 0 {
+  length = row.span.minutes()
+  (requests, status) = if row.minutes == 0 {
     ("", "no data")
   } else {
-    ("{sum.requests}", if sum.minutes < length { "partial" } else { "complete" })
+    ("{row.requests}", if row.minutes < length { "partial" } else { "complete" })
   }
 
-  (from, until) = (format_time(sum.span.start), format_time(sum.span.end))
-  marks = format_csv_marks(sum)
-  peak = if with_peak { format_csv_peak(sum) } else { "" }
-  "{from},{until},{requests},{sum.minutes},{length},{status},{marks}{peak}\n"
+  (from, until) = (format_time(row.span.start), format_time(row.span.end))
+  marks = format_csv_marks(row)
+  peak = if with_peak { format_csv_peak(row) } else { "" }
+  "{from},{until},{requests},{row.minutes},{length},{status},{marks}{peak}\n"
 }
 
-fn format_csv_marks(sum: Sum) -> Text { sum.marks.map(mark => mark.words).join(";") }
+fn format_csv_marks(row: ReportRow) -> Text { row.marks.map(mark => mark.words).join(";") }
 
 // There's no ">=" here, and the status only tells of minutes that weren't counted. So the peak is
 // left out if a counted minute may have been busier.
-pub fn format_csv_peak(sum: Sum) -> Text {
-  claim if sum.peak is some(peak) and not sum.has_lost_minutes {
+pub fn format_csv_peak(row: ReportRow) -> Text {
+  claim if row.peak is some(peak) and not row.adds_hour_or_day {
     result == ",{peak.requests},{format_time(peak.time)}"
   } else {
     result == ",,"
   }
 
-  peak = sum.peak else return ",,"
-  if sum.has_lost_minutes { return ",," }
+  peak = row.peak else return ",,"
+  if row.adds_hour_or_day { return ",," }
   ",{peak.requests},{format_time(peak.time)}"
 }

@@ -1,64 +1,65 @@
 // The table that `report` prints.
 part of output
 
-pub fn sums_table(rows: [Sum], with_peak: Bool) -> Text {
+pub fn report_table(rows: [ReportRow], with_peak: Bool) -> Text {
   claim result
-    == sums_heading(with_peak).bytes + rows.flat_map(sum => format_sum(sum, with_peak).bytes)
+    == report_heading(with_peak).bytes
+      + rows.flat_map(row => format_report_row(row, with_peak).bytes)
 
-  var text = sums_heading(with_peak)
-  for sum in rows { text.add(format_sum(sum, with_peak)) }
+  var text = report_heading(with_peak)
+  for row in rows { text.add(format_report_row(row, with_peak)) }
   text
 }
 
-fn sums_heading(with_peak: Bool) -> Text {
+fn report_heading(with_peak: Bool) -> Text {
   peak = if with_peak { peak_columns("PEAK", "AT") } else { "" }
-  sum_line("FROM", "UNTIL", "REQUESTS", peak + "STATUS")
+  report_line("FROM", "UNTIL", "REQUESTS", peak + "STATUS")
 }
 
-fn format_sum(sum: Sum, with_peak: Bool) -> Text {
+fn format_report_row(row: ReportRow, with_peak: Bool) -> Text {
   // A row with no counted minute has no number, and one that misses any is only a lower bound.
   // The peak's columns go between the two, and change neither.
   claim ends_with_columns(
     result,
-    sum_columns(sum).0,
-    (if with_peak { format_peak(sum).bytes } else { [] })
-      + sum_columns(sum).1
-      + format_marks(sum).bytes,
+    report_columns(row).0,
+    (if with_peak { format_peak(row).bytes } else { [] })
+      + report_columns(row).1
+      + format_marks(row).bytes,
   )
 
-  length = sum.span.minutes()
-  (requests, status) = if sum.minutes == 0 {
+  length = row.span.minutes()
+  (requests, status) = if row.minutes == 0 {
     ("{no_value}", "no data")
-  } else if sum.minutes < length {
-    (">={sum.requests}", "partial, {sum.minutes} of {length} minutes")
+  } else if row.minutes < length {
+    (">={row.requests}", "partial, {row.minutes} of {length} minutes")
   } else {
-    ("{sum.requests}", "complete")
+    ("{row.requests}", "complete")
   }
 
-  (from, until) = (format_time(sum.span.start), format_time(sum.span.end))
-  peak = if with_peak { format_peak(sum) } else { "" }
-  sum_line(from, until, requests, peak + status + format_marks(sum))
+  (from, until) = (format_time(row.span.start), format_time(row.span.end))
+  peak = if with_peak { format_peak(row) } else { "" }
+  report_line(from, until, requests, peak + status + format_marks(row))
 }
 
 // A minute that was missed may have been busier, and so may one that only an hour or a day counts.
-fn format_peak(sum: Sum) -> Text {
-  claim match sum.peak {
+fn format_peak(row: ReportRow) -> Text {
+  claim match row.peak {
     none => result == peak_columns("-", "-")
-    some(peak) if has_exact_peak(sum) =>
+    some(peak) if has_exact_peak(row) =>
       result == peak_columns("{peak.requests}", format_time(peak.time))
     some(peak) => result == peak_columns(">={peak.requests}", format_time(peak.time))
   }
 
-  peak = sum.peak else return peak_columns(no_value, no_value)
-  is_lower_bound = sum.minutes < sum.span.minutes() or sum.has_lost_minutes
+  peak = row.peak else return peak_columns(no_value, no_value)
+  is_lower_bound = row.minutes < row.span.minutes() or row.adds_hour_or_day
   requests = if is_lower_bound { ">={peak.requests}" } else { "{peak.requests}" }
   peak_columns(requests, format_time(peak.time))
 }
 
-fn format_marks(sum: Sum) -> Text { sum.marks.map(mark => ", {mark.words}").join("") }
+fn format_marks(row: ReportRow) -> Text { row.marks.map(mark => ", {mark.words}").join("") }
 
 // `rest` is the status, after any columns that --peak adds.
-fn sum_line(from: Str, until: Str, requests: Str, rest: Str) -> Text {
+fn report_line(from: Str, until: Str, requests: Str, rest: Str) -> Text {
   "{from.pad_end(17)}  {until.pad_end(17)}  {requests.pad_start(10)}  {rest}\n"
 }
 
@@ -69,12 +70,12 @@ fn peak_columns(peak: Str, at: Str) -> Text {
 }
 
 // --peak puts its columns before the status, and changes nothing else.
-pub proof fn a_peak_only_adds_columns(sum: Sum) {
-  claim if format_sum(sum, false) returns plain
-      and format_sum(sum, true) returns longer
-      and format_peak(sum) returns columns
-      and format_marks(sum) returns marks {
-    status_start = plain.size - (sum_columns(sum).1.size + marks.size + 1)
+pub proof fn a_peak_only_adds_columns(row: ReportRow) {
+  claim if format_report_row(row, false) returns plain
+      and format_report_row(row, true) returns longer
+      and format_peak(row) returns columns
+      and format_marks(row) returns marks {
+    status_start = plain.size - (report_columns(row).1.size + marks.size + 1)
     longer.bytes == plain.bytes[..status_start] + columns.bytes + plain.bytes[status_start..]
   }
 }

@@ -1,11 +1,11 @@
 // The table that `timeline` prints.
 part of output
 
-pub fn timeline_table(rows: [Row], disagreements: [Disagreement]) -> Text {
+pub fn timeline_table(rows: [TimelineRow], disagreements: [Disagreement]) -> Text {
   // Each row has one line. A total's is marked exactly when it's inside a total that disagrees.
   claim result
     == timeline_line("FROM", "UNTIL", "RING", "REQUESTS", "STATUS").bytes + rows.flat_map(
-      row => format_row(
+      row => format_timeline_row(
         row,
         row is :total(Total { period, .. }) and is_disputed(period, disagreements),
       ).bytes
@@ -19,14 +19,17 @@ pub fn timeline_table(rows: [Row], disagreements: [Disagreement]) -> Text {
   var text = timeline_line("FROM", "UNTIL", "RING", "REQUESTS", "STATUS")
   for row in rows {
     text.add(
-      format_row(row, row is :total(Total { period, .. }) and is_inside_any(period, disputed))
+      format_timeline_row(
+        row,
+        row is :total(Total { period, .. }) and is_inside_any(period, disputed),
+      )
     )
   }
 
   text
 }
 
-fn format_row(row: Row, is_in_dispute: Bool) -> Text {
+fn format_timeline_row(row: TimelineRow, is_in_dispute: Bool) -> Text {
   // A gap has no number, and a total that misses even one minute is only a lower bound.
   claim match row {
     :gap(_, _, marks) => ends_with_columns(result, "-", gap_status_column(marks))

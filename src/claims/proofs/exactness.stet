@@ -37,7 +37,7 @@ proof fn hours_miss_a_lost_minute(
 
 proof fn a_recorded_minute_is_no_outage(file: StatsFile, counts: Counts, time: Int) {
   require is_healthy(file, counts) and counts.has(time)
-  claim not sums.is_in_outage(file, time)
+  claim not report.is_in_outage(file, time)
 
   prove every period: Period { not (period.has(time) and file.is_missed(period)) } by {
     truth.a_recorded_minute_counts(counts, period.start(), period.end())
@@ -46,7 +46,7 @@ proof fn a_recorded_minute_is_no_outage(file: StatsFile, counts: Counts, time: I
 
 // The finest ring that reaches back to the minute has a total that the timeline needs.
 proof fn a_recorded_minute_is_kept(file: StatsFile, counts: Counts, time: Int, earlier: Period) {
-  require is_healthy(file, counts) and counts.has(time) and not sums.is_in_damage(file, time)
+  require is_healthy(file, counts) and counts.has(time) and not report.is_in_damage(file, time)
   require file.is_live(earlier) and earlier.start() <= time
   claim any period: Period { period.has(time) and is_needed(file, period) }
 
@@ -100,7 +100,7 @@ proof fn totals_add_up(counts: Counts, totals: [Total], start: Int, end: Int) {
 }
 
 // What this proof needs to know of the timeline.
-spec fn is_timeline_of(history: [Row], file: StatsFile) -> Bool {
+spec fn is_timeline_of(history: [TimelineRow], file: StatsFile) -> Bool {
   (history.size == 0 or (history[0] is :total(first) and file.is_live(first.period)))
     and every period: Period {
       if is_needed(file, period) { timeline.is_inside_a_total(period, history) }
@@ -110,7 +110,7 @@ spec fn is_timeline_of(history: [Row], file: StatsFile) -> Bool {
 proof fn a_left_out_minute_is_marked(
   file: StatsFile,
   counts: Counts,
-  history: [Row],
+  history: [TimelineRow],
   span: Span,
   time: Int,
 ) {
@@ -123,21 +123,27 @@ proof fn a_left_out_minute_is_marked(
   a_recorded_minute_is_no_outage(file, counts, time)
   if history.first() is some(:total(first))
       and first.period.start() <= time
-      and not sums.is_in_damage(file, time) {
+      and not report.is_in_damage(file, time) {
     a_recorded_minute_is_kept(file, counts, time, first.period)
   }
 }
 
-proof fn a_row_is_true(file: StatsFile, counts: Counts, history: [Row], totals: [Total], sum: Sum) {
+proof fn a_row_is_true(
+  file: StatsFile,
+  counts: Counts,
+  history: [TimelineRow],
+  totals: [Total],
+  row: ReportRow,
+) {
   require is_healthy(file, counts) and is_timeline_of(history, file)
-  require cover.are_totals_of(totals, file, sum.span)
-  require sum.adds_up(totals) and sum.has_due_marks(file, history)
-  claim is_true_to(sum, counts)
+  require cover.are_totals_of(totals, file, row.span)
+  require row.adds_up(totals) and row.has_due_marks(file, history)
+  claim is_true_to(row, counts)
 
-  totals_add_up(counts, totals, sum.span.start, sum.span.end)
-  prove every time in sum.span.start..sum.span.end {
-    if counts.has(time) and cover.is_uncovered(file, sum.span, time) { sum.marks.size > 0 }
+  totals_add_up(counts, totals, row.span.start, row.span.end)
+  prove every time in row.span.start..row.span.end {
+    if counts.has(time) and cover.is_uncovered(file, row.span, time) { row.marks.size > 0 }
   } by {
-    a_left_out_minute_is_marked(file, counts, history, sum.span, time)
+    a_left_out_minute_is_marked(file, counts, history, row.span, time)
   }
 }

@@ -56,13 +56,13 @@ proof fn minutes_fill_their_row(file: StatsFile, totals: [Total], start: Int, en
   }
 }
 
-proof fn a_peak_is_sound(file: StatsFile, totals: [Total], sum: Sum) {
-  require cover.are_totals_of(totals, file, sum.span)
-  require sum.adds_up(totals) and sum.has_due_peak(file)
-  claim has_sound_peak(sum, file)
+proof fn a_peak_is_sound(file: StatsFile, totals: [Total], row: ReportRow) {
+  require cover.are_totals_of(totals, file, row.span)
+  require row.adds_up(totals) and row.has_due_peak(file)
+  claim has_sound_peak(row, file)
 
-  if sum.peak is some(peak) {
-    prove cover.fits(file, sum.span, Period.containing(:minute, peak.time))
+  if row.peak is some(peak) {
+    prove cover.fits(file, row.span, Period.containing(:minute, peak.time))
     prove every total in totals {
       if total.period.has(peak.time) { peak.requests <= total.tally.requests }
     } by {
@@ -70,8 +70,8 @@ proof fn a_peak_is_sound(file: StatsFile, totals: [Total], sum: Sum) {
     }
   }
 
-  if not sum.has_lost_minutes {
-    minutes_fill_their_row(file, totals, sum.span.start, sum.span.end)
+  if not row.adds_hour_or_day {
+    minutes_fill_their_row(file, totals, row.span.start, row.span.end)
     if totals.first() is some(first) { prove count_at(file, first.period.number) is not none }
   }
 }

@@ -1,13 +1,18 @@
 // Shows that a cover's few uncovered minutes and the audit are enough to find a row's marks.
-part of sums
+part of report
 
-spec fn has_only_live_totals(file: StatsFile, history: [Row]) -> Bool {
+spec fn has_only_live_totals(file: StatsFile, history: [TimelineRow]) -> Bool {
   every row in history {
     if row is :total(total) { file.is_live(total.period) }
   }
 }
 
-proof fn samples_have_all_marks(file: StatsFile, history: [Row], span: Span, samples: [Int]) {
+proof fn samples_have_all_marks(
+  file: StatsFile,
+  history: [TimelineRow],
+  span: Span,
+  samples: [Int],
+) {
   require has_only_live_totals(file, history)
   require cover.stand_for_uncovered(samples, file, span, span.end)
   claim every mark: Mark {

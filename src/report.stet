@@ -8,10 +8,10 @@ import ./periods { Period, Resolution }
 import ./slots { Slot }
 import ./spans { Span }
 import ./stats_file { StatsFile }
-import ./timeline { Row }
+import ./timeline { TimelineRow }
 import ./totals { Total }
 
-part proofs/sums
+part proofs/report
 
 // The cases are in the order that they're printed.
 pub table Mark    | words: Str {
@@ -21,21 +21,21 @@ pub table Mark    | words: Str {
   disputed        | "disputed"
 }
 
-// A row of a report. `minutes` is how many of the span's minutes its totals counted.
-pub data Sum {
+// `minutes` is how many of the span's minutes its totals counted.
+pub data ReportRow {
   span: Span,
   minutes: Int,
   requests: Int,
   marks: List<Mark>,
   peak: Peak?,             // The busiest of its live minutes.
-  has_lost_minutes: Bool,  // It adds an hour or a day, which may hide a busier one.
+  adds_hour_or_day: Bool,  // Such a total may hide a minute that was busier.
 }
 
-spec fn is_in_a_total(history: [Row], time: Int) -> Bool {
+spec fn is_in_a_total(history: [TimelineRow], time: Int) -> Bool {
   any row in history { row is :total(total) and total.period.has(time) }
 }
 
-spec fn is_in_last_gap(history: [Row], time: Int) -> Bool {
+spec fn is_in_last_gap(history: [TimelineRow], time: Int) -> Bool {
   history.size > 0 and every row in history {
     if row is :total(total) { total.period.end() <= time }
   }
@@ -54,7 +54,13 @@ spec fn is_in_dispute(file: StatsFile, time: Int) -> Bool {
 }
 
 // Whether one of a row's minutes calls for the mark. `history` is the timeline.
-pub spec fn Mark.is_due_at(self, file: StatsFile, history: [Row], span: Span, time: Int) -> Bool {
+pub spec fn Mark.is_due_at(
+  self,
+  file: StatsFile,
+  history: [TimelineRow],
+  span: Span,
+  time: Int,
+) -> Bool {
   match self {
     :too_coarse => is_uncovered(file, span, time)
       and time < file.end()
@@ -67,43 +73,43 @@ pub spec fn Mark.is_due_at(self, file: StatsFile, history: [Row], span: Span, ti
 }
 
 // A missing last update casts doubt on its own minute, and on the gap after the last total.
-spec fn is_in_doubt(file: StatsFile, history: [Row], time: Int) -> Bool {
+spec fn is_in_doubt(file: StatsFile, history: [TimelineRow], time: Int) -> Bool {
   time == file.end() - 1 or (time < file.end() and is_in_last_gap(history, time))
 }
 
-spec fn has_minute_in_doubt(file: StatsFile, history: [Row], span: Span) -> Bool {
+spec fn has_minute_in_doubt(file: StatsFile, history: [TimelineRow], span: Span) -> Bool {
   any time in span.start..span.end { is_in_doubt(file, history, time) }
 }
 
-pub spec fn Mark.is_due(self, file: StatsFile, history: [Row], span: Span) -> Bool {
+pub spec fn Mark.is_due(self, file: StatsFile, history: [TimelineRow], span: Span) -> Bool {
   (any time in span.start..span.end { @is_due_at(file, history, span, time) })
     or (self == :disputed and file.is_update_missing() and has_minute_in_doubt(file, history, span))
 }
 
-pub spec fn Sum.adds_up(self, totals: [Total]) -> Bool {
+pub spec fn ReportRow.adds_up(self, totals: [Total]) -> Bool {
   @minutes == totals.sum(total => total.tally.minutes)
     and @requests == totals.sum(total => total.tally.requests)
 }
 
-pub spec fn Sum.has_due_number(self, file: StatsFile) -> Bool {
+pub spec fn ReportRow.has_due_number(self, file: StatsFile) -> Bool {
   any totals: [Total] {
     cover.are_totals_of(totals, file, @span) and @adds_up(totals)
   }
 }
 
-pub spec fn Sum.has_due_marks(self, file: StatsFile, history: [Row]) -> Bool {
+pub spec fn ReportRow.has_due_marks(self, file: StatsFile, history: [TimelineRow]) -> Bool {
   every mark: Mark { @marks.has(mark) == mark.is_due(file, history, @span) }
 }
 
-pub spec fn Sum.has_due_peak(self, file: StatsFile) -> Bool {
+pub spec fn ReportRow.has_due_peak(self, file: StatsFile) -> Bool {
   peaks.is_busiest(@peak, file, @span.start, @span.end)
-    and @has_lost_minutes == any period: Period {
+    and @adds_hour_or_day == any period: Period {
       period.resolution != :minute and cover.is_added(file, @span, period)
     }
 }
 
 // The timeline, arranged so that no row has to search it.
-type Outline { history: List<Row>, totals: Set<Period>, last_total_end: Int? }
+type Outline { history: List<TimelineRow>, totals: Set<Period>, last_total_end: Int? }
   claim every period: Period {
     @totals.has(period) == any row in @history { row is :total(total) and total.period == period }
   }
@@ -111,7 +117,7 @@ type Outline { history: List<Row>, totals: Set<Period>, last_total_end: Int? }
     is_in_last_gap(@history, time) == (@last_total_end is some(end) and end <= time)
   }
 
-fn Outline.of(take history: List<Row>) -> Outline {
+fn Outline.of(take history: List<TimelineRow>) -> Outline {
   proved require timeline.has_no_overlap(history)
   proved require if history.size > 0 { history[0] is :total(_) }
   claim result.history == old history
@@ -120,19 +126,19 @@ fn Outline.of(take history: List<Row>) -> Outline {
   Outline { totals: Set.of(totals), last_total_end: totals.last()?.end(), history }
 }
 
-pub fn add_up(file: StatsFile, findings: Audit, rows: [Span]) -> List<Sum> {
+pub fn add_up(file: StatsFile, findings: Audit, spans: [Span]) -> List<ReportRow> {
   proved require findings.is_of(file)
-  claim result.size == rows.size
-  claim every index, sum in result {
-    sum.span == rows[index]
-      and sum.has_due_number(file)
-      and sum.has_due_peak(file)
-      and sum.has_due_marks(file, timeline.assemble(file, findings))
+  claim result.size == spans.size
+  claim every index, row in result {
+    row.span == spans[index]
+      and row.has_due_number(file)
+      and row.has_due_peak(file)
+      and row.has_due_marks(file, timeline.assemble(file, findings))
   }
 
   outline = Outline.of(timeline.assemble(file, findings))
   marker = Marker.of(findings)
-  rows.map(span => sum_of(file, outline, marker, span))
+  spans.map(span => row_of(file, outline, marker, span))
 }
 
 // Whatever a row shows, and wherever that comes from: unless it's disputed, it shares no minute
@@ -140,43 +146,43 @@ pub fn add_up(file: StatsFile, findings: Audit, rows: [Span]) -> List<Sum> {
 pub proof fn an_undisputed_row_hides_no_disagreement(
   file: StatsFile,
   findings: Audit,
-  rows: [Span],
+  spans: [Span],
 ) {
   require findings.is_of(file)
-  claim if add_up(file, findings, rows) returns added {
-    every sum in added {
-      sum.marks.has(:disputed) or every found in findings.disagreements {
-        found.period.end() <= sum.span.start or sum.span.end <= found.period.start()
+  claim if add_up(file, findings, spans) returns rows {
+    every row in rows {
+      row.marks.has(:disputed) or every found in findings.disagreements {
+        found.period.end() <= row.span.start or row.span.end <= found.period.start()
       }
     }
   }
 
-  if add_up(file, findings, rows) returns added {
-    prove every sum in added {
+  if add_up(file, findings, spans) returns rows {
+    prove every row in rows {
       every found in findings.disagreements {
-        first_shared = max(sum.span.start, found.period.start())
-        if first_shared < min(sum.span.end, found.period.end()) {
-          is_in_dispute(file, first_shared) and sum.marks.has(:disputed)
+        first_shared = max(row.span.start, found.period.start())
+        if first_shared < min(row.span.end, found.period.end()) {
+          is_in_dispute(file, first_shared) and row.marks.has(:disputed)
         }
       }
     }
   }
 }
 
-fn sum_of(file: StatsFile, outline: Outline, marker: Marker, span: Span) -> Sum {
+fn row_of(file: StatsFile, outline: Outline, marker: Marker, span: Span) -> ReportRow {
   proved require marker.findings.is_of(file) and has_only_live_totals(file, outline.history)
   claim result.span == span and result.has_due_number(file)
   claim result.has_due_marks(file, outline.history)
   claim result.has_due_peak(file)
 
   chosen = Cover.of(file, span)
-  Sum {
+  ReportRow {
     span,
     minutes: chosen.totals.sum(total => total.tally.minutes),
     requests: chosen.totals.sum(total => total.tally.requests),
     marks: Mark.all.filter(mark => mark.applies(file, outline, marker, span, chosen.uncovered)),
     peak: Peak.of(file, span),
-    has_lost_minutes: chosen.totals.any(total => total.period.resolution != :minute),
+    adds_hour_or_day: chosen.totals.any(total => total.period.resolution != :minute),
   }
 }
 
