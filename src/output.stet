@@ -1,8 +1,8 @@
 // The text that the commands print. Each has a part in output/, and what they share is here.
 import ./audit { Audit, Mismatch }
 import ./claims/columns {
-  ends_with_columns, gap_status_column, has_exact_peak, is_disputed, requests_column, status_column,
-  report_columns, csv_fields,
+  count_columns, csv_fields, ends_with_columns, gap_status_column, has_exact_peak, is_disputed,
+  report_columns, total_columns,
 }
 import ./marks { is_inside_any }
 import ./periods { Period, Resolution }
@@ -22,18 +22,31 @@ fn format_time(time: Int) -> Text {
   "{with_seconds.cut_last(':').0}Z"
 }
 
-fn is_partial(period: Period, total: Tally) -> Bool { total.minutes < period.resolution.minutes }
-
-// Nobody counted the requests of the missing minutes, so a partial total is only a lower bound.
-fn format_requests(period: Period, total: Tally) -> Text {
-  claim result == requests_column(period, total)
-
-  if is_partial(period, total) { ">={total.requests}" } else { "{total.requests}" }
+// Whether none, some or all of a row's minutes were counted.
+table Coverage | words: Str {
+  no_data      | "no data"
+  partial      | "partial"
+  complete     | "complete"
 }
 
-fn format_coverage(period: Period, total: Tally) -> Text {
-  claim result == status_column(period, total)
+fn Coverage.of(counted: Int, length: Int) -> Coverage {
+  if counted == 0 { :no_data } else if counted < length { :partial } else { :complete }
+}
 
-  if not is_partial(period, total) { return "complete" }
-  "partial, {total.minutes} of {period.resolution.minutes} minutes"
+// Returns the requests and the status of a row in any table. Nobody counted the requests of the
+// missing minutes, so a partial number is only a lower bound.
+fn format_count(requests: Int, counted: Int, length: Int) -> (Text, Text) {
+  claim result.0 == count_columns(requests, counted, length).0
+  claim result.1 == count_columns(requests, counted, length).1
+
+  coverage = Coverage.of(counted, length)
+  match coverage {
+    :no_data => (no_value, coverage.words)
+    :partial => (">={requests}", "{coverage.words}, {counted} of {length} minutes")
+    :complete => ("{requests}", coverage.words)
+  }
+}
+
+fn format_tally(period: Period, tally: Tally) -> (Text, Text) {
+  format_count(tally.requests, tally.minutes, period.resolution.minutes)
 }

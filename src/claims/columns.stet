@@ -6,20 +6,19 @@ import ../reconcile { Disagreement }
 import ../slots { Tally }
 import ../report { ReportRow }
 
-spec fn is_whole(period: Period, total: Tally) -> Bool {
-  total.minutes >= period.end() - period.start()
+// The requests and the status, before any marks, if `counted` of `length` minutes were counted.
+pub spec fn count_columns(requests: Int, counted: Int, length: Int) -> ([u8], [u8]) {
+  if counted == 0 { return ("-", "no data") }
+  if counted >= length { return ("{requests}", "complete") }
+  (">={requests}", "partial, {counted} of {length} minutes")
 }
 
-pub spec fn requests_column(period: Period, total: Tally) -> [u8] {
-  if is_whole(period, total) { "{total.requests}" } else { ">={total.requests}" }
+pub spec fn total_columns(period: Period, tally: Tally) -> ([u8], [u8]) {
+  count_columns(tally.requests, tally.minutes, period.end() - period.start())
 }
 
-pub spec fn status_column(period: Period, total: Tally) -> [u8] {
-  if is_whole(period, total) {
-    "complete"
-  } else {
-    "partial, {total.minutes} of {period.end() - period.start()} minutes"
-  }
+pub spec fn report_columns(row: ReportRow) -> ([u8], [u8]) {
+  count_columns(row.requests, row.minutes, row.span.end - row.span.start)
 }
 
 pub spec fn gap_status_column(marks: Marks) -> [u8] {
@@ -38,15 +37,7 @@ pub spec fn is_disputed(period: Period, disagreements: [Disagreement]) -> Bool {
   }
 }
 
-// A report row's requests and status, before its marks.
-pub spec fn report_columns(row: ReportRow) -> ([u8], [u8]) {
-  length = row.span.end - row.span.start
-  if row.minutes == 0 { return ("-", "no data") }
-  if row.minutes >= length { return ("{row.requests}", "complete") }
-  (">={row.requests}", "partial, {row.minutes} of {length} minutes")
-}
-
-// Its CSV fields from `requests` to `status`.
+// A report row's CSV fields from `requests` to `status`.
 pub spec fn csv_fields(row: ReportRow) -> [u8] {
   length = row.span.end - row.span.start
   if row.minutes == 0 { return ",0,{length},no data" }

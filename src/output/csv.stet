@@ -27,16 +27,12 @@ fn format_csv_row(row: ReportRow, with_peak: Bool) -> Text {
       + "\n".bytes
 
   length = row.span.minutes()
-  (requests, status) = if row.minutes == 0 {
-    ("", "no data")
-  } else {
-    ("{row.requests}", if row.minutes < length { "partial" } else { "complete" })
-  }
-
+  coverage = Coverage.of(row.minutes, length)
+  requests = if coverage == :no_data { "" } else { "{row.requests}" }
   (from, until) = (format_time(row.span.start), format_time(row.span.end))
   marks = format_csv_marks(row)
   peak = if with_peak { format_csv_peak(row) } else { "" }
-  "{from},{until},{requests},{row.minutes},{length},{status},{marks}{peak}\n"
+  "{from},{until},{requests},{row.minutes},{length},{coverage.words},{marks}{peak}\n"
 }
 
 fn format_csv_marks(row: ReportRow) -> Text { row.marks.map(mark => mark.words).join(";") }

@@ -27,15 +27,7 @@ fn format_report_row(row: ReportRow, with_peak: Bool) -> Text {
       + format_marks(row).bytes,
   )
 
-  length = row.span.minutes()
-  (requests, status) = if row.minutes == 0 {
-    ("{no_value}", "no data")
-  } else if row.minutes < length {
-    (">={row.requests}", "partial, {row.minutes} of {length} minutes")
-  } else {
-    ("{row.requests}", "complete")
-  }
-
+  (requests, status) = format_count(row.requests, row.minutes, row.span.minutes())
   (from, until) = (format_time(row.span.start), format_time(row.span.end))
   peak = if with_peak { format_peak(row) } else { "" }
   report_line(from, until, requests, peak + status + format_marks(row))
@@ -51,8 +43,8 @@ fn format_peak(row: ReportRow) -> Text {
   }
 
   peak = row.peak else return peak_columns(no_value, no_value)
-  is_lower_bound = row.minutes < row.span.minutes() or row.adds_hour_or_day
-  requests = if is_lower_bound { ">={peak.requests}" } else { "{peak.requests}" }
+  is_exact = Coverage.of(row.minutes, row.span.minutes()) == :complete and not row.adds_hour_or_day
+  requests = if is_exact { "{peak.requests}" } else { ">={peak.requests}" }
   peak_columns(requests, format_time(peak.time))
 }
 

@@ -14,8 +14,8 @@ pub fn ring_table(ring: [(Period, Slot)]) -> Text {
 fn format_slot(period: Period, slot: Slot) -> Text {
   // Only a live slot has a number.
   claim match slot {
-    :live(total) =>
-      ends_with_columns(result, requests_column(period, total), status_column(period, total))
+    :live(tally) =>
+      ends_with_columns(result, total_columns(period, tally).0, total_columns(period, tally).1)
     :stale(earlier) =>
       ends_with_columns(result, "-", "stale, left from ".bytes + format_time(earlier.start()).bytes)
     :unused => ends_with_columns(result, "-", "unused")
@@ -24,7 +24,10 @@ fn format_slot(period: Period, slot: Slot) -> Text {
 
   from = format_time(period.start())
   match slot {
-    :live(total) => ring_line(from, format_requests(period, total), format_coverage(period, total))
+    :live(tally) => {
+      (requests, status) = format_tally(period, tally)
+      ring_line(from, requests, status)
+    }
     :stale(earlier) => ring_line(from, no_value, "stale, left from {format_time(earlier.start())}")
     :unused => ring_line(from, no_value, "unused")
     :damaged => ring_line(from, no_value, "damaged")

@@ -33,25 +33,25 @@ fn format_timeline_row(row: TimelineRow, is_in_dispute: Bool) -> Text {
   // A gap has no number, and a total that misses even one minute is only a lower bound.
   claim match row {
     :gap(_, _, marks) => ends_with_columns(result, "-", gap_status_column(marks))
-    :total(Total { period, tally: total }) => ends_with_columns(
+    :total(Total { period, tally }) => ends_with_columns(
       result,
-      requests_column(period, total),
-      status_column(period, total) + if is_in_dispute { ", disputed".bytes } else { [] },
+      total_columns(period, tally).0,
+      total_columns(period, tally).1 + if is_in_dispute { ", disputed".bytes } else { [] },
     )
   }
 
   (from, until) = (format_time(row.start()), format_time(row.end()))
   match row {
     :gap(_, _, marks) => {
-      var status = "no data"
+      var status = "{Coverage.no_data.words}"
       if marks.is_damaged { status.add(", damaged") }
       if marks.is_disputed { status.add(", disputed") }
       timeline_line(from, until, no_value, no_value, status)
     }
-    :total(Total { period, tally: total }) => {
-      var status = format_coverage(period, total)
-      if is_in_dispute { status.add(", disputed") }
-      timeline_line(from, until, period.resolution.name, format_requests(period, total), status)
+    :total(Total { period, tally }) => {
+      (requests, status) = format_tally(period, tally)
+      mark = if is_in_dispute { ", disputed" } else { "" }
+      timeline_line(from, until, period.resolution.name, requests, status + mark)
     }
   }
 }
