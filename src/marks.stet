@@ -1,9 +1,15 @@
-// Tells lost data from an outage, by the problems that are reported for the minutes of a gap.
+// The marks that say why to doubt a row of the timeline or of a report, and the lookups that find
+// which of them a file's problems call for.
 import ./audit { Audit }
 import ./periods { Period, Resolution }
 
-// A gap with neither mark is an outage.
-pub data Marks { is_damaged: Bool = false, is_disputed: Bool = false }
+// A gap with no mark is an outage.
+pub data Marks {
+  is_too_coarse: Bool = false,       // Only a report's row can have this one,
+  is_outside_history: Bool = false,  // or this one.
+  is_damaged: Bool = false,
+  is_disputed: Bool = false,
+}
 
 pub spec fn is_damaged_at(findings: Audit, time: Int) -> Bool {
   any period in findings.damaged { period.start() <= time < period.end() }
@@ -16,9 +22,10 @@ pub spec fn disagrees_at(findings: Audit, time: Int) -> Bool {
 // Whether these are the marks for a minute of a gap. Throughout this module, `is_last` says that
 // it's the gap after the timeline's last total.
 pub spec fn Marks.are_due(self, findings: Audit, time: Int, is_last: Bool) -> Bool {
-  @is_damaged == is_damaged_at(findings, time)
-    and @is_disputed
-      == (disagrees_at(findings, time) or (is_last and findings.missing_update is not none))
+  self == Marks {
+    is_damaged: is_damaged_at(findings, time),
+    is_disputed: disagrees_at(findings, time) or (is_last and findings.missing_update is not none),
+  }
 }
 
 spec fn has_edges_of(edges: [Int], period: Period) -> Bool {
@@ -73,11 +80,17 @@ pub fn is_inside_any(period: Period, outer: Set<Period>) -> Bool {
   })
 }
 
-pub fn Marker.marks_at(self, time: Int, is_last: Bool) -> Marks {
+pub fn Marker.is_damaged(self, time: Int) -> Bool {
+  claim result == is_damaged_at(@findings, time)
+
+  covers(@damaged, time)
+}
+
+fn Marker.marks_at(self, time: Int, is_last: Bool) -> Marks {
   claim result.are_due(@findings, time, is_last)
 
   Marks {
-    is_damaged: covers(@damaged, time),
+    is_damaged: @is_damaged(time),
     is_disputed: covers(@disagreeing, time) or (is_last and @findings.missing_update is not none),
   }
 }

@@ -1,10 +1,10 @@
 // The text that the commands print. Each has a part in output/, and what they share is here.
 import ./audit { Audit, Mismatch }
 import ./claims/columns {
-  count_columns, csv_fields, ends_with_columns, gap_status_column, has_exact_peak, is_disputed,
+  count_columns, csv_fields, ends_with_columns, has_exact_peak, is_disputed, marks_column,
   report_columns, total_columns,
 }
-import ./marks { is_inside_any }
+import ./marks { Marks, is_inside_any }
 import ./periods { Period, Resolution }
 import ./reconcile { Disagreement }
 import ./slots { Slot, Tally }
@@ -49,4 +49,27 @@ fn format_count(requests: Int, counted: Int, length: Int) -> (Text, Text) {
 
 fn format_tally(period: Period, tally: Tally) -> (Text, Text) {
   format_count(tally.requests, tally.minutes, period.resolution.minutes)
+}
+
+fn mark_words(marks: Marks) -> List<Str> {
+  var words = List<Str>()
+  if marks.is_too_coarse { words.push("too coarse") }
+  if marks.is_outside_history { words.push("outside history") }
+  if marks.is_damaged { words.push("damaged") }
+  if marks.is_disputed { words.push("disputed") }
+  words
+}
+
+fn format_marks(marks: Marks) -> Text {
+  claim result == marks_column(marks)
+
+  listed = mark_words(marks)
+  var text = ""
+  for index, words in listed {
+    invariant text == listed[..index].flat_map(earlier => ", ".bytes + earlier.bytes)
+
+    text.add(", {words}")
+  }
+
+  text
 }

@@ -2,7 +2,7 @@
 import ./claims/agreement { disagrees }
 import ./audit { Audit }
 import ./cover { Cover, is_uncovered }
-import ./marks { Marker }
+import ./marks { Marker, Marks }
 import ./peaks { Peak }
 import ./periods { Period, Resolution }
 import ./slots { Slot }
@@ -13,20 +13,12 @@ import ./totals { Total }
 
 part proofs/report
 
-// The cases are in the order that they're printed.
-pub table Mark    | words: Str {
-  too_coarse      | "too coarse"
-  outside_history | "outside history"
-  damaged         | "damaged"
-  disputed        | "disputed"
-}
-
 // `minutes` is how many of the span's minutes its totals counted.
 pub data ReportRow {
   span: Span,
   minutes: Int,
   requests: Int,
-  marks: List<Mark>,
+  marks: Marks,
   peak: Peak?,             // The busiest of its live minutes.
   adds_hour_or_day: Bool,  // Such a total may hide a minute that was busier.
 }
@@ -53,23 +45,25 @@ spec fn is_in_dispute(file: StatsFile, time: Int) -> Bool {
   any period: Period { period.has(time) and disagrees(file, period) }
 }
 
-// Whether one of a row's minutes calls for the mark. `history` is the timeline.
-pub spec fn Mark.is_due_at(
-  self,
+// The next three say whether one of a row's minutes calls for a mark. `history` is the timeline.
+pub spec fn calls_for_too_coarse(
   file: StatsFile,
   history: [TimelineRow],
   span: Span,
   time: Int,
 ) -> Bool {
-  match self {
-    :too_coarse => is_uncovered(file, span, time)
-      and time < file.end()
-      and is_in_a_total(history, time)
-      and not is_in_outage(file, time)
-    :outside_history => history.size == 0 or time < history[0].start() or time >= file.end()
-    :damaged => is_uncovered(file, span, time) and is_in_damage(file, time)
-    :disputed => is_in_dispute(file, time)
-  }
+  is_uncovered(file, span, time)
+    and time < file.end()
+    and is_in_a_total(history, time)
+    and not is_in_outage(file, time)
+}
+
+pub spec fn calls_for_outside_history(file: StatsFile, history: [TimelineRow], time: Int) -> Bool {
+  history.size == 0 or time < history[0].start() or time >= file.end()
+}
+
+pub spec fn calls_for_damaged(file: StatsFile, span: Span, time: Int) -> Bool {
+  is_uncovered(file, span, time) and is_in_damage(file, time)
 }
 
 // A missing last update casts doubt on its own minute, and on the gap after the last total.
@@ -81,9 +75,15 @@ spec fn has_minute_in_doubt(file: StatsFile, history: [TimelineRow], span: Span)
   any time in span.start..span.end { is_in_doubt(file, history, time) }
 }
 
-pub spec fn Mark.is_due(self, file: StatsFile, history: [TimelineRow], span: Span) -> Bool {
-  (any time in span.start..span.end { @is_due_at(file, history, span, time) })
-    or (self == :disputed and file.is_update_missing() and has_minute_in_doubt(file, history, span))
+spec fn due_marks(file: StatsFile, history: [TimelineRow], span: Span) -> Marks {
+  (start, end) = (span.start, span.end)
+  Marks {
+    is_too_coarse: any time in start..end { calls_for_too_coarse(file, history, span, time) },
+    is_outside_history: any time in start..end { calls_for_outside_history(file, history, time) },
+    is_damaged: any time in start..end { calls_for_damaged(file, span, time) },
+    is_disputed: (any time in start..end { is_in_dispute(file, time) })
+      or (file.is_update_missing() and has_minute_in_doubt(file, history, span)),
+  }
 }
 
 pub spec fn ReportRow.adds_up(self, totals: [Total]) -> Bool {
@@ -98,7 +98,7 @@ pub spec fn ReportRow.has_due_number(self, file: StatsFile) -> Bool {
 }
 
 pub spec fn ReportRow.has_due_marks(self, file: StatsFile, history: [TimelineRow]) -> Bool {
-  every mark: Mark { @marks.has(mark) == mark.is_due(file, history, @span) }
+  @marks == due_marks(file, history, @span)
 }
 
 pub spec fn ReportRow.has_due_peak(self, file: StatsFile) -> Bool {
@@ -151,7 +151,7 @@ pub proof fn an_undisputed_row_hides_no_disagreement(
   require findings.is_of(file)
   claim if add_up(file, findings, spans) returns rows {
     every row in rows {
-      row.marks.has(:disputed) or every found in findings.disagreements {
+      row.marks.is_disputed or every found in findings.disagreements {
         found.period.end() <= row.span.start or row.span.end <= found.period.start()
       }
     }
@@ -162,7 +162,7 @@ pub proof fn an_undisputed_row_hides_no_disagreement(
       every found in findings.disagreements {
         first_shared = max(row.span.start, found.period.start())
         if first_shared < min(row.span.end, found.period.end()) {
-          is_in_dispute(file, first_shared) and row.marks.has(:disputed)
+          is_in_dispute(file, first_shared) and row.marks.is_disputed
         }
       }
     }
@@ -180,33 +180,32 @@ fn row_of(file: StatsFile, outline: Outline, marker: Marker, span: Span) -> Repo
     span,
     minutes: chosen.totals.sum(total => total.tally.minutes),
     requests: chosen.totals.sum(total => total.tally.requests),
-    marks: Mark.all.filter(mark => mark.applies(file, outline, marker, span, chosen.uncovered)),
+    marks: marks_of(file, outline, marker, span, chosen.uncovered),
     peak: Peak.of(file, span),
     adds_hour_or_day: chosen.totals.any(total => total.period.resolution != :minute),
   }
 }
 
-fn Mark.applies(
-  self,
+fn marks_of(
   file: StatsFile,
   outline: Outline,
   marker: Marker,
   span: Span,
   uncovered: [Int],
-) -> Bool {
+) -> Marks {
   proved require marker.findings.is_of(file) and has_only_live_totals(file, outline.history)
   proved require cover.stand_for_uncovered(uncovered, file, span, span.end)
-  claim result == @is_due(file, outline.history, span)
+  claim result == due_marks(file, outline.history, span)
 
   proof samples_have_all_marks(file, outline.history, span, uncovered)
   proof findings_mark_as_the_file_does(file, marker.findings)
 
-  match self {
-    :too_coarse => uncovered.any(time => is_too_coarse(file, outline, time))
-    :outside_history => leaves_history(file, outline, span)
-    :damaged => uncovered.any(time => marker.marks_at(time, is_last: false).is_damaged)
-    :disputed => marker.disputes(span.start, span.end)
-      or (marker.findings.missing_update is not none and meets_last_gap(file, outline, span))
+  Marks {
+    is_too_coarse: uncovered.any(time => is_too_coarse(file, outline, time)),
+    is_outside_history: leaves_history(file, outline, span),
+    is_damaged: uncovered.any(time => marker.is_damaged(time)),
+    is_disputed: marker.disputes(span.start, span.end)
+      or (marker.findings.missing_update is not none and meets_last_gap(file, outline, span)),
   }
 }
 
@@ -221,7 +220,7 @@ fn is_too_coarse(file: StatsFile, outline: Outline, time: Int) -> Bool {
 }
 
 fn leaves_history(file: StatsFile, outline: Outline, span: Span) -> Bool {
-  claim result == Mark.outside_history.is_due(file, outline.history, span)
+  claim result == due_marks(file, outline.history, span).is_outside_history
 
   first = outline.history.first() else return true
   span.start < first.start() or span.end > file.end()

@@ -21,13 +21,12 @@ pub spec fn report_columns(row: ReportRow) -> ([u8], [u8]) {
   count_columns(row.requests, row.minutes, row.span.end - row.span.start)
 }
 
-pub spec fn gap_status_column(marks: Marks) -> [u8] {
-  match (marks.is_damaged, marks.is_disputed) {
-    (false, false) => "no data"
-    (true, false) => "no data, damaged"
-    (false, true) => "no data, disputed"
-    (true, true) => "no data, damaged, disputed"
-  }
+// What follows the status in a table.
+pub spec fn marks_column(marks: Marks) -> [u8] {
+  (if marks.is_too_coarse { ", too coarse".bytes } else { [] })
+    + (if marks.is_outside_history { ", outside history".bytes } else { [] })
+    + (if marks.is_damaged { ", damaged".bytes } else { [] })
+    + (if marks.is_disputed { ", disputed".bytes } else { [] })
 }
 
 pub spec fn is_disputed(period: Period, disagreements: [Disagreement]) -> Bool {

@@ -5,10 +5,11 @@ import ./alarms
 import ./truth { Counts, is_healthy, minutes_between, requests_between }
 import ../audit { Audit }
 import ../cover
+import ../marks { Marks }
 import ../periods { Period }
 import ../spans { Span }
 import ../stats_file { StatsFile }
-import ../report { Mark, ReportRow }
+import ../report { ReportRow }
 import ../timeline { TimelineRow }
 import ../totals { Total, is_needed }
 
@@ -19,7 +20,7 @@ spec fn is_true_to(row: ReportRow, counts: Counts) -> Bool {
   requests = requests_between(counts, row.span.start, row.span.end)
   minutes = minutes_between(counts, row.span.start, row.span.end)
   row.requests <= requests
-    and (row.marks.size > 0 or (row.requests == requests and row.minutes == minutes))
+    and (row.marks != (Marks {}) or (row.requests == requests and row.minutes == minutes))
 }
 
 // Whatever the outages, the rings' sizes and the rows' edges.

@@ -35,7 +35,7 @@ fn format_csv_row(row: ReportRow, with_peak: Bool) -> Text {
   "{from},{until},{requests},{row.minutes},{length},{coverage.words},{marks}{peak}\n"
 }
 
-fn format_csv_marks(row: ReportRow) -> Text { row.marks.map(mark => mark.words).join(";") }
+fn format_csv_marks(row: ReportRow) -> Text { mark_words(row.marks).join(";") }
 
 // There's no ">=" here, and the status only tells of minutes that weren't counted. So the peak is
 // left out if a counted minute may have been busier.

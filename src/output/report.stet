@@ -24,13 +24,13 @@ fn format_report_row(row: ReportRow, with_peak: Bool) -> Text {
     report_columns(row).0,
     (if with_peak { format_peak(row).bytes } else { [] })
       + report_columns(row).1
-      + format_marks(row).bytes,
+      + marks_column(row.marks),
   )
 
   (requests, status) = format_count(row.requests, row.minutes, row.span.minutes())
   (from, until) = (format_time(row.span.start), format_time(row.span.end))
   peak = if with_peak { format_peak(row) } else { "" }
-  report_line(from, until, requests, peak + status + format_marks(row))
+  report_line(from, until, requests, peak + status + format_marks(row.marks))
 }
 
 // A minute that was missed may have been busier, and so may one that only an hour or a day counts.
@@ -48,8 +48,6 @@ fn format_peak(row: ReportRow) -> Text {
   peak_columns(requests, format_time(peak.time))
 }
 
-fn format_marks(row: ReportRow) -> Text { row.marks.map(mark => ", {mark.words}").join("") }
-
 // `rest` is the status, after any columns that --peak adds.
 fn report_line(from: Str, until: Str, requests: Str, rest: Str) -> Text {
   "{from.pad_end(17)}  {until.pad_end(17)}  {requests.pad_start(10)}  {rest}\n"
@@ -65,9 +63,8 @@ fn peak_columns(peak: Str, at: Str) -> Text {
 pub proof fn a_peak_only_adds_columns(row: ReportRow) {
   claim if format_report_row(row, false) returns plain
       and format_report_row(row, true) returns longer
-      and format_peak(row) returns columns
-      and format_marks(row) returns marks {
-    status_start = plain.size - (report_columns(row).1.size + marks.size + 1)
+      and format_peak(row) returns columns {
+    status_start = plain.size - (report_columns(row).1.size + marks_column(row.marks).size + 1)
     longer.bytes == plain.bytes[..status_start] + columns.bytes + plain.bytes[status_start..]
   }
 }

@@ -32,7 +32,7 @@ pub fn timeline_table(rows: [TimelineRow], disagreements: [Disagreement]) -> Tex
 fn format_timeline_row(row: TimelineRow, is_in_dispute: Bool) -> Text {
   // A gap has no number, and a total that misses even one minute is only a lower bound.
   claim match row {
-    :gap(_, _, marks) => ends_with_columns(result, "-", gap_status_column(marks))
+    :gap(_, _, marks) => ends_with_columns(result, "-", "no data".bytes + marks_column(marks))
     :total(Total { period, tally }) => ends_with_columns(
       result,
       total_columns(period, tally).0,
@@ -43,14 +43,11 @@ fn format_timeline_row(row: TimelineRow, is_in_dispute: Bool) -> Text {
   (from, until) = (format_time(row.start()), format_time(row.end()))
   match row {
     :gap(_, _, marks) => {
-      var status = "{Coverage.no_data.words}"
-      if marks.is_damaged { status.add(", damaged") }
-      if marks.is_disputed { status.add(", disputed") }
-      timeline_line(from, until, no_value, no_value, status)
+      timeline_line(from, until, no_value, no_value, Coverage.no_data.words + format_marks(marks))
     }
     :total(Total { period, tally }) => {
       (requests, status) = format_tally(period, tally)
-      mark = if is_in_dispute { ", disputed" } else { "" }
+      mark = format_marks(Marks { is_disputed: is_in_dispute })
       timeline_line(from, until, period.resolution.name, requests, status + mark)
     }
   }

@@ -15,12 +15,10 @@ proof fn samples_have_all_marks(
 ) {
   require has_only_live_totals(file, history)
   require cover.stand_for_uncovered(samples, file, span, span.end)
-  claim every mark: Mark {
-    if mark is :too_coarse | :damaged {
-      (any time in span.start..span.end { mark.is_due_at(file, history, span, time) })
-        == any sample in samples { mark.is_due_at(file, history, span, sample) }
-    }
-  }
+  claim due_marks(file, history, span).is_too_coarse
+    == any sample in samples { calls_for_too_coarse(file, history, span, sample) }
+  claim due_marks(file, history, span).is_damaged
+    == any sample in samples { calls_for_damaged(file, span, sample) }
 }
 
 proof fn findings_mark_as_the_file_does(file: StatsFile, findings: Audit) {

@@ -116,9 +116,9 @@ proof fn a_left_out_minute_is_marked(
 ) {
   require is_healthy(file, counts) and is_timeline_of(history, file)
   require counts.has(time) and cover.is_uncovered(file, span, time)
-  claim Mark.outside_history.is_due_at(file, history, span, time)
-    or Mark.damaged.is_due_at(file, history, span, time)
-    or Mark.too_coarse.is_due_at(file, history, span, time)
+  claim report.calls_for_outside_history(file, history, time)
+    or report.calls_for_damaged(file, span, time)
+    or report.calls_for_too_coarse(file, history, span, time)
 
   a_recorded_minute_is_no_outage(file, counts, time)
   if history.first() is some(:total(first))
@@ -142,7 +142,7 @@ proof fn a_row_is_true(
 
   totals_add_up(counts, totals, row.span.start, row.span.end)
   prove every time in row.span.start..row.span.end {
-    if counts.has(time) and cover.is_uncovered(file, row.span, time) { row.marks.size > 0 }
+    if counts.has(time) and cover.is_uncovered(file, row.span, time) { row.marks != (Marks {}) }
   } by {
     a_left_out_minute_is_marked(file, counts, history, row.span, time)
   }
