@@ -38,7 +38,7 @@ test "a span around the whole history has the timeline's totals" (history: Histo
   sample = history.play().0
   file = sample.file()
   shown = timeline.assemble(file, Audit.of(file, sample.image)).filter_map(row => {
-    if row is :total(total) { total } else { none }
+    if row is :total(total, _) { total } else { none }
   })
 
   expect Cover.of(file, Span { start: at(-1, 7, 7), end: at(40, 7, 7) }).totals == shown

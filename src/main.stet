@@ -69,8 +69,8 @@ fn run(command: Command) -> List<Text> {
   claim if succeeds {
     any Audit.of(file, _) returned findings {
       result == output.problems(findings) and match command {
-        :timeline(_) => io.printed()
-          == output.timeline_table(timeline.assemble(file, findings), findings.disagreements).bytes
+        :timeline(_) =>
+          io.printed() == output.timeline_table(timeline.assemble(file, findings)).bytes
         :ring(_, resolution) => io.printed() == output.ring_table(file.ring(resolution)).bytes
         :check(_) => io.printed() == output.summary(file, findings).bytes
         :report(request) => {
@@ -98,7 +98,7 @@ fn run(command: Command) -> List<Text> {
   proof stats_file.a_wrong_last_update_shows(file)
 
   text = match command {
-    :timeline(_) => output.timeline_table(timeline.assemble(file, findings), findings.disagreements)
+    :timeline(_) => output.timeline_table(timeline.assemble(file, findings))
     :ring(_, resolution) => output.ring_table(file.ring(resolution))
     :check(_) => output.summary(file, findings)
     :report(request) => {

@@ -62,5 +62,5 @@ test "with any bytes changed, both readers still agree and a timeline is made" (
   findings = Audit.of(file, image)
   expect findings.mismatches.is_empty()
   rows = timeline.assemble(file, findings)
-  expect output.timeline_table(rows, findings.disagreements).lines().size == rows.size + 1
+  expect output.timeline_table(rows).lines().size == rows.size + 1
 }

@@ -1,7 +1,8 @@
 // The marks that say why to doubt a row of the timeline or of a report, and the lookups that find
 // which of them a file's problems call for.
 import ./audit { Audit }
-import ./periods { Period, Resolution }
+import ./periods { Period, covers }
+import ./spans { Span }
 
 // A gap with no mark is an outage.
 pub data Marks {
@@ -17,6 +18,10 @@ pub spec fn is_damaged_at(findings: Audit, time: Int) -> Bool {
 
 pub spec fn disagrees_at(findings: Audit, time: Int) -> Bool {
   any found in findings.disagreements { found.period.start() <= time < found.period.end() }
+}
+
+pub spec fn is_inside_a_disagreement(findings: Audit, period: Period) -> Bool {
+  any found in findings.disagreements { found.period != period and period.is_inside(found.period) }
 }
 
 // Whether these are the marks for a minute of a gap. Throughout this module, `is_last` says that
@@ -66,33 +71,41 @@ fn edges_of(reported: [Period]) -> List<Int> {
   (reported.map(period => period.start()) + reported.map(period => period.end())).sorted()
 }
 
-pub fn covers(reported: Set<Period>, time: Int) -> Bool {
-  claim result == any period: Period {
-    reported.has(period) and period.start() <= time < period.end()
-  }
-
-  Resolution.all.any(ring => reported.has(Period.containing(ring, time)))
-}
-
-pub fn is_inside_any(period: Period, outer: Set<Period>) -> Bool {
-  Resolution.all.any(ring => {
-    ring.minutes > period.resolution.minutes and outer.has(Period.containing(ring, period.start()))
-  })
-}
-
 pub fn Marker.is_damaged(self, time: Int) -> Bool {
   claim result == is_damaged_at(@findings, time)
 
   covers(@damaged, time)
 }
 
-fn Marker.marks_at(self, time: Int, is_last: Bool) -> Marks {
+// A gap, a timeline total and a report's row each have their own rule for "disputed", and these are
+// the three.
+
+// A gap's minute is disputed if it's inside a total that disagrees. If the last update is missing,
+// so is the whole of the last gap.
+fn Marker.disputes_gap(self, time: Int, is_last: Bool) -> Bool {
+  covers(@disagreeing, time) or (is_last and @findings.missing_update is not none)
+}
+
+// A timeline total is disputed if it's inside a coarser one that disagrees. A finer one doesn't
+// dispute it, and nor does a missing last update.
+pub fn Marker.disputes_total(self, period: Period) -> Bool {
+  claim result == is_inside_a_disagreement(@findings, period)
+
+  covers(@disagreeing, period.start(), longer_than: period.resolution.minutes)
+}
+
+// A report's row is disputed if any of its minutes is inside a total that disagrees, even one
+// that's finer than those it adds. If the last update is missing, so is a row that has that minute
+// or any of the last gap, which `meets_last_gap` says.
+pub fn Marker.disputes_report_row(self, span: Span, meets_last_gap: Bool) -> Bool {
+  @overlaps_disagreement(span.start, span.end)
+    or (meets_last_gap and @findings.missing_update is not none)
+}
+
+fn Marker.gap_marks_at(self, time: Int, is_last: Bool) -> Marks {
   claim result.are_due(@findings, time, is_last)
 
-  Marks {
-    is_damaged: @is_damaged(time),
-    is_disputed: covers(@disagreeing, time) or (is_last and @findings.missing_update is not none),
-  }
+  Marks { is_damaged: @is_damaged(time), is_disputed: @disputes_gap(time, is_last) }
 }
 
 // Returns the first edge after `time`, or `end` if that comes first.
@@ -106,7 +119,7 @@ fn Marker.next_edge(self, time: Int, end: Int) -> Int {
 }
 
 // Whether any minute from `start` up to `end` is inside a total that disagrees.
-pub fn Marker.disputes(self, start: Int, end: Int) -> Bool {
+fn Marker.overlaps_disagreement(self, start: Int, end: Int) -> Bool {
   claim result == any time in start..end { disagrees_at(@findings, time) }
   claim terminates
 
@@ -135,9 +148,9 @@ pub fn Marker.first_stretch(self, start: Int, end: Int, is_last: Bool) -> (Marks
   claim result.1 == end or not result.0.are_due(@findings, result.1, is_last)
   claim terminates
 
-  first = @marks_at(start, is_last)
+  first = @gap_marks_at(start, is_last)
   var until = @next_edge(start, end)
-  while until < end and @marks_at(until, is_last) == first { until = @next_edge(until, end) }
+  while until < end and @gap_marks_at(until, is_last) == first { until = @next_edge(until, end) }
 
   (first, until)
 }

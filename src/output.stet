@@ -1,17 +1,16 @@
 // The text that the commands print. Each has a part in output/, and what they share is here.
 import ./audit { Audit, Mismatch }
 import ./claims/columns {
-  count_columns, csv_fields, ends_with_columns, has_exact_peak, is_disputed, marks_column,
-  report_columns, total_columns,
+  count_columns, csv_fields, ends_with_columns, has_exact_peak, marks_column, report_columns,
+  total_columns,
 }
-import ./marks { Marks, is_inside_any }
+import ./marks { Marks }
 import ./periods { Period, Resolution }
 import ./reconcile { Disagreement }
 import ./slots { Slot, Tally }
 import ./stats_file { StatsFile }
 import ./report { ReportRow }
 import ./timeline { TimelineRow }
-import ./totals { Total }
 
 part output/timeline, output/ring, output/check, output/report, output/csv, output/problems
 

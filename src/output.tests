@@ -32,18 +32,3 @@ test "each kind of problem has a line" {
     "counts 7 in 60 minutes, but the old reader has no such row",
   ]
 }
-
-test "a day that stands in for a wrong hour isn't disputed, even if that's its first" {
-  day = TimelineRow.total(Total {
-    period: Period { resolution: :day, number: 1 },
-    tally: Tally { minutes: 1440, requests: 9 },
-  })
-
-  wrong_hour = Disagreement {
-    period: Period { resolution: :hour, number: each(24, 25) },
-    total: Tally { minutes: 60, requests: 0 },
-    finer: Evidence { minutes: 1, requests: 8, unknown_minutes: 59 },
-  }
-
-  expect timeline_table([day], [wrong_hour]).ends_with("9  complete\n")
-}

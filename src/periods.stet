@@ -31,6 +31,17 @@ pub spec fn Period.is_inside(self, outer: Period) -> Bool {
   outer.start() <= @start() and @end() <= outer.end()
 }
 
+// Whether `time` is in one of the periods, of those that last over `longer_than` minutes.
+pub fn covers(periods: Set<Period>, time: Int, longer_than: Int = 0) -> Bool {
+  claim result == any period: Period {
+    periods.has(period) and period.has(time) and period.resolution.minutes > longer_than
+  }
+
+  Resolution.all.any(ring => {
+    ring.minutes > longer_than and periods.has(Period.containing(ring, time))
+  })
+}
+
 // Most claims are worded in these terms, so a slip in one would change those claims too.
 pub proof fn periods_have_their_usual_lengths(period: Period) {
   claim match period.resolution {

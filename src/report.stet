@@ -24,12 +24,12 @@ pub data ReportRow {
 }
 
 spec fn is_in_a_total(history: [TimelineRow], time: Int) -> Bool {
-  any row in history { row is :total(total) and total.period.has(time) }
+  any row in history { row is :total(total, _) and total.period.has(time) }
 }
 
 spec fn is_in_last_gap(history: [TimelineRow], time: Int) -> Bool {
   history.size > 0 and every row in history {
-    if row is :total(total) { total.period.end() <= time }
+    if row is :total(total, _) { total.period.end() <= time }
   }
 }
 
@@ -111,7 +111,8 @@ pub spec fn ReportRow.has_due_peak(self, file: StatsFile) -> Bool {
 // The timeline, arranged so that no row has to search it.
 type Outline { history: List<TimelineRow>, totals: Set<Period>, last_total_end: Int? }
   claim every period: Period {
-    @totals.has(period) == any row in @history { row is :total(total) and total.period == period }
+    @totals.has(period)
+      == any row in @history { row is :total(total, _) and total.period == period }
   }
   claim every time: Int {
     is_in_last_gap(@history, time) == (@last_total_end is some(end) and end <= time)
@@ -119,10 +120,10 @@ type Outline { history: List<TimelineRow>, totals: Set<Period>, last_total_end: 
 
 fn Outline.of(take history: List<TimelineRow>) -> Outline {
   proved require timeline.has_no_overlap(history)
-  proved require if history.size > 0 { history[0] is :total(_) }
+  proved require if history.size > 0 { history[0] is :total(_, _) }
   claim result.history == old history
 
-  totals = history.filter_map(row => if row is :total(total) { total.period } else { none })
+  totals = history.filter_map(row => if row is :total(total, _) { total.period } else { none })
   Outline { totals: Set.of(totals), last_total_end: totals.last()?.end(), history }
 }
 
@@ -204,8 +205,7 @@ fn marks_of(
     is_too_coarse: uncovered.any(time => is_too_coarse(file, outline, time)),
     is_outside_history: leaves_history(file, outline, span),
     is_damaged: uncovered.any(time => marker.is_damaged(time)),
-    is_disputed: marker.disputes(span.start, span.end)
-      or (marker.findings.missing_update is not none and meets_last_gap(file, outline, span)),
+    is_disputed: marker.disputes_report_row(span, meets_last_gap(file, outline, span)),
   }
 }
 
@@ -214,7 +214,7 @@ fn is_too_coarse(file: StatsFile, outline: Outline, time: Int) -> Bool {
   claim result
     == (time < file.end() and is_in_a_total(outline.history, time) and not is_in_outage(file, time))
 
-  time < file.end() and marks.covers(outline.totals, time) and not Resolution.all.any(ring => {
+  time < file.end() and periods.covers(outline.totals, time) and not Resolution.all.any(ring => {
     file.slot(Period.containing(ring, time)) is some(:stale(_)) | some(:unused)
   })
 }

@@ -1,24 +1,24 @@
 // Stitches the three rings into one history.
 import ./audit { Audit }
-import ./marks { Marker, Marks }
+import ./marks { Marker, Marks, is_inside_a_disagreement }
 import ./periods { Number, Period, Resolution }
 import ./slots { Slot }
 import ./stats_file { StatsFile }
 import ./totals { Total, admits_any_outage, is_needed }
 
 // A total can only be given for a whole period, and a gap has no number at all.
-pub type TimelineRow = total(Total) | gap(start: Int, end: Int, marks: Marks)
+pub type TimelineRow = total(Total, Marks) | gap(start: Int, end: Int, marks: Marks)
 
 pub fn TimelineRow.start(self) -> Int {
   match self {
-    :total(total) => total.period.start()
+    :total(total, _) => total.period.start()
     :gap(start, _, _) => start
   }
 }
 
 pub fn TimelineRow.end(self) -> Int {
   match self {
-    :total(total) => total.period.end()
+    :total(total, _) => total.period.end()
     :gap(_, end, _) => end
   }
 }
@@ -26,7 +26,7 @@ pub fn TimelineRow.end(self) -> Int {
 // The claims about overlaps are worded in these terms, so a slip in one would change them too.
 pub proof fn a_row_spans_all_that_it_stands_for(row: TimelineRow) {
   claim match row {
-    :total(total) => row.start() == total.period.start() and row.end() == total.period.end()
+    :total(total, _) => row.start() == total.period.start() and row.end() == total.period.end()
     :gap(start, end, _) => row.start() == start and row.end() == end
   }
 }
@@ -55,7 +55,7 @@ spec fn keeps_live_minutes(file: StatsFile, rows: [TimelineRow], until: Int) -> 
 }
 
 pub spec fn is_inside_a_total(period: Period, rows: [TimelineRow]) -> Bool {
-  any row in rows { row is :total(total) and period.is_inside(total.period) }
+  any row in rows { row is :total(total, _) and period.is_inside(total.period) }
 }
 
 spec fn keeps_needed_totals(file: StatsFile, rows: [TimelineRow], until: Int) -> Bool {
@@ -64,12 +64,12 @@ spec fn keeps_needed_totals(file: StatsFile, rows: [TimelineRow], until: Int) ->
   }
 }
 
-// If it's a gap, it has the marks of every one of its minutes.
+// A gap has the marks of every one of its minutes. A total can only be disputed.
 spec fn TimelineRow.has_due_marks(self, findings: Audit, is_last: Bool) -> Bool {
-  if self is :gap(start, end, marks) {
-    every time in start..end { marks.are_due(findings, time, is_last) }
-  } else {
-    true
+  match self {
+    :gap(start, end, marks) => every time in start..end { marks.are_due(findings, time, is_last) }
+    :total(total, marks) => marks
+      == Marks { is_disputed: is_inside_a_disagreement(findings, total.period) }
   }
 }
 
@@ -92,12 +92,12 @@ pub fn assemble(file: StatsFile, findings: Audit) -> List<TimelineRow> {
 
   // Nothing is invented: each total is the one in its own period's live slot.
   claim every row in result {
-    if row is :total(total) { file.slot(total.period) == Slot.live(total.tally) }
+    if row is :total(total, _) { file.slot(total.period) == Slot.live(total.tally) }
   }
 
   // An outage is never passed off as traffic: a total that spans one admits to missing minutes.
   claim every row in result {
-    if row is :total(total) { admits_any_outage(file, total) }
+    if row is :total(total, _) { admits_any_outage(file, total) }
   }
 
   // Every live minute is inside the timeline, and not in a gap.
@@ -105,7 +105,7 @@ pub fn assemble(file: StatsFile, findings: Audit) -> List<TimelineRow> {
 
   // A total that disagrees is left out, and so is one that would hide finer data for no gain.
   claim every row in result {
-    if row is :total(total) { is_needed(file, total.period) }
+    if row is :total(total, _) { is_needed(file, total.period) }
   }
 
   // Every total that's needed is shown, by itself or as part of a coarser one that's needed too.
@@ -115,7 +115,7 @@ pub fn assemble(file: StatsFile, findings: Audit) -> List<TimelineRow> {
 
   // It starts with a total, and reaches the last update.
   claim if result.size > 0 {
-    result[0] is :total(_) and result[result.size - 1].end() >= file.end()
+    result[0] is :total(_, _) and result[result.size - 1].end() >= file.end()
   }
 
   // No outage is shown after that.
@@ -123,8 +123,8 @@ pub fn assemble(file: StatsFile, findings: Audit) -> List<TimelineRow> {
     if row is :gap(_, end, _) { end <= file.end() }
   }
 
-  // Each minute of a gap has the marks that its problems call for, and a gap is only split where
-  // they change.
+  // Each total, and each minute of a gap, has the marks that the problems call for. A gap is only
+  // split where they change.
   claim every index, row in result {
     row.has_due_marks(findings, has_no_total_from(result, index))
   }
@@ -149,18 +149,20 @@ pub fn assemble(file: StatsFile, findings: Audit) -> List<TimelineRow> {
 
     // The prover can do without this one, but then takes several times as long.
     invariant every row in rows {
-      if row is :total(total) {
+      if row is :total(total, _) {
         file.slot(total.period) == Slot.live(total.tally)
           and is_needed(file, total.period)
           and admits_any_outage(file, total)
       }
     }
 
-    invariant if rows.size > 0 { rows[0] is :total(_) and rows[rows.size - 1] is :total(_) }
+    invariant if rows.size > 0 {
+      rows[0] is :total(_, _) and rows[rows.size - 1] is :total(_, _)
+    }
 
     if Total.starting_at(file, time, limit: none) is some(total) {
       add_gap_until(edit rows, time, marker, is_last: false)
-      rows.push(:total(total))
+      rows.push(:total(total, Marks { is_disputed: marker.disputes_total(total.period) }))
       time = total.period.end()
     } else {
       time += 1
@@ -227,7 +229,7 @@ spec fn only_adds_gaps(
 fn add_gap_until(edit rows: List<TimelineRow>, end: Int, marker: Marker, is_last: Bool) {
   proved require has_no_overlap(rows) and is_unbroken(rows) and has_no_needless_split(rows)
   proved require if rows.size > 0 {
-    rows[rows.size - 1] is :total(_) and rows[rows.size - 1].end() <= end
+    rows[rows.size - 1] is :total(_, _) and rows[rows.size - 1].end() <= end
   }
 
   claim has_no_overlap(rows) and is_unbroken(rows) and has_no_needless_split(rows)

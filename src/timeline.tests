@@ -1,12 +1,19 @@
 import ./fixtures { History, Sample, at, steady }
+import ./reconcile
 import ./slots { Tally }
 
 const unmarked = Marks {}
 const disputed = Marks { is_disputed: true }
 
-fn total(resolution: Resolution, start: Int, minutes: Int, requests: Int) -> TimelineRow {
+fn total(
+  resolution: Resolution,
+  start: Int,
+  minutes: Int,
+  requests: Int,
+  marks: Marks = Marks {},
+) -> TimelineRow {
   period = Period { resolution, number: start / resolution.minutes }
-  :total(Total { period, tally: Tally { minutes, requests } })
+  :total(Total { period, tally: Tally { minutes, requests } }, marks)
 }
 
 fn rows_of(sample: Sample) -> List<TimelineRow> {
@@ -47,9 +54,20 @@ test "a total that's contradicted doesn't cover up an outage" {
   sample.erase(:minute, at(5, 8, 31))
   expect rows_between(sample, at(5, 8, 0), at(5, 8, 32)) == [
     TimelineRow.gap(at(5, 8, 0), at(5, 8, 30), disputed),
-    total(:minute, at(5, 8, 30), 1, 2),
+    total(:minute, at(5, 8, 30), 1, 2, disputed),
     TimelineRow.gap(at(5, 8, 31), at(5, 8, 32), disputed),
   ]
+}
+
+test "a day that stands in for a wrong hour isn't disputed, even if that's its first" {
+  var sample = Sample(1440, 24, 1)
+  sample.record(at(2, 0, 0), at(3, 0, 0), 1)
+  wrong_hour = Period.containing(:hour, at(2, each(0, 1), 0))
+  sample.overwrite(:hour, wrong_hour.start(), 60, 0)
+  sample.damage(:minute, wrong_hour.start())  // So only the day still counts this minute.
+
+  expect reconcile.disagreements(sample.file()).map(found => found.period) == [wrong_hour]
+  expect rows_of(sample) == [total(:day, at(2, 0, 0), 1440, 1440, unmarked)]
 }
 
 test "an update that only reached the header ends the timeline with a gap" {

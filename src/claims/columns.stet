@@ -2,7 +2,6 @@
 // share any code.
 import ../marks { Marks }
 import ../periods { Period }
-import ../reconcile { Disagreement }
 import ../slots { Tally }
 import ../report { ReportRow }
 
@@ -27,13 +26,6 @@ pub spec fn marks_column(marks: Marks) -> [u8] {
     + (if marks.is_outside_history { ", outside history".bytes } else { [] })
     + (if marks.is_damaged { ", damaged".bytes } else { [] })
     + (if marks.is_disputed { ", disputed".bytes } else { [] })
-}
-
-pub spec fn is_disputed(period: Period, disagreements: [Disagreement]) -> Bool {
-  any found in disagreements {
-    outer = found.period
-    outer != period and outer.start() <= period.start() and period.end() <= outer.end()
-  }
 }
 
 // A report row's CSV fields from `requests` to `status`.

@@ -3,7 +3,7 @@ part of report
 
 spec fn has_only_live_totals(file: StatsFile, history: [TimelineRow]) -> Bool {
   every row in history {
-    if row is :total(total) { file.is_live(total.period) }
+    if row is :total(total, _) { file.is_live(total.period) }
   }
 }
 

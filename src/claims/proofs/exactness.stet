@@ -101,7 +101,7 @@ proof fn totals_add_up(counts: Counts, totals: [Total], start: Int, end: Int) {
 
 // What this proof needs to know of the timeline.
 spec fn is_timeline_of(history: [TimelineRow], file: StatsFile) -> Bool {
-  (history.size == 0 or (history[0] is :total(first) and file.is_live(first.period)))
+  (history.size == 0 or (history[0] is :total(first, _) and file.is_live(first.period)))
     and every period: Period {
       if is_needed(file, period) { timeline.is_inside_a_total(period, history) }
     }
@@ -121,7 +121,7 @@ proof fn a_left_out_minute_is_marked(
     or report.calls_for_too_coarse(file, history, span, time)
 
   a_recorded_minute_is_no_outage(file, counts, time)
-  if history.first() is some(:total(first))
+  if history.first() is some(:total(first, _))
       and first.period.start() <= time
       and not report.is_in_damage(file, time) {
     a_recorded_minute_is_kept(file, counts, time, first.period)
