@@ -32,10 +32,12 @@ pub spec fn Period.is_inside(self, outer: Period) -> Bool {
 }
 
 // Whether `time` is in one of the periods, of those that last over `longer_than` minutes.
-pub fn covers(periods: Set<Period>, time: Int, longer_than: Int = 0) -> Bool {
+pub inline fn covers(periods: Set<Period>, time: Int, longer_than: Int = 0) -> Bool {
   claim result == any period: Period {
     periods.has(period) and period.has(time) and period.resolution.minutes > longer_than
   }
+
+  if periods.is_empty() { return false }  // A healthy file asks this for each of its totals.
 
   Resolution.all.any(ring => {
     ring.minutes > longer_than and periods.has(Period.containing(ring, time))
