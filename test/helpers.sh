@@ -26,6 +26,13 @@ with_room() (
   "$@"
 )
 
+# Usage: describe_folder FOLDER [FIELDS]
+# Lists each entry's name, inode, links, type, permissions, owner and size, and any more of stat's FIELDS.
+describe_folder() (
+  cd "$1"
+  stat -c "%N %i %h %A %u %g %s ${2:-}" $(ls -A)
+)
+
 # Builds faulty_disk.c, and makes two small files: `before`, and `after` an update with $pairs.
 # Its pairs cross midnight, and change every slot.
 prepare_faults() {

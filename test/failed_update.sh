@@ -27,8 +27,7 @@ pairs=$(seq -f '%.0f 7' 1799188200 60 1799194200)
 chmod 640 folder/stats
 ln folder/stats folder/hard
 ln -s stats folder/soft
-describe_folder() { (cd folder && stat -c '%N %i %h %a %u %g %s' $(ls -A)); }
-describe_folder > untouched
+describe_folder folder > untouched
 with_signal() (ulimit -c 0 && ulimit -f "$1" && shift && env --default-signal "$@")
 
 # The file's 3600 bytes need 8 blocks.
@@ -40,7 +39,7 @@ for room in 0 1 2 3 4 5 6 7 8; do
         cat before > folder/stats
         expect_exit $expected_exit eval "$limit $room ./rstat update folder/$name \$pairs $messages"
         cmp $expected folder/stats
-        describe_folder | diff untouched -
+        describe_folder folder | diff untouched -
       done
     done
   done
