@@ -48,13 +48,16 @@ done
 # Whichever step fails with EIO, the update exits with 1 and the file is as it was. If a step of
 # putting it back fails too, and only then, it says so. A SIGTERM at those moments makes no difference.
 # Steps 1 to 13 write the file's 128 bytes, and 14 closes it, which is when a network disk may fail.
-prepare_faults
+build_faulty_disk
+create_small_file before
+pairs=$(midnight_pairs)
 for signal in 0 15; do
   step=1
-  while update_with_fault FAULT_ERROR=5 FAULT_STEP=$step; do
+  while update_with_fault before stats "$pairs" FAULT_ERROR=5 FAULT_STEP=$step > /dev/null; do
     closing=$((step <= 13 ? step + 1 : step))
     for again in 0 $(seq $((step + 1)) $((step + 15))); do
-      update_with_fault FAULT_ERROR=5 FAULT_SIGNAL=$signal FAULT_STEP=$step FAULT_AGAIN=$again
+      code=$(update_with_fault before stats "$pairs" \
+        FAULT_ERROR=5 FAULT_SIGNAL=$signal FAULT_STEP=$step FAULT_AGAIN=$again)
       [ $code = 1 ] || { echo "steps $step and $again: exit code $code"; exit 1; }
       message='rstat: stats: Input/output error'
       if [ "$(grep -c '^fault$' err)" = 2 ] && [ $again -gt $closing ]; then
@@ -70,7 +73,7 @@ for signal in 0 15; do
 done
 
 # If the first write fails, there's nothing to put back, so the file isn't said to be torn.
-update_with_fault FAULT_ERROR=5 FAULT_STEP=1 FAULT_AGAIN=3
+update_with_fault before stats "$(midnight_pairs)" FAULT_ERROR=5 FAULT_STEP=1 FAULT_AGAIN=3 > /dev/null
 printf 'fault\nrstat: stats: Input/output error\n' | diff - err
 
 # Several updaters offer the same minute at once, and half of them run out of room. Exactly one of the

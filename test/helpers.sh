@@ -1,9 +1,9 @@
 # What the scripts share. It builds the old command as ./rstat, in the script's empty folder.
-legacy=$(dirname "$0")/../legacy
-cc -O2 -Wall -Wextra -Werror -o rstat "$legacy/main.c" "$legacy/rstat.c"
+# No helper reads or sets a script's variables: those that have their own run in a subshell.
+cc -O2 -Wall -Wextra -Werror -o rstat "$(dirname "$0")/../legacy/main.c" "$(dirname "$0")/../legacy/rstat.c"
 
 # Runs a command, saves what it prints in the files out and err, and checks its exit code.
-expect_exit() {
+expect_exit() (
   expected_code=$1
   shift
   code=0
@@ -12,7 +12,7 @@ expect_exit() {
     echo "$*: expected exit code $expected_code, but got $code: $(cat err)"
     exit 1
   fi
-}
+)
 
 expect_text() {
   grep -qF -- "$2" "$1" || { echo "expected '$2' in $1, but got: $(head "$1")"; exit 1; }
@@ -33,23 +33,28 @@ describe_folder() (
   stat -c "%N %i %h %A %u %g %s ${2:-}" $(ls -A)
 )
 
-# Builds faulty_disk.c, and makes two small files: `before`, and `after` an update with $pairs.
-# Its pairs cross midnight, and change every slot.
-prepare_faults() {
+build_faulty_disk() {
   cc -O2 -Wall -Wextra -Werror -shared -fPIC -o faulty_disk.so "$(dirname "$0")/faulty_disk.c" -ldl
-  rm -f before
-  ./rstat create before 3 2 2
-  ./rstat update before 1799193420 5
-  pairs='1799193480 7 1799193540 8 1799193600 9'
-  cp before after
-  ./rstat update after $pairs
 }
 
-# Runs that update on `stats`, a copy of `before`, with the given settings of faulty_disk.c.
-# It sets $code, and fails if the update ended before its fault was due.
-update_with_fault() {
-  cp before stats
-  code=0
-  env --default-signal LD_PRELOAD=./faulty_disk.so "$@" ./rstat update stats $pairs 2> err || code=$?
-  grep -q '^fault$' err
+# Makes a file of 128 bytes with the given name, whose every slot midnight_pairs changes.
+create_small_file() {
+  rm -f "$1"
+  ./rstat create "$1" 3 2 2
+  ./rstat update "$1" 1799193420 5
 }
+
+midnight_pairs() { echo 1799193480 7 1799193540 8 1799193600 9; }
+
+# Usage: update_with_fault ORIGINAL COPY PAIRS SETTING...
+# Updates a fresh copy of a file with those settings of faulty_disk.c, saves the messages in the file
+# err, and prints the exit code. It fails if the update ended before its fault was due.
+update_with_fault() (
+  cp "$1" "$2"
+  copy=$2 pairs=$3
+  shift 3
+  code=0
+  env --default-signal LD_PRELOAD=./faulty_disk.so "$@" ./rstat update "$copy" $pairs 2> err || code=$?
+  echo $code
+  grep -q '^fault$' err
+)

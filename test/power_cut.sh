@@ -18,8 +18,11 @@ cmp torn stats
 expect_exit 0 "$PROGRAM" report stats 2027-01-05T22:00Z 2027-01-05T23:00Z
 expect_text out '>=9290  partial, 59 of 60 minutes'
 
-# Makes `torn` from `after`, with the named parts as they were in `before`. Each ring has $slots slots.
-lose() {
+# Usage: lose SLOTS PART...
+# Makes `torn` from `after`, with those parts as they were in `before`. Each ring has SLOTS slots.
+lose() (
+  slots=$1
+  shift
   cp after torn
   for part in "$@"; do
     case $part in
@@ -30,17 +33,21 @@ lose() {
     esac
     dd if=before of=torn bs=16 skip=$first seek=$first count=$count conv=notrunc 2> /dev/null
   done
-}
+)
 
 # Gives a pair for each of these minutes, counted from 2027-01-05T23:55Z.
-pairs_for() { for minute in "$@"; do echo $((1799193300 + minute * 60 + 30)) 7; done; }
+pairs_for() (for minute in "$@"; do echo $((1799193300 + minute * 60 + 30)) 7; done)
 
-expect_refusal() {
+# Usage: expect_refusal MESSAGE MINUTE...
+# An update of those minutes is refused, and leaves a copy of `torn` as it was.
+expect_refusal() (
+  message=$1
+  shift
   cp torn tried
   expect_exit 1 ./rstat update tried $(pairs_for "$@")
-  expect_text err "$refusal"
+  expect_text err "$message"
   cmp torn tried
-}
+)
 
 # As long as the header or the minute ring kept an update, no repeat of it changes the file, and the
 # next minute is accepted. The commands cross midnight, skip minutes, and lap the minute ring.
@@ -55,30 +62,28 @@ for slots in 1 2 9; do
 
     for finer in '' header minutes; do
       for coarser in '' hours days 'hours days'; do
-        lose $finer $coarser
+        lose $slots $finer $coarser
         refusal='not after the last minute'
         if [ "$finer" = header ]; then refusal='already recorded'; fi
-        expect_refusal $minutes
-        expect_refusal $last
-        expect_refusal 1 $last $((last + 1))
+        expect_refusal "$refusal" $minutes
+        expect_refusal "$refusal" $last
+        expect_refusal "$refusal" 1 $last $((last + 1))
         expect_exit 0 ./rstat update torn $(pairs_for $((last + 1)))
       done
     done
 
     # If none of it was kept, the repeat records it once.
-    lose header minutes hours days
+    lose $slots header minutes hours days
     expect_exit 0 ./rstat update torn $(pairs_for $minutes)
     cmp after torn
   done
 done
 
 # The older refusals come first. Here the minute ring has a minute that's too far after the header's.
-slots=2
 rm before
 ./rstat create before 2 2 2
 ./rstat update before $(pairs_for 0)
 cp before after
 ./rstat update after $(pairs_for 527040 527041)
-lose header
-refusal='too far ahead'
-expect_refusal 527041
+lose 2 header
+expect_refusal 'too far ahead' 527041

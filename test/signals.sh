@@ -23,12 +23,16 @@ done
 # Whichever signal comes, at whichever step of the writing, the update either records all of its
 # pairs and exits with 0, or leaves the file as it was. KILL and STOP can't be caught, nor can the C
 # library's own 32 and 33. The three that a terminal sends to pause a program don't end it.
-prepare_faults
+build_faulty_disk
+create_small_file before
+pairs=$(midnight_pairs)
+cp before after
+./rstat update after $pairs
 ulimit -c 0
 for signal in $(seq 1 31) $(seq 34 64); do
   case $(kill -l $signal) in KILL | STOP | TSTP | TTIN | TTOU) continue ;; esac
   step=1
-  while update_with_fault FAULT_SIGNAL=$signal FAULT_STEP=$step; do
+  while code=$(update_with_fault before stats "$pairs" FAULT_SIGNAL=$signal FAULT_STEP=$step); do
     if [ $code = 0 ]; then expected=after; else expected=before; fi
     cmp -s $expected stats || { echo "signal $signal at step $step: exit code $code, but the file isn't as $expected"; exit 1; }
     step=$((step + 1))
@@ -39,11 +43,13 @@ for signal in $(seq 1 31) $(seq 34 64); do
 done
 
 # A signal ends a wait for the lock, while the lock is still held. If it didn't, KILL would give 137.
+create_small_file before
 cp before stats
 exec 9< stats
 flock --shared 9
 for signal in 1 2 3 10 14 15; do
   expect_exit $((128 + signal)) \
-    timeout --foreground --preserve-status --signal=$signal --kill-after=5 0.2 ./rstat update stats $pairs 9<&-
+    timeout --foreground --preserve-status --signal=$signal --kill-after=5 0.2 \
+    ./rstat update stats $(midnight_pairs) 9<&-
   cmp before stats
 done

@@ -10,9 +10,10 @@ expect_exit 1 ./rstat update mistyped 1899190000 5
 expect_text err 'too far ahead'
 expect_exit 0 ./rstat update mistyped 1799190000 5
 
+# Usage: try_update LAST_UPDATE|never TIME...
 # Runs an update on a copy of the file `base`. It's refused as a whole if one of its minutes is more
 # than 366 days after the one before it, and otherwise its last minute is recorded.
-try_update() {
+try_update() (
   previous=$1
   shift
   pairs= refusal=
@@ -33,7 +34,7 @@ try_update() {
     expect_exit 0 ./rstat update tried $pairs
     [ "$(./rstat read tried minute | tail -n 1)" = "$((previous / 60 * 60)) 1 7" ]
   fi
-}
+)
 
 # The limit counts whole minutes, from the file's last update or the command's previous pair. A
 # file's first update has none.
