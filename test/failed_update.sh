@@ -3,15 +3,17 @@
 set -eu
 . "$(dirname "$0")/helpers.sh"
 
+readonly next_minute="$(unix_time 2027-01-05T22:30Z)"
+
 # An update that runs out of room changes nothing, so a second try records its minute.
 ./rstat create stats 1440 24 365
-./rstat update stats $(seq -f '%.0f 5' 1798934400 60 1799188140)
+./rstat update stats $(three_days)
 cp stats before
-expect_exit 1 with_room 1 ./rstat update stats 1799188200 7
+expect_exit 1 with_room 1 ./rstat update stats $next_minute 7
 expect_text err 'rstat: stats: File too large'
 cmp before stats
-expect_exit 0 ./rstat update stats 1799188200 7
-./rstat update stats 1799188260 5
+expect_exit 0 ./rstat update stats $next_minute 7
+./rstat update stats $((next_minute + 60)) 5
 expect_exit 0 "$PROGRAM" report stats 2027-01-05T22:30Z 2027-01-05T22:31Z
 expect_text out ' 7  complete'
 
@@ -19,10 +21,10 @@ expect_text out ' 7  complete'
 # and leaves no other. The limit's own signal needn't be ignored, and the message may be lost.
 mkdir folder
 ./rstat create folder/stats 100 24 100
-./rstat update folder/stats $(seq -f '%.0f 5' 1798934400 60 1799188140)
+./rstat update folder/stats $(three_days)
 cp folder/stats before
 cp before after
-pairs=$(seq -f '%.0f 7' 1799188200 60 1799194200)
+pairs=$(steady_pairs 2027-01-05T22:30Z 2027-01-06T00:11Z 7)
 ./rstat update after $pairs
 chmod 640 folder/stats
 ln folder/stats folder/hard
@@ -81,7 +83,7 @@ printf 'fault\nrstat: stats: Input/output error\n' | diff - err
 rm stats
 ./rstat create stats 65535 24 365
 cp stats expected
-for time in $(seq 1799188200 60 1799189400); do
+for time in $(seq $next_minute 60 $(unix_time 2027-01-05T22:50Z)); do
   ./rstat update expected $time 7
   : > recorded
   for room in 1000 unlimited 1000 unlimited 2000 unlimited; do

@@ -18,6 +18,16 @@ expect_text() {
   grep -qF -- "$2" "$1" || { echo "expected '$2' in $1, but got: $(head "$1")"; exit 1; }
 }
 
+# Prints the Unix time of a time in UTC, such as 2027-01-05T22:30Z.
+unix_time() { date -u -d "$1" +%s; }
+
+# Usage: steady_pairs FROM UNTIL REQUESTS
+# Prints a pair for the updater for each minute from FROM up to UNTIL, which isn't included.
+steady_pairs() { seq -f "%.0f $3" "$(unix_time "$1")" 60 $(($(unix_time "$2") - 60)); }
+
+# The history that most tests go on from. Its next minute is 22:30 on the 5th.
+three_days() { steady_pairs 2027-01-03T00:00Z 2027-01-05T22:30Z 5; }
+
 # Runs a command that can't write more than the given number of 512-byte blocks to a file.
 with_room() (
   trap '' XFSZ
@@ -41,10 +51,12 @@ build_faulty_disk() {
 create_small_file() {
   rm -f "$1"
   ./rstat create "$1" 3 2 2
-  ./rstat update "$1" 1799193420 5
+  ./rstat update "$1" $(unix_time 2027-01-05T23:57Z) 5
 }
 
-midnight_pairs() { echo 1799193480 7 1799193540 8 1799193600 9; }
+midnight_pairs() {
+  echo $(unix_time 2027-01-05T23:58Z) 7 $(unix_time 2027-01-05T23:59Z) 8 $(unix_time 2027-01-06T00:00Z) 9
+}
 
 # Usage: update_with_fault ORIGINAL COPY PAIRS SETTING...
 # Updates a fresh copy of a file with those settings of faulty_disk.c, saves the messages in the file

@@ -3,18 +3,20 @@
 set -eu
 . "$(dirname "$0")/helpers.sh"
 
+readonly next_minute="$(unix_time 2027-01-05T22:30Z)"
+
 # 22:20 on the 5th is an outage, and the first page of the update for 22:30 never reaches the disk.
 ./rstat create stats 1440 720 730
-./rstat update stats $(seq -f '%.0f 5' 1798934400 60 1799188140 | grep -v ^1799187600)
+./rstat update stats $(three_days | grep -v "^$(unix_time 2027-01-05T22:20Z)")
 cp stats before
-./rstat update stats 1799188200 9000
+./rstat update stats $next_minute 9000
 dd if=before of=stats bs=4096 count=1 conv=notrunc 2> /dev/null
 cp stats torn
-expect_exit 1 ./rstat update stats 1799188200 9000
-expect_text err 'rstat: 1799188200: already recorded'
+expect_exit 1 ./rstat update stats $next_minute 9000
+expect_text err "rstat: $next_minute: already recorded"
 cmp torn stats
 
-./rstat update stats $(seq -f '%.0f 5' 1799188260 60 $((1799188200 + 25 * 3600)))
+./rstat update stats $(steady_pairs 2027-01-05T22:31Z 2027-01-06T23:31Z 5)
 expect_exit 0 "$PROGRAM" report stats 2027-01-05T22:00Z 2027-01-05T23:00Z
 expect_text out '>=9290  partial, 59 of 60 minutes'
 
@@ -36,7 +38,10 @@ lose() (
 )
 
 # Gives a pair for each of these minutes, counted from 2027-01-05T23:55Z.
-pairs_for() (for minute in "$@"; do echo $((1799193300 + minute * 60 + 30)) 7; done)
+pairs_for() (
+  start=$(unix_time 2027-01-05T23:55Z)
+  for minute in "$@"; do echo $((start + minute * 60 + 30)) 7; done
+)
 
 # Usage: expect_refusal MESSAGE MINUTE...
 # An update of those minutes is refused, and leaves a copy of `torn` as it was.

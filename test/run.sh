@@ -3,7 +3,7 @@
 set -eu
 . "$(dirname "$0")/helpers.sh"
 
-start=1799107200  # 2027-01-05T00:00Z
+start=$(unix_time 2027-01-05T00:00Z)
 ./rstat create stats 1440 720 730
 ./rstat update stats $start 12 $((start + 180)) 0
 expect_exit 0 "$PROGRAM" timeline stats
