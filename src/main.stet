@@ -7,9 +7,9 @@ import system
 import ./audit { Audit }
 import ./output
 import ./periods { Resolution }
+import ./report
 import ./spans { Span, SpanError, Step }
 import ./stats_file { FormatError, StatsFile }
-import ./report
 import ./timeline
 
 // Reads a file of minute, hour and day request totals.

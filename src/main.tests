@@ -1,8 +1,8 @@
 // Runs the real main, and the real C reader, on a simulated machine. The tests in end_to_end/ use
 // these helpers, with a file for each topic.
 import server/scenarios { CommandResult, run_command, start_command }
-import ./fixtures { Sample }
 import ./end_to_end/samples { eventful }
+import ./fixtures { Sample }
 
 // Runs a command on a machine whose file `stats` is the sample.
 pub fn run_on(sample: Sample, command: Str) -> CommandResult {

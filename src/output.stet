@@ -7,9 +7,9 @@ import ./claims/columns {
 import ./marks { Marks }
 import ./periods { Period, Resolution }
 import ./reconcile { Disagreement }
+import ./report { ReportRow }
 import ./slots { Slot, Tally }
 import ./stats_file { StatsFile }
-import ./report { ReportRow }
 import ./timeline { TimelineRow }
 
 part output/timeline, output/ring, output/check, output/report, output/csv, output/problems

@@ -1,6 +1,6 @@
-// Works out the rows of a report: each one's number, and the marks that say why to doubt it.
-import ./claims/agreement { disagrees }
+// Works out the rows of a report: each one's number, its marks and its peak.
 import ./audit { Audit }
+import ./claims/agreement { disagrees }
 import ./cover { Cover, is_uncovered }
 import ./marks { Marker, Marks }
 import ./peaks { Peak }

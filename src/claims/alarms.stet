@@ -1,9 +1,9 @@
 // Checks the rule in agreement.stet against what users need of it, in terms that don't come from
 // it: a wrong total raises an alarm, and a right one doesn't.
-import ./agreement { Known, disagrees, known_of_hour, known_of_minutes }
-import ./truth { Counts, allows_the_truth, is_truthful, tells_the_truth }
 import ../periods { Period, Resolution }
 import ../stats_file { StatsFile }
+import ./agreement { Known, disagrees, known_of_hour, known_of_minutes }
+import ./truth { Counts, allows_the_truth, is_truthful, tells_the_truth }
 
 part proofs/alarms
 

@@ -2,8 +2,8 @@
 // share any code.
 import ../marks { Marks }
 import ../periods { Period }
-import ../slots { Tally }
 import ../report { ReportRow }
+import ../slots { Tally }
 
 // The requests and the status, before any marks, if `counted` of `length` minutes were counted.
 pub spec fn count_columns(requests: Int, counted: Int, length: Int) -> ([u8], [u8]) {

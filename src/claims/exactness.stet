@@ -1,17 +1,17 @@
 // Checks a report's rules against what users need of it, in terms that don't come from them: a
 // row can be compared with what really happened.
-import ./agreement { known_of_hours, known_of_minutes, slot_at }
-import ./alarms
-import ./truth { Counts, is_healthy, minutes_between, requests_between }
 import ../audit { Audit }
 import ../cover
 import ../marks { Marks }
 import ../periods { Period }
+import ../report { ReportRow }
 import ../spans { Span }
 import ../stats_file { StatsFile }
-import ../report { ReportRow }
 import ../timeline { TimelineRow }
 import ../totals { Total, is_needed }
+import ./agreement { known_of_hours, known_of_minutes, slot_at }
+import ./alarms
+import ./truth { Counts, is_healthy, minutes_between, requests_between }
 
 part proofs/exactness
 

@@ -1,17 +1,17 @@
 // Checks a report's peaks against what users need of them: a peak fits in its row's total, and one
 // that's shown as exact hides no busier minute.
+import ../audit { Audit }
+import ../cover
+import ../output { format_csv_peak }
+import ../peaks { count_at }
+import ../periods { Period }
+import ../report { ReportRow }
+import ../spans { Span }
+import ../stats_file { StatsFile }
+import ../totals { Total, is_needed }
 import ./agreement { known_of_hours, known_of_minutes }
 import ./columns { has_exact_peak }
 import ./truth { Counts, is_truthful }
-import ../audit { Audit }
-import ../cover
-import ../peaks { count_at }
-import ../periods { Period }
-import ../output { format_csv_peak }
-import ../spans { Span }
-import ../stats_file { StatsFile }
-import ../report { ReportRow }
-import ../totals { Total, is_needed }
 
 part proofs/peak_bounds
 

@@ -1,8 +1,8 @@
 // What really happened, and what it means for a file to be true to that. alarms.stet,
 // exactness.stet and peak_bounds.stet compare the program's answers with it.
-import ./agreement { Known, known_of_hour, known_of_hours, known_of_minute, known_of_minutes }
 import ../periods { Period, Resolution }
 import ../stats_file { StatsFile }
+import ./agreement { Known, known_of_hour, known_of_hours, known_of_minute, known_of_minutes }
 
 part proofs/truth
 
