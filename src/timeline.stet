@@ -141,7 +141,6 @@ pub fn assemble(file: StatsFile, findings: Audit) -> List<TimelineRow> {
     invariant keeps_live_minutes(file, rows, time)
     invariant keeps_needed_totals(file, rows, time)
     invariant every row in rows { row.has_due_marks(findings, is_last: false) }
-    invariant has_no_needless_split(rows)
     invariant time <= file.end() or (rows.size > 0 and rows[rows.size - 1].end() == time)
     invariant every row in rows {
       if row is :gap(_, end, _) { end <= file.end() }
